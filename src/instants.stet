@@ -1,0 +1,55 @@
+// Exact points in time. Correcting a clock's drift divides, so a true time can fall between two
+// microseconds. The remainder is kept, because dropping it could move a result by a whole second.
+
+pub const micros_per_second = 1_000_000
+const max_reading = 3_652_425 * 86_400 * micros_per_second  // 10,000 years
+
+// What a clock shows, in microseconds since the year 0 began.
+pub type Reading = Int where 0 <= it <= max_reading
+
+// A corrected time may lie outside the range of readings, on either side.
+pub type Micros = Int where -3 * max_reading <= it <= 3 * max_reading
+
+// The time `micros + part / parts`, in microseconds.
+pub data Instant { micros: Micros, part: Reading = 0, parts: Reading = 1 } where part < parts
+
+// The whole time as a fraction over `parts`.
+pub spec fn Instant.numerator(self) -> Int { @micros * @parts + @part }
+
+// This has the sign of `to - from - micros`, worked out in exact fractions.
+pub spec fn excess(from: Instant, to: Instant, micros: Int) -> Int {
+  to.numerator() * from.parts - from.numerator() * to.parts - micros * from.parts * to.parts
+}
+
+// Returns `to - from`, rounded down to a whole microsecond.
+fn micros_between(from: Instant, to: Instant) -> Int {
+  claim excess(from, to, result) >= 0 and excess(from, to, result + 1) < 0
+
+  borrows = i128(to.part) * from.parts < i128(from.part) * to.parts
+  to.micros - from.micros - if borrows { 1 } else { 0 }
+}
+
+// Returns true if `to - from` is less than `micros`.
+pub fn takes_less_than(from: Instant, to: Instant, micros: i128) -> Bool {
+  claim result == (excess(from, to, micros) < 0)
+
+  micros_between(from, to) < micros
+}
+
+pub fn Instant.is_before(self, other: Instant) -> Bool {
+  claim result == (excess(self, other, 0) > 0)
+
+  takes_less_than(other, self, 0)
+}
+
+// Returns `to - from`, rounded up to a whole second. No other code rounds a result.
+pub fn seconds_between(from: Instant, to: Instant) -> Int {
+  // Nobody is given a faster time than they ran.
+  claim excess(from, to, result * 1_000_000) <= 0
+
+  // Nobody loses a whole second, so an exact second stays put.
+  claim excess(from, to, (result - 1) * 1_000_000) > 0
+
+  micros_rounded_up = -micros_between(to, from)
+  micros_rounded_up.ceil_div(micros_per_second)
+}
