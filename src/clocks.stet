@@ -1,0 +1,126 @@
+// Turns what a mat's clock showed into true time.
+import ./instants { Instant, Reading, excess }
+
+// One comparison of a mat's clock with true time.
+pub data Check { mat_time: Reading, true_time: Reading }
+
+Check is Ordered
+
+// A mat's clock runs only a little fast or slow. If it seems to stop, go backward, or run at under
+// half or over double the true speed, it was reset or a check was mistyped.
+fn can_follow(earlier: Check, later: Check) -> Bool {
+  on_mat = later.mat_time - earlier.mat_time
+  in_truth = later.true_time - earlier.true_time
+  on_mat > 0 and on_mat <= 2 * in_truth and in_truth <= 2 * on_mat
+}
+
+pub type MatClock { pub readonly checks: List<Check> }
+  claim @checks.size > 0
+  claim every i in 0..@checks.size, j in i + 1..@checks.size { can_follow(@checks[i], @checks[j]) }
+
+pub type Problem = no_checks | contradiction(Check, Check)
+
+// The checks may come in any order, and may repeat.
+pub fn MatClock.new(take checks: List<Check>) -> MatClock {
+  claim if succeeds {
+    every check in old checks { result.checks.has(check) }
+  }
+
+  if checks.is_empty() { fail Problem.no_checks }
+  checks.sort()
+  checks.dedup()
+  for at in 1..checks.size {
+    invariant every i in 0..at, j in i + 1..at { can_follow(checks[i], checks[j]) }
+
+    if not can_follow(checks[at - 1], checks[at]) {
+      fail Problem.contradiction(checks[at - 1], checks[at])
+    }
+  }
+
+  MatClock { checks }
+}
+
+// A clock that's right about `anchor`, and counts `on_mat` while `in_truth` really passes.
+data Drift { anchor: Check, on_mat: Reading, in_truth: Reading }
+  where on_mat > 0 and on_mat <= 2 * in_truth and in_truth <= 2 * on_mat
+
+fn Drift.new(anchor: Check, earlier: Check, later: Check) -> Drift {
+  Drift {
+    anchor,
+    on_mat: later.mat_time - earlier.mat_time,
+    in_truth: later.true_time - earlier.true_time,
+  }
+}
+
+fn Drift.correct(self, reading: Reading) -> Instant {
+  claim result.parts == @on_mat
+  claim result.numerator() == @anchor.true_time * @on_mat + (reading - @anchor.mat_time) * @in_truth
+
+  scaled = i128(reading - @anchor.mat_time) * @in_truth
+  Instant {
+    micros: @anchor.true_time + Int(scaled.floor_div(@on_mat)),
+    part: Int(scaled.floor_mod(@on_mat)),
+    parts: @on_mat,
+  }
+}
+
+fn MatClock.checks_until(self, reading: Reading) -> Int {
+  claim 0 <= result <= @checks.size
+  claim every i in 0..@checks.size { (i < result) == (@checks[i].mat_time <= reading) }
+
+  @checks.partition_point(check => check.mat_time <= reading)
+}
+
+// Between two checks, the clock is taken to run at a steady rate. Outside them it runs at its
+// average rate, since two checks that are close together would give a poor estimate.
+fn MatClock.drift_after(self, check_count: Int) -> Drift {
+  require 0 <= check_count <= @checks.size
+
+  first = @checks[0]
+  last = @checks[@checks.size - 1]
+  if @checks.size == 1 { return Drift { anchor: first, on_mat: 1, in_truth: 1 } }
+  if check_count == 0 { return Drift(first, first, last) }
+  if check_count == @checks.size { return Drift(last, first, last) }
+  Drift(@checks[check_count - 1], @checks[check_count - 1], @checks[check_count])
+}
+
+// Whether `time` is exactly as far from one check to the next as `reading` is.
+spec fn is_in_proportion(reading: Int, time: Instant, earlier: Check, later: Check) -> Bool {
+  (time.numerator() - earlier.true_time * time.parts) * (later.mat_time - earlier.mat_time)
+    == (reading - earlier.mat_time) * (later.true_time - earlier.true_time) * time.parts
+}
+
+pub fn MatClock.correct(self, reading: Reading) -> Instant {
+  claim every check in @checks {
+    if reading == check.mat_time { result.micros == check.true_time and result.part == 0 }
+  }
+
+  claim every i in 1..@checks.size {
+    if @checks[i - 1].mat_time <= reading < @checks[i].mat_time {
+      is_in_proportion(reading, result, @checks[i - 1], @checks[i])
+    }
+  }
+
+  @drift_after(@checks_until(reading)).correct(reading)
+}
+
+pub proof fn correction_keeps_order(clock: MatClock, earlier: Reading, later: Reading) {
+  require earlier < later
+  claim excess(clock.correct(earlier), clock.correct(later), 0) > 0
+
+  // Either both readings have the same drift, or a check lies between them and keeps them apart.
+  first = clock.checks_until(earlier)
+  second = clock.checks_until(later)
+  if first == second {
+    prove excess(
+      clock.drift_after(first).correct(earlier),
+      clock.drift_after(first).correct(later),
+      0,
+    ) > 0
+  } else {
+    prove first < second
+    prove clock.correct(earlier).micros < clock.checks[first].true_time
+    prove clock.checks[second - 1].true_time <= clock.correct(later).micros
+    prove clock.correct(earlier).micros < clock.correct(later).micros
+  }
+}
