@@ -53,3 +53,13 @@ pub fn seconds_between(from: Instant, to: Instant) -> Int {
   micros_rounded_up = -micros_between(to, from)
   micros_rounded_up.ceil_div(micros_per_second)
 }
+
+// Two legs that each take at least their own time take at least the sum.
+pub proof fn legs_add_up(a: Instant, b: Instant, c: Instant, first: Int, second: Int) {
+  claim if excess(a, b, first) >= 0 and excess(b, c, second) >= 0 {
+    excess(a, c, first + second) >= 0
+  }
+
+  prove excess(a, c, first + second) * b.parts
+    == excess(a, b, first) * c.parts + excess(b, c, second) * a.parts
+}
