@@ -1,0 +1,149 @@
+// Works out one runner's splits, and the reasons to review them, from their crossings.
+import ./instants { Instant, excess, seconds_between }
+import ./paces { Distance, Pace, Stretch }
+
+// One runner's crossings of each mat, in order of time. The first mat is the start.
+pub type Crossings = List<List<Instant>> where it.size > 0
+
+pub type Flag =
+  | too_fast(Stretch, seconds: Int)  // The seconds are 0 or less if the mats were out of order.
+  | no_start
+  | several_starts
+  | only_before_start(mat: Size)
+
+// `times` has the crossing that counts for each mat, and `splits` the seconds from the start to it.
+pub data Run { times: List<Instant?>, splits: List<Int?>, flags: List<Flag> }
+
+// The split at the last mat.
+pub fn Run.net_time(self) -> Int? { try @splits.last() }
+
+fn first_after(start: Instant, crossings: [Instant]) -> Instant? {
+  crossings.first_where(crossing => start.is_before(crossing))
+}
+
+fn count_mats_after(start: Instant, crossings: Crossings) -> Int {
+  crossings[1..].count(at_mat => at_mat.last() is some(last) and start.is_before(last))
+}
+
+// Runners cross the start as they warm up and again as they walk home. The crossing that counts is
+// the latest of those that are followed by the most mats.
+fn choose_start(crossings: Crossings) -> Instant? {
+  claim (result is none) == crossings[0].is_empty()
+  claim if result is some(start) { crossings[0].has(start) }
+
+  starts = crossings[0]
+  most_mats = count_mats_after(try starts.first(), crossings)
+  starts.last_where(start => count_mats_after(start, crossings) == most_mats)
+}
+
+// Whether the runner went from the start to another mat, came back, and did so again.
+fn has_several_starts(crossings: Crossings) -> Bool {
+  first_start = crossings[0].first() else return false
+  reached = crossings[1..].filter_map(at_mat => first_after(first_start, at_mat))
+  crossings[0].any(
+    start => reached.any(time => time.is_before(start)) and count_mats_after(start, crossings) > 0
+  )
+}
+
+// Without a start there are no splits, but the first crossings can still show an impossible pace.
+fn choose_times(crossings: Crossings) -> List<Instant?> {
+  claim result.size == crossings.size
+  claim every mat, time in result {
+    if time is some(crossing) { crossings[mat].has(crossing) }
+  }
+
+  claim (result[0] is none) == crossings[0].is_empty()
+  claim every mat in 1..result.size {
+    result[mat]
+      == if result[0] is some(start) {
+        first_after(start, crossings[mat])
+      } else {
+        crossings[mat].first()
+      }
+  }
+
+  start = choose_start(crossings) else return crossings.map(at_mat => at_mat.first())
+  List.filled_by(crossings.size, mat => if mat == 0 {
+    some(start)
+  } else {
+    first_after(start, crossings[mat])
+  })
+}
+
+fn seconds_for(times: [Instant?], from: Size, to: Size) -> Int? {
+  seconds_between(try times[from], try times[to])
+}
+
+fn start_flags(crossings: Crossings, times: [Instant?]) -> List<Flag> {
+  claim every flag in result { flag is not :too_fast(_, _) }
+
+  if times[0] is none {
+    return if times.any(time => time is not none) { [:no_start] } else { [] }
+  }
+
+  var flags = List<Flag>()
+  if has_several_starts(crossings) { flags.push(:several_starts) }
+  for mat, time in times {
+    if time is none and not crossings[mat].is_empty() { flags.push(:only_before_start(mat)) }
+  }
+
+  flags
+}
+
+fn pace_flag(times: [Instant?], stretch: Stretch) -> Flag {
+  :too_fast(
+    stretch,
+    seconds_for(times, stretch.from, stretch.to) else panic("both mats were crossed"),
+  )
+}
+
+pub fn time_run(crossings: Crossings, distances: [Distance], fastest: Pace) -> Run {
+  require distances.size == crossings.size
+  claim result.times.size == crossings.size and result.splits.size == crossings.size
+
+  // Each time is one of this runner's own crossings of that mat.
+  claim every mat, time in result.times {
+    if time is some(crossing) { crossings[mat].has(crossing) }
+  }
+
+  // A runner who crossed the start has a start, and a time at each mat that they crossed after it.
+  claim (result.times[0] is none) == crossings[0].is_empty()
+  claim if result.times[0] is some(start) {
+    every mat in 1..crossings.size {
+      (result.times[mat] is not none)
+        == crossings[mat].any(crossing => excess(start, crossing, 0) > 0)
+    }
+  }
+
+  // A split is the exact time from that start, rounded up, and there's none without both crossings.
+  claim every mat, split in result.splits {
+    if result.times[0] is some(start) and result.times[mat] is some(crossing) {
+      split is some(seconds)
+        and excess(start, crossing, seconds * 1_000_000) <= 0
+        and excess(start, crossing, (seconds - 1) * 1_000_000) > 0
+    } else {
+      split is none
+    }
+  }
+
+  // A runner is flagged as too fast if, and only if, they were too fast between two mats.
+  claim every from in 0..crossings.size, to in from + 1..crossings.size {
+    if paces.is_too_fast(distances, result.times, fastest, from, to) {
+      any flag in result.flags {
+        flag is :too_fast(stretch, _) and from <= stretch.from and stretch.to <= to
+      }
+    }
+  }
+
+  claim every flag in result.flags {
+    if flag is :too_fast(stretch, _) {
+      paces.is_too_fast(distances, result.times, fastest, stretch.from, stretch.to)
+    }
+  }
+
+  times = choose_times(crossings)
+  splits = List.filled_by(times.size, mat => seconds_for(times, 0, mat))
+  pace_flags =
+    paces.impossible_stretches(distances, times, fastest).map(stretch => pace_flag(times, stretch))
+  Run { times, splits, flags: start_flags(crossings, times) + pace_flags }
+}

@@ -1,0 +1,48 @@
+// Times a run from its crossings, in seconds, of mats at 0, 5 and 10 km. 3:00 a kilometer is
+// believable.
+fn run(start: List<Int>, middle: List<Int>, finish: List<Int>) -> (List<Int?>, List<Flag>) {
+  crossings =
+    [start, middle, finish].map(times => times.map(time => Instant { micros: time * 1_000_000 }))
+  timed = time_run(crossings, [0, 5, 10], 180)
+  (timed.splits, timed.flags)
+}
+
+test "times run from the runner's own start" {
+  expect run([100], [1300], [2600]) == ([0, 1200, 2500], [])
+}
+
+test "a missed mat has no split, and isn't flagged" {
+  expect run([100], [], [2600]) == ([0, none, 2500], [])
+  expect run([100], [1300], []) == ([0, 1200, none], [])
+  expect run([100], [], []) == ([0, none, none], [])
+  expect run([], [], []) == ([none, none, none], [])
+}
+
+test "crossings while warming up or walking home are ignored" {
+  expect run([0, 50, 100, 2700], [1300], [2600, 2650]) == ([0, 1200, 2500], [])
+  expect run([100], [20, 1300], [50, 2600]) == ([0, 1200, 2500], [])
+}
+
+test "a runner who set off twice is flagged" {
+  expect run([0, 100], [1300], [50, 2600]) == ([0, 1200, 2500], [:several_starts])
+  expect run([100, 2598], [1300], [2600]) == ([0, 1200, 2500], [:several_starts])
+  expect run([0, 3000], [1000], [5500]) == ([0, 1000, 5500], [:several_starts])
+}
+
+test "a warm-up doesn't hide a shortcut" {
+  expect run([0, 3000], [], [3600])
+    == ([0, none, 600], [:too_fast(Stretch { from: 0, to: 2 }, 600)])
+}
+
+test "without a start there are no times, but the pace is still checked" {
+  expect run([], [1300], [2600]) == ([none, none, none], [:no_start])
+  expect run([], [1300], [1400]).1 == [:no_start, :too_fast(Stretch { from: 1, to: 2 }, 100)]
+}
+
+test "mats that were crossed out of order are flagged" {
+  expect run([0], [3000], [2500])
+    == ([0, 3000, 2500], [:too_fast(Stretch { from: 1, to: 2 }, -500)])
+  expect run([2700], [1300], [2600])
+    == ([0, none, none], [:only_before_start(1), :only_before_start(2)])
+  expect run([100], [], [100]) == ([0, none, none], [:only_before_start(2)])
+}
