@@ -2,7 +2,7 @@
 // microseconds. The remainder is kept, because dropping it could move a result by a whole second.
 
 pub const micros_per_second = 1_000_000
-const max_reading = 3_652_425 * 86_400 * micros_per_second  // 10,000 years
+const max_reading = 3_652_425 * 86_400 * micros_per_second - 1  // The year 9999 ends here.
 
 // What a clock shows, in microseconds since the year 0 began.
 pub type Reading = Int where 0 <= it <= max_reading
