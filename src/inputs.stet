@@ -1,0 +1,108 @@
+// Reads the timer's files, and refuses what contradicts itself.
+import ./clocks { Check, MatClock }
+import ./instants { Reading }
+import ./notation { format_time }
+import ./paces { Distance, Km }
+import ./races { Mat, Runner }
+import ./sheets { BadInput, each_row }
+
+// A mat as the course file gives it, before its clock is known.
+pub data Marker { name: Text, distance: Distance }
+
+pub fn parse_entries(text: Str) -> List<Runner> {
+  var runners = List<Runner>(), bibs = Set<Text>(), chips = Set<Text>()
+  each_row(text, ["bib", "name", "chip"], cells => {
+    runner = Runner {
+      bib: required("bib", cells[0]),
+      name: cells[1],
+      chip: required("chip", cells[2]),
+    }
+
+    if not bibs.add(runner.bib) {
+      fail BadInput { message: "bib {runner.bib} is listed twice" }
+    }
+
+    if not chips.add(runner.chip) {
+      fail BadInput { message: "chip {runner.chip} is listed twice" }
+    }
+
+    runners.push(runner)
+  })
+
+  runners
+}
+
+// Returns the mats in order of distance.
+pub fn parse_course(text: Str) -> List<Marker> {
+  var markers = List<Marker>()
+  each_row(text, ["mat", "km"], cells => {
+    name = required("mat", cells[0])
+    distance = parse_distance(cells[1]) else fail BadInput {
+      message: "\"{cells[1]}\" isn't a distance such as 21.0975, with at most six places",
+    }
+
+    if markers.any(other => other.name == name) {
+      fail BadInput { message: "mat {name} is listed twice" }
+    }
+
+    if markers.first_where(other => other.distance == distance) is some(other) {
+      fail BadInput { message: "mats {other.name} and {name} are at the same distance" }
+    }
+
+    markers.push(Marker { name, distance })
+  })
+
+  markers.sort_by(marker => marker.distance)
+  if markers.size < 2 or markers[0].distance != 0 {
+    fail BadInput { message: "the course needs a start mat at 0 km, and a finish mat beyond it" }
+  }
+
+  markers
+}
+
+// Gives each mat its clock.
+pub fn parse_checks(text: Str, markers: [Marker]) -> List<Mat> {
+  var checks = List.filled(markers.size, List<Check>())
+  each_row(text, ["mat", "mat_time", "true_time"], cells => {
+    mat = markers.find_where(marker => marker.name == cells[0]) else fail unknown_mat(cells[0])
+    checks[mat].push(Check {
+      mat_time: required_time(cells[1]),
+      true_time: required_time(cells[2]),
+    })
+  })
+
+  List.filled_by(markers.size, at => {
+    marker = markers[at]
+    clock = MatClock(checks[at]) catch problem { fail bad_clock(marker.name, problem) }
+    Mat { name: marker.name, distance: marker.distance, clock }
+  })
+}
+
+fn bad_clock(mat: Str, problem: clocks.Problem) -> BadInput {
+  message = match problem {
+    :no_checks => "mat {mat} has no clock check"
+    :contradiction(a, b) =>
+      "mat {mat} has checks that no running clock could give: {describe(a)}, and {describe(b)}"
+  }
+
+  BadInput { message }
+}
+
+fn describe(check: Check) -> Text {
+  "it showed {format_time(check.mat_time)} at {format_time(check.true_time)}"
+}
+
+fn unknown_mat(name: Str) -> BadInput { BadInput { message: "mat \"{name}\" isn't on the course" } }
+
+fn parse_distance(cell: Str) -> Distance? { Distance.of(try Km.read(cell)) }
+
+fn required(column: Str, cell: Str) -> Text {
+  if cell.is_empty() { fail BadInput { message: "the {column} is missing" } }
+  cell
+}
+
+fn required_time(cell: Str) -> Reading {
+  notation.parse_time(cell) else fail BadInput {
+    message: "\"{cell}\" isn't a time such as 2027-01-06 09:00:01.25, with at most six places",
+  }
+}
