@@ -92,16 +92,18 @@ fn describe(check: Check) -> Text {
   "it showed {format_time(check.mat_time)} at {format_time(check.true_time)}"
 }
 
-fn unknown_mat(name: Str) -> BadInput { BadInput { message: "mat \"{name}\" isn't on the course" } }
+pub fn unknown_mat(name: Str) -> BadInput {
+  BadInput { message: "mat \"{name}\" isn't on the course" }
+}
 
 fn parse_distance(cell: Str) -> Distance? { Distance.of(try Km.read(cell)) }
 
-fn required(column: Str, cell: Str) -> Text {
+pub fn required(column: Str, cell: Str) -> Text {
   if cell.is_empty() { fail BadInput { message: "the {column} is missing" } }
   cell
 }
 
-fn required_time(cell: Str) -> Reading {
+pub fn required_time(cell: Str) -> Reading {
   notation.parse_time(cell) else fail BadInput {
     message: "\"{cell}\" isn't a time such as 2027-01-06 09:00:01.25, with at most six places",
   }

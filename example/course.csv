@@ -1,0 +1,5 @@
+mat,km
+start,0
+5k,5
+8k,8
+finish,10
