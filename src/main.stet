@@ -17,6 +17,7 @@ data Options {
   course: cli.File,    // the mats, with columns mat and km
   checks: cli.File,    // the clock checks, with columns mat, mat_time and true_time
   fastest_pace: Text,  // the fastest believable time for a kilometer, such as 2:30
+  csv: Bool,           // print CSV in place of a table
   logs: LogFiles,      // the reads, with columns mat, chip and time
 }
 
@@ -48,7 +49,8 @@ fn run(options: Options, fastest: Pace) {
   for file in options.logs { load(file, text => loaded.add(text)) }
 
   results = races.reconcile(race, loaded.reads)
-  io.with_stdout(add => add(report.as_table(race, results)))
+  output = if options.csv { report.as_csv(race, results) } else { report.as_table(race, results) }
+  io.with_stdout(add => add(output))
 }
 
 fn main() -> u8 {

@@ -35,6 +35,24 @@ test "the example race, with its logs in any order or repeated" with scenarios {
   })
 }
 
+test "--csv prints the same rows, and no name can be a formula" with scenarios {
+  expected = """
+    bib,name,5k,8k,net,status,review
+    103,Cy Marsh,0:29:43,,0:37:49,finished,"too fast: 5k to finish, 5 km in 0:08:07"
+    101,Ann Okafor,0:20:00,0:32:00,0:40:00,finished,
+    102,Bo Lindqvist,0:24:20,,0:48:51,finished,
+    104,Di Tanaka,0:32:36,,,no finish,
+    105,Ed Novak,,,,no start,not read at start
+    106,Flo Reyes,,,,not seen,
+
+    """
+  with_example(() => {
+    expect run_command("{options} --csv {all_logs}") == CommandResult { stdout: expected }
+    write_file("entries.csv", "bib,name,chip\n101,=1+1,A1\n")
+    expect run_command("{options} --csv {all_logs}").stdout.contains("'=1+1")
+  })
+}
+
 test "a bad log is named with its line, and there are no results" with scenarios {
   with_example(() => {
     expect run_command("{options} {all_logs} x") == refusal("x: no such file or folder")

@@ -1,4 +1,5 @@
 // Lays out the results for the timer.
+import csv
 import unicode
 import ./notation { format_seconds }
 import ./paces { Km }
@@ -9,6 +10,13 @@ pub fn as_table(race: Race, results: [Run]) -> Text {
   var alignments: List<unicode.Align> = [:right, :left]
   alignments.grow_by(race.mats.size - 1, :right)
   unicode.format_table(rows(race, results, missing: "-"), alignments)
+}
+
+// Names come from the runners, so this keeps a spreadsheet from running one as a formula.
+pub fn as_csv(race: Race, results: [Run]) -> Text {
+  var writer = csv.Writer.for_people(',', line_ending: :lf)
+  for cells in rows(race, results, missing: "") { writer.write_row(cells) }
+  writer.take_text()
 }
 
 // The headings, then the finishers from the fastest, and then everyone else. Ties stay in the order
