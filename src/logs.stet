@@ -7,6 +7,7 @@ pub type Logs {
   runner_by_chip: Map<Text, Size>,
   mat_by_name: Map<Text, Size>,
   pub readonly reads: List<Read> = [],
+  pub readonly unknown_chips: Set<Text> = Set(),
 }
 
 pub fn Logs.new(race: Race) -> Logs {
@@ -23,6 +24,10 @@ pub fn Logs.add(edit self, text: Str) {
     mat = @mat_by_name.get(cells[0]) else fail unknown_mat(cells[0])
     chip = required("chip", cells[1])
     time = required_time(cells[2])
-    if @runner_by_chip.get(chip) is some(runner) { @reads.push(Read { runner, mat, time }) }
+    if @runner_by_chip.get(chip) is some(runner) {
+      @reads.push(Read { runner, mat, time })
+    } else {
+      _ = @unknown_chips.add(chip)
+    }
   })
 }

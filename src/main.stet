@@ -9,6 +9,7 @@ import ./paces { Pace }
 import ./races { Race }
 import ./report
 import ./sheets { BadInput }
+import ./warnings
 
 // Turns the chip reads from a road race's timing mats into split and net times.
 // The files are CSV with headings, and a time looks like 2027-01-06 09:00:01.25.
@@ -51,6 +52,11 @@ fn run(options: Options, fastest: Pace) {
   results = races.reconcile(race, loaded.reads)
   output = if options.csv { report.as_csv(race, results) } else { report.as_table(race, results) }
   io.with_stdout(add => add(output))
+
+  // These come last, so that a long table doesn't scroll them off the screen.
+  for warning in warnings.collect(race, results, loaded.unknown_chips) {
+    Log.line("reconcile: warning: {system.unquoted_line(warning)}")
+  }
 }
 
 fn main() -> u8 {

@@ -53,6 +53,38 @@ test "--csv prints the same rows, and no name can be a formula" with scenarios {
   })
 }
 
+test "chips that aren't entered are ignored, with a warning" with scenarios {
+  with_example(() => {
+    write_file("x", "mat,chip,time\n5k,Z9,2027-01-03 09:20:00\n8k,Y8,2027-01-03 09:30:00\n")
+    stderr = "reconcile: warning: ignored 2 chips not on the entry list: Y8, Z9\n"
+    expect run_command("{options} x {all_logs} x") == CommandResult { stdout: results, stderr }
+  })
+}
+
+test "a forgotten log and doubtful clock checks get warnings" with scenarios {
+  checks = """
+    mat,mat_time,true_time
+    start,2027-01-03 08:30:00,2027-01-03 08:30:00
+    5k,2027-01-03 08:30:00,2027-01-03 08:30:00
+    5k,2027-01-03 09:30:00,2027-01-03 09:30:00
+    8k,2027-01-03 08:30:00,2027-01-03 08:30:00
+    8k,2027-01-03 09:30:03.6,2027-01-03 09:30:00
+    8k,2027-01-03 10:29:00,2027-01-03 10:30:00
+    finish,2027-01-03 08:30:00,2027-01-03 08:30:00
+    """
+  with_example(() => {
+    write_file("checks.csv", checks)
+    result = run_command("{options} start.csv road.csv")
+    expect result.exit_code == 0
+    expect result.stderr.replace("reconcile: warning: ", "").lines() == [
+      "mat start has only one clock check, so its drift is unknown",
+      "mat 5k has 2 crossings outside its clock checks, corrected at its average drift",
+      "mat 8k drifts over 0.1% from 2027-01-03 09:30:00 to 2027-01-03 10:30:00; is a check mistyped?",
+      "mat finish timed nobody; is its log missing?",
+    ]
+  })
+}
+
 test "a bad log is named with its line, and there are no results" with scenarios {
   with_example(() => {
     expect run_command("{options} {all_logs} x") == refusal("x: no such file or folder")

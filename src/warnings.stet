@@ -1,0 +1,62 @@
+// Faults in the timer's data that don't stop the results, but may make many of them wrong.
+import ./clocks { Check }
+import ./instants { Instant }
+import ./notation { format_time }
+import ./races { Mat, Race }
+import ./runs { Run }
+
+const max_chips_named = 10
+
+// A quartz clock drifts some twenty times less than this, so more suggests a mistyped check.
+const suspicious_drift_one_in = 1000
+
+pub fn collect(race: Race, results: [Run], unknown_chips: Set<Text>) -> List<Text> {
+  var found = List<Text>()
+  if not unknown_chips.is_empty() { found.push(about_unknown_chips(unknown_chips)) }
+  for at, mat in race.mats {
+    found += about_drift(mat)
+    if about_crossings(mat, results.filter_map(run => run.times[at])) is some(warning) {
+      found.push(warning)
+    }
+  }
+
+  found
+}
+
+fn about_unknown_chips(chips: Set<Text>) -> Text {
+  names = chips.keys().sorted().first_items(max_chips_named).join(", ")
+  more = if chips.size > max_chips_named { ", ..." } else { "" }
+  "ignored {chips.size.with_noun("chip", "chips")} not on the entry list: {names}{more}"
+}
+
+fn about_drift(mat: Mat) -> List<Text> {
+  checks = mat.clock.checks
+  var found = List<Text>()
+  for at in 1..checks.size {
+    if not is_suspicious(checks[at - 1], checks[at]) { continue }
+    period = "{format_time(checks[at - 1].true_time)} to {format_time(checks[at].true_time)}"
+    found.push("mat {mat.name} drifts over 0.1% from {period}; is a check mistyped?")
+  }
+
+  found
+}
+
+fn is_suspicious(earlier: Check, later: Check) -> Bool {
+  in_truth = later.true_time - earlier.true_time
+  gained = later.mat_time - earlier.mat_time - in_truth
+  gained.abs() > in_truth / suspicious_drift_one_in
+}
+
+fn about_crossings(mat: Mat, crossings: [Instant]) -> Text? {
+  if crossings.is_empty() { return "mat {mat.name} timed nobody; is its log missing?" }
+  checks = mat.clock.checks
+  if checks.size == 1 {
+    return "mat {mat.name} has only one clock check, so its drift is unknown"
+  }
+
+  first = Instant { micros: checks[0].true_time }
+  last = Instant { micros: checks[checks.size - 1].true_time }
+  outside = crossings.count(time => time.is_before(first) or last.is_before(time))
+  if outside == 0 { return none }
+  "mat {mat.name} has {outside.with_noun("crossing", "crossings")} outside its clock checks, corrected at its average drift"
+}
