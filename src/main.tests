@@ -117,3 +117,20 @@ test "a reader that goes away ends the tool with 141" with scenarios {
     expect process.wait_for_exit(1m) == 141
   })
 }
+
+// Changes one byte of one file, or cuts the file off there.
+test "a damaged file gives results or a refusal, and never a crash" (
+  file: u8,
+  position: u16,
+  new_byte: u8?,
+) with scenarios {
+  (name, contents) = example[Int(file) % example.size]
+  var damaged = copy contents
+  at = Int(position) % damaged.size
+  if new_byte is some(byte) { damaged[at] = byte } else { damaged.truncate(at) }
+  with_example(() => {
+    write_file(name, damaged)
+    result = run_command("{options} {all_logs}")
+    expect (result.exit_code, result.stdout.is_empty()) is (0, false) | (1, true)
+  })
+}
