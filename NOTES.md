@@ -16,3 +16,22 @@
 5. Nobody covers a stretch impossibly fast without being flagged, even across a missed mat. A
    stretch at the fastest believable pace, or slower, isn't called too fast.
 6. Loading a log twice, or the logs in another order, never changes a result.
+
+## Other rules
+- Finishers are listed by net time, flagged or not, and then everyone else. Ties keep the order of
+  the entry list. No places are given.
+- A missed mat between the start and the finish isn't flagged by itself.
+- The pace is judged on exact times. A flag shows the stretch's time rounded up, like any other.
+- A runner with no start read still has their pace checked, by their first crossing of each mat.
+- A crossing at the very instant of the runner's start counts as before it.
+- A malformed row, or a mat that isn't on the course, stops the run with its file and line.
+- Bibs, chips, mat names and distances must each be unique. Mats and chips match exactly, apart
+  from spaces around them. Headings may be in any case.
+- Extra columns, blank rows and repeated rows of headings are ignored, so logs can be joined.
+- Two checks of a mat are refused if, between them, its clock stopped, went backward, or ran at
+  under half or over double the true speed. A check that's listed twice counts once.
+- Reads of chips that aren't entered are ignored, with a warning that names the first ten.
+- There's a warning for a mat that timed nobody, has only one check, has crossings outside its
+  checks, or drifts over 0.1% between two checks.
+- Times have no zone, so keep to one clock if daylight saving begins or ends during the race.
+- In CSV output, a cell that a spreadsheet could run as a formula gets a ' in front.
