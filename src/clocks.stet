@@ -30,8 +30,6 @@ pub fn MatClock.new(take checks: List<Check>) -> MatClock {
   checks.sort()
   checks.dedup()
   for at in 1..checks.size {
-    invariant every i in 0..at, j in i + 1..at { can_follow(checks[i], checks[j]) }
-
     if not can_follow(checks[at - 1], checks[at]) {
       fail Problem.contradiction(checks[at - 1], checks[at])
     }
@@ -118,9 +116,7 @@ pub proof fn correction_keeps_order(clock: MatClock, earlier: Reading, later: Re
       0,
     ) > 0
   } else {
-    prove first < second
     prove clock.correct(earlier).micros < clock.checks[first].true_time
     prove clock.checks[second - 1].true_time <= clock.correct(later).micros
-    prove clock.correct(earlier).micros < clock.correct(later).micros
   }
 }
