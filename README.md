@@ -57,9 +57,10 @@ Proved, for every input:
   is flagged, however many mats were missed. No other stretch is called too fast.
 - Once the logs are parsed, the order and repeats of their reads change no time and no flag.
 
-Only tested: reading the files, matching reads to runners and mats, drift outside the checks, which
-end of a burst and which start count, the other flags, the warnings and the printed results. The
-built program is compared with a model in exact fractions on random races, and run on a marathon of
-60,000 runners and 2.4 million reads, which takes it under a second and about 160 MB.
+Only tested: reading the files, passing the right reads, clocks and distances to those steps, drift
+outside the checks, which end of a burst and which start count, the other flags, the warnings and
+the printed results. The built program is compared with a model in exact fractions on random races.
+It's also run on a marathon of 60,000 runners and 2.4 million reads, which takes it under a second
+and about 160 MB.
 
 Overflow and indexes are checked at run time wherever the compiler couldn't rule out a fault.

@@ -14,8 +14,12 @@ pub type Flag =
 // `times` has the crossing that counts for each mat, and `splits` the seconds from the start to it.
 pub data Run { times: List<Instant?>, splits: List<Int?>, flags: List<Flag> }
 
-// The split at the last mat.
-pub fn Run.net_time(self) -> Int? { try @splits.last() }
+pub fn Run.net_time(self) -> Int? {
+  // The net time is the split at the finish, which is the last mat.
+  claim if @splits.size > 0 { result == @splits[@splits.size - 1] }
+
+  try @splits.last()
+}
 
 fn first_after(start: Instant, crossings: [Instant]) -> Instant? {
   crossings.first_where(crossing => start.is_before(crossing))
