@@ -1,8 +1,8 @@
 #!/usr/bin/env python3
 """Compares the built program with a slow model of the rules, on random messy races.
 
-The model uses exact fractions. Times fall on a coarse grid, so that ties, exact seconds and paces
-right at the limit are common.
+The model uses exact fractions. There are two kinds of race, and in both of them ties, exact seconds
+and paces right at the limit are common.
 """
 import csv
 import math
@@ -10,9 +10,10 @@ import os
 import random
 import subprocess
 from datetime import datetime, timedelta
+from decimal import Decimal
 from fractions import Fraction
 
-PACE = 60  # seconds for each kilometer
+MILLIONTH = Fraction(1, 1_000_000)
 
 
 def correct(checks, reading):
@@ -37,11 +38,19 @@ def bursts(times):
 
 
 def elapsed(start, end):
-    return "" if start is None or end is None else str(timedelta(seconds=math.ceil(end - start)))
+    return None if start is None or end is None else math.ceil(end - start)
 
 
-def result(kms, true_reads):
-    """Returns one runner's cells after the bib and the name, given their reads at each mat."""
+def show_seconds(seconds):
+    return "" if seconds is None else f"{seconds // 3600}:{seconds // 60 % 60:02}:{seconds % 60:02}"
+
+
+def show_km(km):
+    return f"{Decimal(km.numerator) / km.denominator:f}"
+
+
+def result(kms, pace, true_reads):
+    """Returns one runner's net time and their cells after the name, given their reads at each mat."""
     starts = [burst[-1] for burst in bursts(true_reads[0])]
     others = [[burst[0] for burst in bursts(reads)] for reads in true_reads[1:]]
     start = max(starts, default=None, key=lambda s: (sum(any(t > s for t in m) for m in others), s))
@@ -61,18 +70,86 @@ def result(kms, true_reads):
         km = kms[b] - kms[a]
         if times[b] <= times[a]:
             flags.append(f"out of order: reached m{b} no later than m{a}")
-        elif times[b] - times[a] < km * PACE:
-            flags.append(f"too fast: m{a} to m{b}, {float(km):g} km in {elapsed(times[a], times[b])}")
+        elif times[b] - times[a] < km * pace:
+            took = show_seconds(elapsed(times[a], times[b]))
+            flags.append(f"too fast: m{a} to m{b}, {show_km(km)} km in {took}")
 
     if start is None:
         status = "no start" if seen else "not seen"
     else:
         status = "no finish" if times[-1] is None else "finished"
-    return [elapsed(start, time) for time in times[1:]] + [status, "; ".join(flags)]
+    splits = [elapsed(start, time) for time in times[1:]]
+    return splits[-1], [show_seconds(split) for split in splits] + [status, "; ".join(flags)]
+
+
+def crowded_race(rng):
+    """A few minutes of reads at random on a coarse grid, which come in every possible order."""
+    kms = [0] + sorted(Fraction(n, 4) for n in rng.sample(range(1, 12), rng.randint(1, 4)))
+    drift = rng.choice([0, 3])
+    checks = [
+        [(Fraction(t + rng.randint(-drift, drift)), Fraction(t))
+         for t in sorted(rng.sample(range(0, 400, 30), rng.randint(1, 4)))]
+        for _ in kms
+    ]
+
+    def reading():
+        return 5 * rng.randint(0, 80) + rng.choice([0, 0, 0, 1, 250_000]) * MILLIONTH
+
+    runners = [[[reading() for _ in range(rng.choice([0, 1, 1, 2, 6]))] for _ in kms] for _ in range(40)]
+    return kms, 60, checks, runners
+
+
+def road_race(rng):
+    """Runners who follow a course of up to 300 km, which takes from minutes to over a week."""
+    length = rng.choice([2, 10, 43, 100, 300])
+    step = rng.choice([1, Fraction(1, 10_000), MILLIONTH])
+    marks = range(1, int(length / step) + 1)
+    kms = [0] + sorted(n * step for n in rng.sample(marks, min(len(marks), rng.randint(1, 11))))
+    pace = rng.choice([59, 150, rng.randint(1, 900)])
+    duration = 3 * length * pace
+
+    def clock():
+        offset = rng.choice([0, rng.randint(-10**11, 10**11) * MILLIONTH])
+        most = rng.choice([0, 0, 100, 50_000])  # The most that it gains or loses, in millionths.
+        checks, true = [], Fraction(rng.randint(-3600, duration // 2))
+        for _ in range(rng.randint(1, 5)):
+            checks.append((true + offset, true))
+            gap = rng.randint(1, duration)
+            true += gap
+            offset += gap * rng.randint(-most, most) * MILLIONTH
+        return checks
+
+    checks = [clock() for _ in kms]
+
+    def shown(mat, true):
+        return round(correct([(b, a) for a, b in checks[mat]], true) / MILLIONTH) * MILLIONTH
+
+    def runner():
+        true = rng.randint(0, 600) + rng.choice([0, rng.randrange(1_000_000)]) * MILLIONTH
+        reads = []
+        for mat, km in enumerate(kms):
+            if mat > 0:
+                least = (km - kms[mat - 1]) * pace
+                slower = [math.ceil(least * rng.uniform(1, 4)) for _ in range(5)]
+                true += rng.choice(slower + [least, least - MILLIONTH, least + MILLIONTH, least / 2])
+            times = [true]
+            for _ in range(rng.choice([0, 0, 1, 3, 30])):
+                gap = rng.choice([MILLIONTH, 1, 4, 9, 10 - MILLIONTH, 10])
+                times.append(times[-1] + (gap if mat > 0 else -gap))
+            if rng.random() < 0.15:
+                times = []
+            if rng.random() < 0.1:
+                times.append(rng.randint(-1800, duration))
+            reads.append([shown(mat, time) for time in times])
+        return reads
+
+    runners = [runner() for _ in range(20)]
+    return kms, pace, checks, runners + runners[:2]  # The last two tie with the first two.
 
 
 def stamp(seconds):
-    return datetime(2026, 12, 31, 23, 58) + timedelta(microseconds=int(seconds * 1_000_000))
+    assert seconds % MILLIONTH == 0
+    return datetime(2026, 12, 31, 23, 58) + timedelta(microseconds=int(seconds / MILLIONTH))
 
 
 def write(name, heading, rows, rng):
@@ -80,44 +157,47 @@ def write(name, heading, rows, rng):
         csv.writer(file).writerows([heading.split()] + (rng.sample(rows, len(rows)) if rng else rows))
 
 
-def check_race(seed):
+def check_race(make_race, seed):
     rng = random.Random(seed)
-    kms = [0] + sorted(Fraction(n, 4) for n in rng.sample(range(1, 12), rng.randint(1, 4)))
+    kms, pace, checks, runners = make_race(rng)
     mats = range(len(kms))
-    drift = rng.choice([0, 3])
-    checks = [
-        [(Fraction(t + rng.randint(-drift, drift)), Fraction(t))
-         for t in sorted(rng.sample(range(0, 400, 30), rng.randint(1, 4)))]
-        for _ in mats
-    ]
 
-    def reading():
-        return 5 * rng.randint(0, 80) + Fraction(rng.choice([0, 0, 0, 1, 250_000]), 1_000_000)
-
-    runners = [[[reading() for _ in range(rng.choice([0, 1, 1, 2, 6]))] for _ in mats] for _ in range(40)]
-    reads = [[f"m{mat}", f"c{bib}", stamp(time)]
-             for bib, runner in enumerate(runners) for mat in mats for time in runner[mat]]
-    write("entries", "bib name chip", [[bib, "x", f"c{bib}"] for bib in range(len(runners))], None)
-    write("course", "mat km", [[f"m{mat}", float(kms[mat])] for mat in mats], rng)
+    # Neither bibs nor chips follow the order of the entry list, and a chip may be another's bib.
+    bibs, chips = (rng.sample(range(1, 120), len(runners)) for _ in range(2))
+    reads = [[f"m{mat}", chip, stamp(time)]
+             for chip, runner in zip(chips, runners) for mat in mats for time in runner[mat]]
+    write("entries", "bib name chip", [[bib, f"n{bib}", chip] for bib, chip in zip(bibs, chips)], None)
+    write("course", "mat km", [[f"m{mat}", show_km(kms[mat])] for mat in mats], rng)
     write("checks", "mat mat_time true_time",
           [[f"m{mat}", stamp(a), stamp(b)] for mat in mats for a, b in checks[mat]], rng)
     write("a", "mat chip time", reads[::2], rng)
     write("b", "mat chip time", reads[1::2] + reads[::5], rng)
 
-    expected = [
-        [str(bib), "x"] + result(kms, [[correct(checks[mat], t) for t in runner[mat]] for mat in mats])
-        for bib, runner in enumerate(runners)
-    ]
-    expected.sort(key=lambda row: (row[-3] == "", row[-3]))
+    results = []
+    for bib, runner in zip(bibs, runners):
+        net, cells = result(kms, pace, [[correct(checks[mat], t) for t in runner[mat]] for mat in mats])
+        results.append((math.inf if net is None else net, [str(bib), f"n{bib}"] + cells))
+    results.sort(key=lambda pair: pair[0])
+    headings = ["bib", "name"] + [f"m{mat}" for mat in mats[1:-1]] + ["net", "status", "review"]
+    expected = [headings] + [row for _, row in results]
 
-    command = [os.environ["PROGRAM"], "--csv", "--fastest-pace", "1:00"]
-    command += "--entries entries --course course --checks checks".split()
-    once, again = (subprocess.run(command + logs, capture_output=True, text=True, check=True)
-                   for logs in (["a", "b"], ["b", "a", "b"]))
-    assert (once.stdout, once.stderr) == (again.stdout, again.stderr), f"seed {seed}"
-    for got, wanted in zip(list(csv.reader(once.stdout.splitlines()))[1:], expected, strict=True):
-        assert got == wanted, f"seed {seed}: {got} should be {wanted}"
+    def run(*arguments):
+        command = [os.environ["PROGRAM"], "--fastest-pace", f"{pace // 60}:{pace % 60:02}"]
+        command += "--entries entries --course course --checks checks".split()
+        done = subprocess.run(command + list(arguments), capture_output=True, text=True, check=True)
+        return done.stdout, done.stderr
+
+    race = f"{make_race.__name__}, seed {seed}"
+    as_csv, warnings = run("--csv", "a", "b")
+    assert run("--csv", "b", "a", "b") == (as_csv, warnings), race
+    for got, wanted in zip(csv.reader(as_csv.splitlines()), expected, strict=True):
+        assert got == wanted, f"{race}: {got} should be {wanted}"
+
+    for line, row in zip(run("a", "b")[0].splitlines(), expected, strict=True):
+        wanted = " ".join([cell or "-" for cell in row[:-1]] + row[-1:])
+        assert line.split() == wanted.split(), f"{race}: {line} should be {wanted}"
 
 
 for seed in range(200):
-    check_race(seed)
+    check_race(crowded_race, seed)
+    check_race(road_race, seed)
