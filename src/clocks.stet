@@ -14,6 +14,15 @@ fn can_follow(earlier: Check, later: Check) -> Bool {
   on_mat > 0 and on_mat <= 2 * in_truth and in_truth <= 2 * on_mat
 }
 
+// Either they're the same check, or the clock ran forward at from half to double the true speed.
+spec fn are_consistent(a: Check, b: Check) -> Bool {
+  on_mat = (b.mat_time - a.mat_time).abs()
+  in_truth = (b.true_time - a.true_time).abs()
+  (a.mat_time < b.mat_time) == (a.true_time < b.true_time)
+    and on_mat <= 2 * in_truth
+    and in_truth <= 2 * on_mat
+}
+
 pub type MatClock { pub readonly checks: List<Check> }
   claim @checks.size > 0
   claim every i in 0..@checks.size, j in i + 1..@checks.size { can_follow(@checks[i], @checks[j]) }
@@ -22,9 +31,19 @@ pub type Problem = no_checks | contradiction(Check, Check)
 
 // The checks may come in any order, and may repeat.
 pub fn MatClock.new(take checks: List<Check>) -> MatClock {
+  // No check is lost, and none is made up.
   claim if succeeds {
     every check in old checks { result.checks.has(check) }
   }
+
+  claim if succeeds {
+    every check in result.checks { (old checks).has(check) }
+  }
+
+  // Checks are refused just if there are none, or a running clock couldn't give some two of them.
+  claim succeeds
+    == (not (old checks).is_empty()
+      and every a in old checks, b in old checks { are_consistent(a, b) })
 
   if checks.is_empty() { fail Problem.no_checks }
   checks.sort()
@@ -35,6 +54,8 @@ pub fn MatClock.new(take checks: List<Check>) -> MatClock {
     }
   }
 
+  prove every i in 0..checks.size, j in i + 1..checks.size { can_follow(checks[i], checks[j]) }
+  prove every a in checks, b in checks { are_consistent(a, b) }
   MatClock { checks }
 }
 
@@ -82,7 +103,7 @@ fn MatClock.drift_after(self, check_count: Int) -> Drift {
   Drift(@checks[check_count - 1], @checks[check_count - 1], @checks[check_count])
 }
 
-// Whether `time` is exactly as far from one check to the next as `reading` is.
+// Whether `time` is exactly as far along the line through two checks as `reading` is.
 spec fn is_in_proportion(reading: Int, time: Instant, earlier: Check, later: Check) -> Bool {
   (time.numerator() - earlier.true_time * time.parts) * (later.mat_time - earlier.mat_time)
     == (reading - earlier.mat_time) * (later.true_time - earlier.true_time) * time.parts
@@ -99,7 +120,71 @@ pub fn MatClock.correct(self, reading: Reading) -> Instant {
     }
   }
 
+  // Outside the checks, the clock keeps to the line through the first and the last of them.
+  spec first = @checks[0]
+  spec last = @checks[@checks.size - 1]
+  claim if @checks.size > 1 and not (first.mat_time <= reading < last.mat_time) {
+    is_in_proportion(reading, result, first, last)
+  }
+
+  // One check only shows how far the clock is ahead or behind.
+  claim if @checks.size == 1 {
+    result.micros - first.true_time == reading - first.mat_time and result.part == 0
+  }
+
   @drift_after(@checks_until(reading)).correct(reading)
+}
+
+// A clock that runs steadily, so that it shows `reading` at the true time
+// `(offset + reading * in_truth) / on_mat`.
+pub spec data SteadyClock { offset: Int, on_mat: Int, in_truth: Int }
+
+pub spec fn SteadyClock.shows(self, reading: Int, time: Instant) -> Bool {
+  time.numerator() * @on_mat == (@offset + reading * @in_truth) * time.parts
+}
+
+// However fast or slow a steady clock is, and however far off, two checks of it give back the exact
+// true time of every read, even one from long before or after them.
+pub proof fn steady_drift_is_undone(clock: MatClock, real: SteadyClock, reading: Reading) {
+  require clock.checks.size > 1
+  require every check in clock.checks {
+    real.shows(check.mat_time, Instant { micros: check.true_time })
+  }
+
+  claim real.shows(reading, clock.correct(reading))
+
+  count = clock.checks_until(reading)
+  size = clock.checks.size
+  (from, to) = if 0 < count < size { (count - 1, count) } else { (0, size - 1) }
+  two_checks_fix_the_line(
+    real,
+    clock.checks[from],
+    clock.checks[to],
+    reading,
+    clock.correct(reading),
+  )
+}
+
+proof fn two_checks_fix_the_line(
+  real: SteadyClock,
+  a: Check,
+  b: Check,
+  reading: Int,
+  time: Instant,
+) {
+  require a.mat_time < b.mat_time, is_in_proportion(reading, time, a, b)
+  require real.shows(a.mat_time, Instant { micros: a.true_time })
+  require real.shows(b.mat_time, Instant { micros: b.true_time })
+  claim real.shows(reading, time)
+
+  on_mat = b.mat_time - a.mat_time
+  in_truth = b.true_time - a.true_time
+  elapsed = time.numerator() - a.true_time * time.parts
+  prove in_truth * real.on_mat == on_mat * real.in_truth
+  prove elapsed * on_mat * real.on_mat
+    == (reading - a.mat_time) * time.parts * (in_truth * real.on_mat)
+  prove (elapsed * real.on_mat - (reading - a.mat_time) * time.parts * real.in_truth) * on_mat == 0
+  prove elapsed * real.on_mat == (reading - a.mat_time) * time.parts * real.in_truth
 }
 
 pub proof fn correction_keeps_order(clock: MatClock, earlier: Reading, later: Reading) {
