@@ -21,6 +21,11 @@ pub spec fn excess(from: Instant, to: Instant, micros: Int) -> Int {
   to.numerator() * from.parts - from.numerator() * to.parts - micros * from.parts * to.parts
 }
 
+// Whether each time is later than all those before it.
+pub spec fn is_in_order(times: [Instant]) -> Bool {
+  every i in 0..times.size, j in i + 1..times.size { excess(times[i], times[j], 0) > 0 }
+}
+
 // Returns `to - from`, rounded down to a whole microsecond.
 fn micros_between(from: Instant, to: Instant) -> Int {
   claim excess(from, to, result) >= 0 and excess(from, to, result + 1) < 0

@@ -41,6 +41,8 @@ fn without_order_or_repeats(take reads: List<Read>) -> List<Read> {
 }
 
 fn time_runners(race: Race, sorted_reads: [Read]) -> List<Run> {
+  proved require sorted_reads.strictly_sorted((x, y) => x < y)
+
   distances = race.mats.map(mat => mat.distance)
   List.filled_by(race.runners.size, runner => {
     crossings = List.filled_by(race.mats.size, mat => crossings_at(race, sorted_reads, runner, mat))
@@ -50,8 +52,20 @@ fn time_runners(race: Race, sorted_reads: [Read]) -> List<Run> {
 
 // A runner's time begins as they leave the start mat, and stops as they reach any other.
 fn crossings_at(race: Race, sorted_reads: [Read], runner: Size, mat: Size) -> List<Instant> {
+  proved require sorted_reads.strictly_sorted((x, y) => x < y)
+  claim instants.is_in_order(result)
+
   from = sorted_reads.partition_point(item => (item.runner, item.mat) < (runner, mat))
   to = sorted_reads.partition_point(item => (item.runner, item.mat) <= (runner, mat))
-  corrected = sorted_reads[from..to].map(item => race.mats[mat].clock.correct(item.time))
+  own = sorted_reads[from..to]
+  clock = race.mats[mat].clock
+  corrected = own.map(item => clock.correct(item.time))
+  prove every item in own { item.runner == runner and item.mat == mat }
+  prove every i in 0..own.size, j in i + 1..own.size {
+    instants.excess(corrected[i], corrected[j], 0) > 0
+  } by {
+    clocks.correction_keeps_order(clock, own[i].time, own[j].time)
+  }
+
   bursts.crossings(corrected, if mat == 0 { :departure } else { :arrival })
 }
