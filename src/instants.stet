@@ -59,6 +59,16 @@ pub fn seconds_between(from: Instant, to: Instant) -> Int {
   micros_rounded_up.ceil_div(micros_per_second)
 }
 
+// Exact times are ordered as numbers are.
+pub proof fn order_is_transitive(a: Instant, b: Instant, c: Instant) {
+  about excess(a, b, 0), excess(b, c, 0)
+  claim if excess(a, b, 0) >= 0 and excess(b, c, 0) >= 0 {
+    excess(a, c, 0) >= 0 and (excess(a, c, 0) > 0 or excess(a, b, 0) == 0 == excess(b, c, 0))
+  }
+
+  prove excess(a, c, 0) * b.parts == excess(a, b, 0) * c.parts + excess(b, c, 0) * a.parts
+}
+
 // Two legs that each take at least their own time take at least the sum.
 pub proof fn legs_add_up(a: Instant, b: Instant, c: Instant, first: Int, second: Int) {
   claim if excess(a, b, first) >= 0 and excess(b, c, second) >= 0 {

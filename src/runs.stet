@@ -1,6 +1,7 @@
 // Works out one runner's splits, and the reasons to review them, from their crossings.
 import ./instants { Instant, excess, seconds_between }
 import ./paces { Distance, Pace, Stretch }
+import ./rules { are_in_order, is_right_start, mats_after }
 
 // One runner's crossings of each mat, in order of time. The first mat is the start.
 pub type Crossings = List<List<Instant>> where it.size > 0
@@ -26,15 +27,19 @@ fn first_after(start: Instant, crossings: [Instant]) -> Instant? {
 }
 
 fn count_mats_after(start: Instant, crossings: Crossings) -> Int {
+  proved require are_in_order(crossings)
+  claim result == mats_after(start, crossings)
+
   crossings[1..].count(at_mat => at_mat.last() is some(last) and start.is_before(last))
 }
 
 // Runners cross the start as they warm up and again as they walk home. The crossing that counts is
 // the latest of those that are followed by the most mats.
 fn choose_start(crossings: Crossings) -> Instant? {
-  claim (result is none) == crossings[0].is_empty()
-  claim if result is some(start) { crossings[0].has(start) }
+  proved require are_in_order(crossings)
+  claim is_right_start(result, crossings)
 
+  proof rules.first_start_has_most_mats(crossings)
   starts = crossings[0]
   most_mats = count_mats_after(try starts.first(), crossings)
   starts.last_where(start => count_mats_after(start, crossings) == most_mats)
@@ -42,6 +47,8 @@ fn choose_start(crossings: Crossings) -> Instant? {
 
 // Whether the runner went from the start to another mat, came back, and did so again.
 fn has_several_starts(crossings: Crossings) -> Bool {
+  proved require are_in_order(crossings)
+
   first_start = crossings[0].first() else return false
   reached = crossings[1..].filter_map(at_mat => first_after(first_start, at_mat))
   crossings[0].any(
@@ -51,6 +58,8 @@ fn has_several_starts(crossings: Crossings) -> Bool {
 
 // Without a start there are no splits, but the first crossings can still show an impossible pace.
 fn choose_times(crossings: Crossings) -> List<Instant?> {
+  proved require are_in_order(crossings)
+  claim rules.has_right_times(result, crossings)
   claim result.size == crossings.size
   claim every mat, time in result {
     if time is some(crossing) { crossings[mat].has(crossing) }
@@ -79,6 +88,7 @@ fn seconds_for(times: [Instant?], from: Size, to: Size) -> Int? {
 }
 
 fn start_flags(crossings: Crossings, times: [Instant?]) -> List<Flag> {
+  proved require are_in_order(crossings)
   claim every flag in result { flag is not :too_fast(_, _) }
 
   if times[0] is none {
@@ -103,6 +113,8 @@ fn pace_flag(times: [Instant?], stretch: Stretch) -> Flag {
 
 pub fn time_run(crossings: Crossings, distances: [Distance], fastest: Pace) -> Run {
   require distances.size == crossings.size
+  proved require are_in_order(crossings)
+  claim rules.has_right_times(result.times, crossings)
   claim result.times.size == crossings.size and result.splits.size == crossings.size
 
   // Each time is one of this runner's own crossings of that mat.
