@@ -1,7 +1,8 @@
 // Says what one runner's result has to be, given their crossings. Only claims use this module, and
 // it calls none of the code that it judges.
 import ./instants { Instant, excess, is_in_order }
-import ./runs { Crossings }
+import ./paces { Distance, Pace, is_too_fast }
+import ./runs { Crossings, Flag, Run }
 
 pub spec fn are_in_order(crossings: Crossings) -> Bool {
   every at_mat in crossings { is_in_order(at_mat) }
@@ -41,6 +42,67 @@ pub spec fn has_right_times(times: [Instant?], crossings: Crossings) -> Bool {
   times.size == crossings.size
     and is_right_start(times[0], crossings)
     and every mat in 1..times.size { is_right_time(times[mat], times[0], crossings[mat]) }
+}
+
+// Whether `seconds` is the exact time from one crossing to the other, rounded up. There's no time
+// without both crossings.
+pub spec fn is_time_between(seconds: Int?, from: Instant?, to: Instant?) -> Bool {
+  (some(left), some(arrived)) = (from, to) else return seconds is none
+  seconds is some(whole)
+    and excess(left, arrived, whole * 1_000_000) <= 0
+    and excess(left, arrived, (whole - 1) * 1_000_000) > 0
+}
+
+pub spec fn has_right_splits(run: Run) -> Bool {
+  run.splits.size == run.times.size
+    and every mat, split in run.splits { is_time_between(split, run.times[0], run.times[mat]) }
+}
+
+// Whether some part of the course from one mat to the other is flagged as too fast.
+pub spec fn is_flagged_within(run: Run, from: Int, to: Int) -> Bool {
+  any flag in run.flags {
+    flag is :too_fast(stretch, _) and from <= stretch.from and stretch.to <= to
+  }
+}
+
+// A runner is flagged as too fast if, and only if, they were too fast between two mats. The flag
+// has the time that they took.
+pub spec fn has_right_pace_flags(run: Run, distances: [Distance], fastest: Pace) -> Bool {
+  misses_none = every from in 0..run.times.size, to in from + 1..run.times.size {
+    if is_too_fast(distances, run.times, fastest, from, to) { is_flagged_within(run, from, to) }
+  }
+
+  misses_none and every flag in run.flags {
+    if flag is :too_fast(stretch, seconds) {
+      is_too_fast(distances, run.times, fastest, stretch.from, stretch.to)
+        and is_time_between(seconds, run.times[stretch.from], run.times[stretch.to])
+    }
+  }
+}
+
+// Whether the runner crossed another mat after `left` and before `back`.
+pub spec fn was_away_between(left: Instant, back: Instant, crossings: Crossings) -> Bool {
+  any mat in 1..crossings.size, crossing in crossings[mat] {
+    excess(left, crossing, 0) > 0 and excess(crossing, back, 0) > 0
+  }
+}
+
+pub spec fn set_off_twice(crossings: Crossings) -> Bool {
+  any left in crossings[0], back in crossings[0] {
+    was_away_between(left, back, crossings) and mats_after(back, crossings) > 0
+  }
+}
+
+// Each of the other flags is given just when its reason holds.
+pub spec fn has_right_start_flags(flags: [Flag], times: [Instant?], crossings: Crossings) -> Bool {
+  flags.has(:no_start) == (crossings[0].is_empty() and any at_mat in crossings { at_mat.size > 0 })
+    and flags.has(:several_starts) == set_off_twice(crossings)
+    and every mat: Size {
+      flags.has(:only_before_start(mat))
+        == (mat < min(times.size, crossings.size)
+          and times[mat] is none
+          and crossings[mat].size > 0)
+    }
 }
 
 // Walking back over the start loses a runner no time: a mat that they crossed after any crossing of

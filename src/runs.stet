@@ -1,5 +1,5 @@
 // Works out one runner's splits, and the reasons to review them, from their crossings.
-import ./instants { Instant, excess, seconds_between }
+import ./instants { Instant, seconds_between }
 import ./paces { Distance, Pace, Stretch }
 import ./rules { are_in_order, is_right_start, mats_after }
 
@@ -48,6 +48,7 @@ fn choose_start(crossings: Crossings) -> Instant? {
 // Whether the runner went from the start to another mat, came back, and did so again.
 fn has_several_starts(crossings: Crossings) -> Bool {
   proved require are_in_order(crossings)
+  claim result == rules.set_off_twice(crossings)
 
   first_start = crossings[0].first() else return false
   reached = crossings[1..].filter_map(at_mat => first_after(first_start, at_mat))
@@ -60,20 +61,6 @@ fn has_several_starts(crossings: Crossings) -> Bool {
 fn choose_times(crossings: Crossings) -> List<Instant?> {
   proved require are_in_order(crossings)
   claim rules.has_right_times(result, crossings)
-  claim result.size == crossings.size
-  claim every mat, time in result {
-    if time is some(crossing) { crossings[mat].has(crossing) }
-  }
-
-  claim (result[0] is none) == crossings[0].is_empty()
-  claim every mat in 1..result.size {
-    result[mat]
-      == if result[0] is some(start) {
-        first_after(start, crossings[mat])
-      } else {
-        crossings[mat].first()
-      }
-  }
 
   start = choose_start(crossings) else return crossings.map(at_mat => at_mat.first())
   List.filled_by(crossings.size, mat => if mat == 0 {
@@ -88,7 +75,8 @@ fn seconds_for(times: [Instant?], from: Size, to: Size) -> Int? {
 }
 
 fn start_flags(crossings: Crossings, times: [Instant?]) -> List<Flag> {
-  proved require are_in_order(crossings)
+  proved require are_in_order(crossings), rules.has_right_times(times, crossings)
+  claim rules.has_right_start_flags(result, times, crossings)
   claim every flag in result { flag is not :too_fast(_, _) }
 
   if times[0] is none {
@@ -115,47 +103,9 @@ pub fn time_run(crossings: Crossings, distances: [Distance], fastest: Pace) -> R
   require distances.size == crossings.size
   proved require are_in_order(crossings)
   claim rules.has_right_times(result.times, crossings)
-  claim result.times.size == crossings.size and result.splits.size == crossings.size
-
-  // Each time is one of this runner's own crossings of that mat.
-  claim every mat, time in result.times {
-    if time is some(crossing) { crossings[mat].has(crossing) }
-  }
-
-  // A runner who crossed the start has a start, and a time at each mat that they crossed after it.
-  claim (result.times[0] is none) == crossings[0].is_empty()
-  claim if result.times[0] is some(start) {
-    every mat in 1..crossings.size {
-      (result.times[mat] is not none)
-        == crossings[mat].any(crossing => excess(start, crossing, 0) > 0)
-    }
-  }
-
-  // A split is the exact time from that start, rounded up, and there's none without both crossings.
-  claim every mat, split in result.splits {
-    if result.times[0] is some(start) and result.times[mat] is some(crossing) {
-      split is some(seconds)
-        and excess(start, crossing, seconds * 1_000_000) <= 0
-        and excess(start, crossing, (seconds - 1) * 1_000_000) > 0
-    } else {
-      split is none
-    }
-  }
-
-  // A runner is flagged as too fast if, and only if, they were too fast between two mats.
-  claim every from in 0..crossings.size, to in from + 1..crossings.size {
-    if paces.is_too_fast(distances, result.times, fastest, from, to) {
-      any flag in result.flags {
-        flag is :too_fast(stretch, _) and from <= stretch.from and stretch.to <= to
-      }
-    }
-  }
-
-  claim every flag in result.flags {
-    if flag is :too_fast(stretch, _) {
-      paces.is_too_fast(distances, result.times, fastest, stretch.from, stretch.to)
-    }
-  }
+  claim rules.has_right_splits(result)
+  claim rules.has_right_pace_flags(result, distances, fastest)
+  claim rules.has_right_start_flags(result.flags, result.times, crossings)
 
   times = choose_times(crossings)
   splits = List.filled_by(times.size, mat => seconds_for(times, 0, mat))
