@@ -110,6 +110,7 @@ spec fn is_in_proportion(reading: Int, time: Instant, earlier: Check, later: Che
 }
 
 pub fn MatClock.correct(self, reading: Reading) -> Instant {
+  claim never panics
   claim every check in @checks {
     if reading == check.mat_time { result.micros == check.true_time and result.part == 0 }
   }

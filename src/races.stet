@@ -3,7 +3,8 @@ import ./bursts
 import ./clocks { MatClock }
 import ./instants { Instant, Reading }
 import ./paces { Distance, Pace }
-import ./runs { Run }
+import ./rules
+import ./runs { Crossings, Run }
 
 pub data Runner { bib: Text, name: Text, chip: Text }
 pub data Mat { name: Text, distance: Distance, clock: MatClock }
@@ -16,9 +17,59 @@ pub data Read { runner: Size, mat: Size, time: Reading }
 
 Read is Ordered
 
+// Whether this mat read this runner's chip at `time`, once this mat's clock is corrected.
+pub spec fn was_read(race: Race, reads: [Read], runner: Int, mat: Int, time: Instant) -> Bool {
+  0 <= mat < race.mats.size and any item in reads {
+    item.runner == runner and item.mat == mat and race.mats[mat].clock.correct(item.time) == time
+  }
+}
+
+// A crossing is the last read of a burst at the start, and the first at any other mat.
+pub spec fn is_crossing(race: Race, reads: [Read], runner: Int, mat: Int, time: Instant) -> Bool {
+  edge: bursts.Edge = if mat == 0 { :departure } else { :arrival }
+  was_read(race, reads, runner, mat, time) and every other: Instant {
+    if was_read(race, reads, runner, mat, other) { not bursts.hides(other, time, edge) }
+  }
+}
+
+// Whether `crossings` has all of this runner's crossings of each mat, in order, and nothing else.
+pub spec fn are_crossings(race: Race, reads: [Read], runner: Int, crossings: Crossings) -> Bool {
+  crossings.size == race.mats.size
+    and rules.are_in_order(crossings)
+    and every mat in 0..crossings.size, time: Instant {
+      crossings[mat].has(time) == is_crossing(race, reads, runner, mat, time)
+    }
+}
+
+// Whether `run` is what the rules give for this runner's reads, on this course and at this pace.
+pub spec fn is_right_run(race: Race, reads: [Read], runner: Int, run: Run) -> Bool {
+  rules.has_right_splits(run)
+    and rules.has_right_pace_flags(run, race.mats.map(mat => mat.distance), race.fastest)
+    and any crossings: Crossings {
+      are_crossings(race, reads, runner, crossings)
+        and rules.has_right_times(run.times, crossings)
+        and rules.has_right_start_flags(run.flags, run.times, crossings)
+    }
+}
+
 // Returns a Run for each runner, in the order of the entry list.
 pub fn reconcile(race: Race, take reads: List<Read>) -> List<Run> {
-  time_runners(race, without_order_or_repeats(reads))
+  claim result.size == race.runners.size
+  claim every runner, run in result { is_right_run(race, old reads, runner, run) }
+
+  spec given = reads
+  sorted_reads = without_order_or_repeats(reads)
+  prove every runner in 0..race.runners.size, crossings: Crossings {
+    if are_crossings(race, sorted_reads, runner, crossings) {
+      are_crossings(race, given, runner, crossings)
+    }
+  } by {
+    prove every mat in 0..race.mats.size, time: Instant {
+      was_read(race, sorted_reads, runner, mat, time) == was_read(race, given, runner, mat, time)
+    }
+  }
+
+  time_runners(race, sorted_reads)
 }
 
 // Results depend only on which reads there are, and not on their order or how often each occurs.
@@ -42,18 +93,32 @@ fn without_order_or_repeats(take reads: List<Read>) -> List<Read> {
 
 fn time_runners(race: Race, sorted_reads: [Read]) -> List<Run> {
   proved require sorted_reads.strictly_sorted((x, y) => x < y)
+  claim result.size == race.runners.size
+  claim every runner, run in result { is_right_run(race, sorted_reads, runner, run) }
 
   distances = race.mats.map(mat => mat.distance)
-  List.filled_by(race.runners.size, runner => {
-    crossings = List.filled_by(race.mats.size, mat => crossings_at(race, sorted_reads, runner, mat))
-    runs.time_run(crossings, distances, race.fastest)
-  })
+  List.filled_by(race.runners.size, runner => time_runner(race, sorted_reads, runner, distances))
+}
+
+fn time_runner(race: Race, sorted_reads: [Read], runner: Size, distances: [Distance]) -> Run {
+  proved require sorted_reads.strictly_sorted((x, y) => x < y)
+  proved require distances == race.mats.map(mat => mat.distance)
+  claim is_right_run(race, sorted_reads, runner, result)
+
+  crossings: Crossings =
+    List.filled_by(race.mats.size, mat => crossings_at(race, sorted_reads, runner, mat))
+  prove are_crossings(race, sorted_reads, runner, crossings)
+  runs.time_run(crossings, distances, race.fastest)
 }
 
 // A runner's time begins as they leave the start mat, and stops as they reach any other.
 fn crossings_at(race: Race, sorted_reads: [Read], runner: Size, mat: Size) -> List<Instant> {
   proved require sorted_reads.strictly_sorted((x, y) => x < y)
+  proved require mat < race.mats.size
   claim instants.is_in_order(result)
+  claim every time: Instant {
+    result.has(time) == is_crossing(race, sorted_reads, runner, mat, time)
+  }
 
   from = sorted_reads.partition_point(item => (item.runner, item.mat) < (runner, mat))
   to = sorted_reads.partition_point(item => (item.runner, item.mat) <= (runner, mat))
@@ -65,6 +130,14 @@ fn crossings_at(race: Race, sorted_reads: [Read], runner: Size, mat: Size) -> Li
     instants.excess(corrected[i], corrected[j], 0) > 0
   } by {
     clocks.correction_keeps_order(clock, own[i].time, own[j].time)
+  }
+
+  prove every item in sorted_reads {
+    if item.runner == runner and item.mat == mat { own.has(item) }
+  }
+
+  prove every time: Instant {
+    corrected.has(time) == was_read(race, sorted_reads, runner, mat, time)
   }
 
   bursts.crossings(corrected, if mat == 0 { :departure } else { :arrival })
