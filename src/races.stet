@@ -33,11 +33,13 @@ pub spec fn is_crossing(race: Race, reads: [Read], runner: Int, mat: Int, time: 
 }
 
 // Whether `crossings` has all of this runner's crossings of each mat, in order, and nothing else.
+// A mat that read the runner has at least one.
 pub spec fn are_crossings(race: Race, reads: [Read], runner: Int, crossings: Crossings) -> Bool {
   crossings.size == race.mats.size
     and rules.are_in_order(crossings)
     and every mat in 0..crossings.size, time: Instant {
       crossings[mat].has(time) == is_crossing(race, reads, runner, mat, time)
+        and if was_read(race, reads, runner, mat, time) { crossings[mat].size > 0 }
     }
 }
 
@@ -118,6 +120,7 @@ fn crossings_at(race: Race, sorted_reads: [Read], runner: Size, mat: Size) -> Li
   claim instants.is_in_order(result)
   claim every time: Instant {
     result.has(time) == is_crossing(race, sorted_reads, runner, mat, time)
+      and if was_read(race, sorted_reads, runner, mat, time) { result.size > 0 }
   }
 
   from = sorted_reads.partition_point(item => (item.runner, item.mat) < (runner, mat))

@@ -1,0 +1,123 @@
+// What a runner can count on, in terms of their own reads. These say nothing of bursts or of which
+// crossing counts, so they'd catch a mistake in those rules. `reconcile` claims `is_right_run` of
+// every runner.
+import ./instants { Instant, excess }
+import ./paces
+import ./races { Race, Read, is_right_run, was_read }
+import ./rules { is_time_between }
+import ./runs { Crossings, Run }
+
+// A time runs from a moment when the start mat read me to one when the other mat did.
+pub proof fn no_time_is_made_up(race: Race, reads: [Read], runner: Int, run: Run, mat: Int) {
+  require is_right_run(race, reads, runner, run), 0 <= mat < race.mats.size
+  claim if run.splits[mat] is some(seconds) {
+    seconds >= 0 and any left: Instant, arrived: Instant {
+      was_read(race, reads, runner, 0, left)
+        and was_read(race, reads, runner, mat, arrived)
+        and is_time_between(seconds, left, arrived)
+    }
+  }
+}
+
+// If I left the start for good before any other mat read me, my time at a mat runs from my last
+// read at the start to my first read there, however long I lingered and whichever other mats missed
+// me.
+pub proof fn plain_run_is_timed(
+  race: Race,
+  reads: [Read],
+  runner: Int,
+  run: Run,
+  mat: Int,
+  left: Instant,
+  arrived: Instant,
+) {
+  require is_right_run(race, reads, runner, run), 0 < mat < race.mats.size
+  require was_read(race, reads, runner, 0, left), was_read(race, reads, runner, mat, arrived)
+  require every time: Instant {
+    if was_read(race, reads, runner, 0, time) { excess(time, left, 0) >= 0 }
+  }
+
+  require every time: Instant {
+    if was_read(race, reads, runner, mat, time) { excess(arrived, time, 0) >= 0 }
+  }
+
+  require every other in 1..race.mats.size, time: Instant {
+    if was_read(race, reads, runner, other, time) { excess(left, time, 0) > 0 }
+  }
+
+  claim is_time_between(run.splits[mat], left, arrived)
+
+  prove races.is_crossing(race, reads, runner, 0, left)
+  prove races.is_crossing(race, reads, runner, mat, arrived)
+  prove every crossings: Crossings {
+    if races.are_crossings(race, reads, runner, crossings)
+        and rules.has_right_times(run.times, crossings) {
+      run.times[0] == left and run.times[mat] == arrived
+    }
+  } by {
+    prove crossings[0].has(left) and crossings[mat].has(arrived)
+    prove every at_mat in crossings[1..], time in at_mat { excess(left, time, 0) > 0 }
+    prove every start in crossings[0] { excess(start, left, 0) >= 0 }
+    prove every start in crossings[0] {
+      rules.mats_after(start, crossings) <= rules.mats_after(left, crossings)
+    }
+
+    prove run.times[0] == left
+  }
+}
+
+// Whether going from one mat to another between these times beats the fastest believable pace.
+spec fn beats_pace(race: Race, from: Int, left: Instant, to: Int, arrived: Instant) -> Bool {
+  0 <= from < to < race.mats.size
+    and excess(
+      left,
+      arrived,
+      (race.mats[to].distance.units - race.mats[from].distance.units) * race.fastest,
+    ) < 0
+}
+
+// If two mats read me, and no choice of those reads gives a believable pace, I'm flagged for
+// review.
+pub proof fn shortcut_is_flagged(
+  race: Race,
+  reads: [Read],
+  runner: Int,
+  run: Run,
+  from: Int,
+  to: Int,
+) {
+  require is_right_run(race, reads, runner, run)
+  require any left: Instant { was_read(race, reads, runner, from, left) }
+  require any arrived: Instant { was_read(race, reads, runner, to, arrived) }
+  require every left: Instant, arrived: Instant {
+    if was_read(race, reads, runner, from, left) and was_read(race, reads, runner, to, arrived) {
+      beats_pace(race, from, left, to, arrived)
+    }
+  }
+
+  claim run.flags.size > 0
+
+  prove 0 <= from < to < race.mats.size
+
+  distances = race.mats.map(mat => mat.distance)
+  if run.times[from] is some(left) and run.times[to] is some(arrived) {
+    prove was_read(race, reads, runner, from, left) and was_read(race, reads, runner, to, arrived)
+    prove paces.is_too_fast(distances, run.times, race.fastest, from, to)
+  } else {
+    prove run.flags.has(:only_before_start(from)) or run.flags.has(:only_before_start(to))
+  }
+}
+
+// I'm only called too fast if two of my own reads, at the mats that the flag names, beat the pace.
+pub proof fn nobody_is_wrongly_accused(race: Race, reads: [Read], runner: Int, run: Run) {
+  require is_right_run(race, reads, runner, run)
+  claim every flag in run.flags {
+    if flag is :too_fast(stretch, _) {
+      any left: Instant, arrived: Instant {
+        was_read(race, reads, runner, stretch.from, left)
+          and was_read(race, reads, runner, stretch.to, arrived)
+          and beats_pace(race, stretch.from, left, stretch.to, arrived)
+      }
+    }
+  }
+}
