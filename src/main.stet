@@ -45,6 +45,21 @@ fn load_race(options: Options, fastest: Pace) -> Race {
 }
 
 fn run(options: Options, fastest: Pace) {
+  // What's printed is the report on the race that was loaded, and nothing else.
+  claim before races.reconcile(timed, _) {
+    any load_race(_, _) returned given { given == timed and timed.fastest == fastest }
+  }
+
+  claim if succeeds {
+    any races.reconcile(timed, _) returned runs {
+      if options.csv {
+        io.printed() == report.as_csv(timed, runs).bytes
+      } else {
+        io.printed() == report.as_table(timed, runs).bytes
+      }
+    }
+  }
+
   race = load_race(options, fastest)
   var loaded = Logs(race)
   for file in options.logs { load(file, text => loaded.add(text)) }

@@ -43,6 +43,11 @@ pub fn parse_pace(text: Str) -> Pace? {
 // Writes H:MM:SS.
 pub fn format_seconds(seconds: Int) -> Text {
   require seconds >= 0
+  claim every hours in 0..=seconds, minutes in 0..60, rest in 0..60 {
+    if hours * 3600 + minutes * 60 + rest == seconds {
+      result == "{hours}:{minutes.zero_pad(2)}:{rest.zero_pad(2)}"
+    }
+  }
 
   "{seconds / 3600}:{(seconds / 60 % 60).zero_pad(2)}:{(seconds % 60).zero_pad(2)}"
 }

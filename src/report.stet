@@ -7,6 +7,13 @@ import ./races { Mat, Race, Runner }
 import ./runs { Flag, Run }
 
 pub fn as_table(race: Race, results: [Run]) -> Text {
+  proved require results.size == race.runners.size
+  claim before unicode.format_table(table_rows, _) {
+    lists_everyone(table_rows, race, results, "-")
+  }
+
+  claim any unicode.format_table(_, _) returned text { text == result }
+
   var alignments: List<unicode.Align> = [:right, :left]
   alignments.grow_by(race.mats.size - 1, :right)
   unicode.format_table(rows(race, results, missing: "-"), alignments)
@@ -14,34 +21,122 @@ pub fn as_table(race: Race, results: [Run]) -> Text {
 
 // Names come from the runners, so this keeps a spreadsheet from running one as a formula.
 pub fn as_csv(race: Race, results: [Run]) -> Text {
+  proved require results.size == race.runners.size
+
+  // Each row is written once, in order.
+  claim before csv.Writer.write_row(_, cells) {
+    any rows(_, _, _) returned listed {
+      lists_everyone(listed, race, results, "")
+        and listed.get(csv.Writer.write_row.calls.size) == cells
+    }
+  }
+
+  claim csv.Writer.write_row.calls.size == race.runners.size + 1
+  claim any csv.Writer.take_text(_) returned text { text == result }
+
   var writer = csv.Writer.for_people(',', line_ending: :lf)
   for cells in rows(race, results, missing: "") { writer.write_row(cells) }
   writer.take_text()
 }
 
-// The headings, then the finishers from the fastest, and then everyone else. Ties stay in the order
-// of the entry list.
+// Whether one entrant is listed above another: the finishers come first, from the fastest, and ties
+// stay in the order of the entry list.
+spec fn is_listed_above(results: [Run], upper: Int, lower: Int) -> Bool {
+  if not (0 <= upper < results.size and 0 <= lower < results.size) { return false }
+  match (results[upper].net_time(), results[lower].net_time()) {
+    (some(a), some(b)) => a < b or (a == b and upper < lower)
+    (some(_), none) => true
+    (none, some(_)) => false
+    (none, none) => upper < lower
+  }
+}
+
+// Whether `order` has each entrant's position in the entry list once, in the order that they're
+// listed.
+spec fn is_right_order(order: [Int], results: [Run]) -> Bool {
+  is_permutation(order, range_list(0, results.size))
+    and every i in 0..order.size, j in i + 1..order.size {
+      is_listed_above(results, order[i], order[j])
+    }
+}
+
+// Whether `cells` has this runner's bib and name, their split at each mat, their status and their
+// flags.
+spec fn is_row_of(cells: [Text], runner: Runner, run: Run, mats: [Mat], missing: Str) -> Bool {
+  if run.splits.size == 0 or cells.size != run.splits.size + 3 { return false }
+  shows_splits = every mat in 1..run.splits.size {
+    if run.splits[mat] is some(seconds) {
+      seconds >= 0 and cells[mat + 1] == format_seconds(seconds)
+    } else {
+      cells[mat + 1] == missing
+    }
+  }
+
+  cells[0] == runner.bib
+    and cells[1] == runner.name
+    and shows_splits
+    and (if status(run) returns word { cells[cells.size - 2] == word })
+    and (if review(run.flags, mats) returns text { cells[cells.size - 1] == text })
+}
+
+// Whether the headings are followed by one row for each entrant, made from their own run.
+spec fn lists_everyone(listed: [List<Text>], race: Race, results: [Run], missing: Str) -> Bool {
+  listed.size == race.runners.size + 1 and any order: List<Int> {
+    is_right_order(order, results) and every line, at in order {
+      0 <= at < min(race.runners.size, results.size)
+        and line + 1 < listed.size
+        and is_row_of(listed[line + 1], race.runners[at], results[at], race.mats, missing)
+    }
+  }
+}
+
 fn rows(race: Race, results: [Run], missing: Str) -> List<List<Text>> {
+  proved require results.size == race.runners.size
+  claim lists_everyone(result, race, results, missing)
+
+  // Each split is under its mat's name.
+  claim result[0].size == race.mats.size + 3 and result[0][race.mats.size] == "net"
+  claim every mat in 1..race.mats.size - 1 { result[0][mat + 1] == race.mats[mat].name }
+
   var headings: List<Text> = ["bib", "name"]
   headings += race.mats[1..race.mats.size - 1].map(mat => mat.name)
   headings += ["net", "status", "review"]
 
-  var order = List.filled_by(results.size, at => at)
-  order.sort_by(at => if results[at].net_time() is some(net) { (false, net) } else { (true, 0) })
+  order = listing_order(results)
   [headings] + order.map(at => row(race.runners[at], results[at], race.mats, missing))
 }
 
+fn listing_order(results: [Run]) -> List<Int> {
+  claim is_right_order(result, results)
+
+  var order = List.filled_by(results.size, at => at)
+  order.sort_by(at => if results[at].net_time() is some(net) { (false, net) } else { (true, 0) })
+  order
+}
+
 fn row(runner: Runner, run: Run, mats: [Mat], missing: Str) -> List<Text> {
+  claim is_row_of(result, runner, run, mats, missing)
+
   var cells: List<Text> = [runner.bib, runner.name]
   cells += run.splits[1..].map(split => split.map(format_seconds) else Text(missing))
-  cells += [status(run), run.flags.map(flag => describe(flag, mats)).join("; ")]
+  cells += [status(run), review(run.flags, mats)]
   cells
 }
 
 fn status(run: Run) -> Text {
+  claim (result == "finished") == (run.net_time() is not none)
+
   if run.net_time() is not none { return "finished" }
   if run.times[0] is not none { return "no finish" }
   if run.times.any(time => time is not none) { "no start" } else { "not seen" }
+}
+
+fn review(flags: [Flag], mats: [Mat]) -> Text {
+  // Every flag is shown, and a runner with no flags has nothing to review.
+  claim every flag in flags { result.contains(describe(flag, mats)) }
+  claim result.is_empty() == flags.is_empty()
+
+  flags.map(flag => describe(flag, mats)).join("; ")
 }
 
 fn describe(flag: Flag, mats: [Mat]) -> Text {
