@@ -9,9 +9,21 @@ import ./sheets { BadInput, each_row }
 // A mat as the course file gives it, before its clock is known.
 pub data Marker { name: Text, distance: Distance }
 
+// Whether no two runners share a bib or a chip.
+spec fn are_distinct(runners: [Runner]) -> Bool {
+  every i in 0..runners.size, j in i + 1..runners.size {
+    runners[i].bib != runners[j].bib and runners[i].chip != runners[j].chip
+  }
+}
+
 pub fn parse_entries(text: Str) -> List<Runner> {
+  claim if succeeds { are_distinct(result) }
+
   var runners = List<Runner>(), bibs = Set<Text>(), chips = Set<Text>()
   each_row(text, ["bib", "name", "chip"], cells => {
+    invariant are_distinct(runners)
+    invariant every earlier in runners { bibs.has(earlier.bib) and chips.has(earlier.chip) }
+
     runner = Runner {
       bib: required("bib", cells[0]),
       name: cells[1],
@@ -32,10 +44,21 @@ pub fn parse_entries(text: Str) -> List<Runner> {
   runners
 }
 
-// Returns the mats in order of distance.
 pub fn parse_course(text: Str) -> List<Marker> {
+  // The start comes first, and the rest are in order of distance, each with a name of its own.
+  claim if succeeds { result.size >= 2 and result[0].distance == 0 }
+  claim if succeeds {
+    every i in 0..result.size, j in i + 1..result.size {
+      result[i].distance < result[j].distance and result[i].name != result[j].name
+    }
+  }
+
   var markers = List<Marker>()
   each_row(text, ["mat", "km"], cells => {
+    invariant every i in 0..markers.size, j in i + 1..markers.size {
+      markers[i].distance != markers[j].distance and markers[i].name != markers[j].name
+    }
+
     name = required("mat", cells[0])
     distance = parse_distance(cells[1]) else fail BadInput {
       message: "\"{cells[1]}\" isn't a distance such as 21.0975, with at most six places",
@@ -62,6 +85,12 @@ pub fn parse_course(text: Str) -> List<Marker> {
 
 // Gives each mat its clock.
 pub fn parse_checks(text: Str, markers: [Marker]) -> List<Mat> {
+  claim if succeeds {
+    result.size == markers.size and every at, mat in result {
+      mat.name == markers[at].name and mat.distance == markers[at].distance
+    }
+  }
+
   var checks = List.filled(markers.size, List<Check>())
   each_row(text, ["mat", "mat_time", "true_time"], cells => {
     mat = markers.find_where(marker => marker.name == cells[0]) else fail unknown_mat(cells[0])

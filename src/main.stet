@@ -50,6 +50,8 @@ fn run(options: Options, fastest: Pace) {
     any load_race(_, _) returned given { given == timed and timed.fastest == fastest }
   }
 
+  claim before races.reconcile(_, _) { Logs.add.calls.size == options.logs.size }
+
   claim if succeeds {
     any races.reconcile(timed, _) returned runs {
       if options.csv {

@@ -10,7 +10,10 @@ pub data Runner { bib: Text, name: Text, chip: Text }
 pub data Mat { name: Text, distance: Distance, clock: MatClock }
 
 // The mats are in order along the course, from the start to the finish.
-pub data Race { runners: List<Runner>, mats: List<Mat>, fastest: Pace } where mats.size >= 2
+pub data Race { runners: List<Runner>, mats: List<Mat>, fastest: Pace }
+  where mats.size >= 2
+    and mats[0].distance == 0
+    and every at in 1..mats.size { mats[at - 1].distance < mats[at].distance }
 
 // `runner` and `mat` are positions in the race's lists, and `time` is by that mat's own clock.
 pub data Read { runner: Size, mat: Size, time: Reading }
