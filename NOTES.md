@@ -3,6 +3,8 @@
 ## Open questions
 - **Is a mat ever meant to be crossed twice,** as on a course with laps, or with one mat for both
   the start and the finish? SPEC.md gives each mat a distance, so a mat has just one here.
+  A runner who crosses it again is taken to be at that distance again, and their pace is judged
+  from there too. So if an out-and-back course passes a mat twice, most runners are flagged.
 - **Should a runner with no start read get a time from the gun?** SPEC.md has no gun time, and
   measures from the runner's own start. So that runner gets no times, and is flagged for review.
 
@@ -22,7 +24,7 @@
   the entry list. No places are given.
 - A missed mat between the start and the finish isn't flagged by itself.
 - The pace is judged on exact times. A flag shows the stretch's time rounded up, like any other.
-- A runner with no start read still has their pace checked, by their first crossing of each mat.
+- A runner with no start read still has their pace checked, from their first crossing of each mat.
 - A crossing at the very instant of the runner's start counts as before it.
 - A malformed row, or a mat that isn't on the course, stops the run with its file and line.
 - Bibs, chips, mat names and distances must each be unique. Mats and chips match exactly, apart

@@ -42,9 +42,9 @@ to six decimal places.
   the runner leaves, and at any other mat its first.
 - **The start.** If a runner crossed the start several times, the one that counts is the latest of
   those that are followed by the most mats. At each other mat it's the first crossing after that.
-- **Review.** A runner is flagged for a stretch faster than the pace, for mats out of order, for no
-  start read, for crossing a mat only before starting, and for setting off more than once. A flag
-  changes no time.
+- **Review.** A runner is flagged for a stretch faster than the pace, for going on too fast after
+  crossing a mat again, for mats out of order, for no start read, for crossing a mat only before
+  starting, and for setting off more than once. A flag changes no time.
 
 ## What's proved, and what's tested
 Proved, for every input:

@@ -73,6 +73,44 @@ pub fn impossible_stretches(
   stretches
 }
 
+// Whether a runner who was at mat `from` at `left` went on to mat `to` in less time than the pace
+// allows.
+pub spec fn is_too_fast_from(
+  distances: [Distance],
+  times: [Instant?],
+  pace: Pace,
+  from: Int,
+  left: Instant,
+  to: Int,
+) -> Bool {
+  0 <= from < to < min(times.size, distances.size)
+    and times[to] is some(arrived)
+    and excess(left, arrived, 0) >= 0
+    and excess(left, arrived, (distances[to].units - distances[from].units) * pace) < 0
+}
+
+// Every mat farther on is tried, and one that the runner had already reached doesn't count.
+pub fn goes_on_too_fast(
+  distances: [Distance],
+  times: [Instant?],
+  fastest: Pace,
+  from: Size,
+  left: Instant,
+) -> Bool {
+  require distances.size == times.size, from < times.size
+  claim result == any to in from + 1..times.size {
+    is_too_fast_from(distances, times, fastest, from, left, to)
+  }
+
+  for to in from + 1..times.size {
+    arrived = times[to] else continue
+    least_micros = i128(distances[to].units - distances[from].units) * fastest
+    if not arrived.is_before(left) and takes_less_than(left, arrived, least_micros) { return true }
+  }
+
+  false
+}
+
 proof fn some_part_is_too_fast(
   distances: [Distance],
   times: [Instant?],

@@ -108,7 +108,47 @@ pub proof fn shortcut_is_flagged(
   }
 }
 
-// I'm only called too fast if two of my own reads, at the mats that the flag names, beat the pace.
+// Waiting near a mat doesn't hide a shortcut. If any of my crossings of it after I started is too
+// close to my time at a mat farther on, I'm flagged for review.
+pub proof fn waiting_hides_no_shortcut(
+  race: Race,
+  reads: [Read],
+  runner: Int,
+  run: Run,
+  from: Int,
+  left: Instant,
+  to: Int,
+) {
+  require is_right_run(race, reads, runner, run), 0 < from < to < race.mats.size
+  require races.is_crossing(race, reads, runner, from, left)
+  require run.times[0] is some(start) and excess(start, left, 0) > 0
+  require run.times[to] is some(arrived)
+    and excess(left, arrived, 0) >= 0
+    and beats_pace(race, from, left, to, arrived)
+  claim run.flags.size > 0
+
+  distances = race.mats.map(mat => mat.distance)
+  if run.times[from] == left {
+    prove paces.is_too_fast(distances, run.times, race.fastest, from, to)
+  } else {
+    prove paces.is_too_fast_from(distances, run.times, race.fastest, from, left, to)
+    prove every crossings: Crossings {
+      if races.are_crossings(race, reads, runner, crossings)
+          and rules.has_right_times(run.times, crossings) {
+        rules.was_too_fast_on_return(from, run.times, crossings, distances, race.fastest)
+      }
+    } by {
+      prove crossings[from].has(left)
+      prove run.times[from] is some(counted)
+        and crossings[from].has(counted)
+        and excess(counted, left, 0) > 0
+    }
+
+    prove run.flags.has(:too_fast_on_return(from))
+  }
+}
+
+// I'm only called too fast if two of my own reads beat the pace, from the mat that the flag names.
 pub proof fn nobody_is_wrongly_accused(race: Race, reads: [Read], runner: Int, run: Run) {
   require is_right_run(race, reads, runner, run)
   claim every flag in run.flags {
@@ -117,6 +157,30 @@ pub proof fn nobody_is_wrongly_accused(race: Race, reads: [Read], runner: Int, r
         was_read(race, reads, runner, stretch.from, left)
           and was_read(race, reads, runner, stretch.to, arrived)
           and beats_pace(race, stretch.from, left, stretch.to, arrived)
+      }
+    }
+  }
+
+  claim every flag in run.flags {
+    if flag is :too_fast_on_return(from) {
+      any to in 0..race.mats.size, left: Instant, arrived: Instant {
+        was_read(race, reads, runner, from, left)
+          and was_read(race, reads, runner, to, arrived)
+          and beats_pace(race, from, left, to, arrived)
+      }
+    }
+  }
+
+  distances = race.mats.map(mat => mat.distance)
+  prove every mat in 0..race.mats.size {
+    if run.times[mat] is some(time) { was_read(race, reads, runner, mat, time) }
+  }
+
+  prove every from: Size {
+    if run.flags.has(:too_fast_on_return(from)) {
+      any to in 0..race.mats.size, left: Instant {
+        was_read(race, reads, runner, from, left)
+          and paces.is_too_fast_from(distances, run.times, race.fastest, from, left, to)
       }
     }
   }

@@ -48,12 +48,14 @@ pub spec fn are_crossings(race: Race, reads: [Read], runner: Int, crossings: Cro
 
 // Whether `run` is what the rules give for this runner's reads, on this course and at this pace.
 pub spec fn is_right_run(race: Race, reads: [Read], runner: Int, run: Run) -> Bool {
+  distances = race.mats.map(mat => mat.distance)
   rules.has_right_splits(run)
-    and rules.has_right_pace_flags(run, race.mats.map(mat => mat.distance), race.fastest)
+    and rules.has_right_pace_flags(run, distances, race.fastest)
     and any crossings: Crossings {
       are_crossings(race, reads, runner, crossings)
         and rules.has_right_times(run.times, crossings)
         and rules.has_right_start_flags(run.flags, run.times, crossings)
+        and rules.has_right_return_flags(run.flags, run.times, crossings, distances, race.fastest)
     }
 }
 

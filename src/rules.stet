@@ -80,6 +80,36 @@ pub spec fn has_right_pace_flags(run: Run, distances: [Distance], fastest: Pace)
   }
 }
 
+// Whether the runner crossed `mat` again after the crossing that counts, and went on from there too
+// fast.
+pub spec fn was_too_fast_on_return(
+  mat: Int,
+  times: [Instant?],
+  crossings: Crossings,
+  distances: [Distance],
+  fastest: Pace,
+) -> Bool {
+  0 < mat < min(times.size, crossings.size)
+    and times[mat] is some(counted)
+    and any again in crossings[mat], to in mat + 1..times.size {
+      excess(counted, again, 0) > 0
+        and paces.is_too_fast_from(distances, times, fastest, mat, again, to)
+    }
+}
+
+pub spec fn has_right_return_flags(
+  flags: [Flag],
+  times: [Instant?],
+  crossings: Crossings,
+  distances: [Distance],
+  fastest: Pace,
+) -> Bool {
+  every mat: Size {
+    flags.has(:too_fast_on_return(mat))
+      == was_too_fast_on_return(mat, times, crossings, distances, fastest)
+  }
+}
+
 // Whether the runner crossed another mat after `left` and before `back`.
 pub spec fn was_away_between(left: Instant, back: Instant, crossings: Crossings) -> Bool {
   any mat in 1..crossings.size, crossing in crossings[mat] {

@@ -8,6 +8,7 @@ pub type Crossings = List<List<Instant>> where it.size > 0
 
 pub type Flag =
   | too_fast(Stretch, seconds: Int)  // The seconds are 0 or less if the mats were out of order.
+  | too_fast_on_return(mat: Size)
   | no_start
   | several_starts
   | only_before_start(mat: Size)
@@ -77,7 +78,7 @@ fn seconds_for(times: [Instant?], from: Size, to: Size) -> Int? {
 fn start_flags(crossings: Crossings, times: [Instant?]) -> List<Flag> {
   proved require are_in_order(crossings), rules.has_right_times(times, crossings)
   claim rules.has_right_start_flags(result, times, crossings)
-  claim every flag in result { flag is not :too_fast(_, _) }
+  claim every flag in result { flag is not :too_fast(_, _) | :too_fast_on_return(_) }
 
   if times[0] is none {
     return if times.any(time => time is not none) { [:no_start] } else { [] }
@@ -99,6 +100,39 @@ fn pace_flag(times: [Instant?], stretch: Stretch) -> Flag {
   )
 }
 
+// A runner who drops out at a mat and is later driven on from it has believable splits. Only their
+// later crossing of that mat gives them away. Coming back to the start has a flag of its own.
+fn return_flags(
+  crossings: Crossings,
+  times: [Instant?],
+  distances: [Distance],
+  fastest: Pace,
+) -> List<Flag> {
+  require times.size == crossings.size, distances.size == crossings.size
+  claim rules.has_right_return_flags(result, times, crossings, distances, fastest)
+  claim every flag in result { flag is :too_fast_on_return(_) }
+
+  var flags = List<Flag>()
+  for mat in 1..crossings.size {
+    invariant every flag in flags { flag is :too_fast_on_return(_) }
+    invariant every other: Size {
+      flags.has(:too_fast_on_return(other))
+        == (other < mat
+          and rules.was_too_fast_on_return(other, times, crossings, distances, fastest))
+    }
+
+    counted = times[mat] else continue
+    if crossings[mat].any(
+      again => counted.is_before(again)
+        and paces.goes_on_too_fast(distances, times, fastest, mat, again)
+    ) {
+      flags.push(:too_fast_on_return(mat))
+    }
+  }
+
+  flags
+}
+
 pub fn time_run(crossings: Crossings, distances: [Distance], fastest: Pace) -> Run {
   require distances.size == crossings.size
   proved require are_in_order(crossings)
@@ -106,10 +140,13 @@ pub fn time_run(crossings: Crossings, distances: [Distance], fastest: Pace) -> R
   claim rules.has_right_splits(result)
   claim rules.has_right_pace_flags(result, distances, fastest)
   claim rules.has_right_start_flags(result.flags, result.times, crossings)
+  claim rules.has_right_return_flags(result.flags, result.times, crossings, distances, fastest)
 
   times = choose_times(crossings)
   splits = List.filled_by(times.size, mat => seconds_for(times, 0, mat))
   pace_flags =
     paces.impossible_stretches(distances, times, fastest).map(stretch => pace_flag(times, stretch))
-  Run { times, splits, flags: start_flags(crossings, times) + pace_flags }
+  flags =
+    start_flags(crossings, times) + pace_flags + return_flags(crossings, times, distances, fastest)
+  Run { times, splits, flags }
 }

@@ -34,6 +34,16 @@ test "a warm-up doesn't hide a shortcut" {
     == ([0, none, 600], [:too_fast(Stretch { from: 0, to: 2 }, 600)])
 }
 
+test "waiting near a mat doesn't hide a shortcut" {
+  expect run([0], [1200, each(1801, 2640, 2700)], [2700])
+    == ([0, 1200, 2700], [:too_fast_on_return(1)])
+  expect run([], [1200, 2640], [2700]).1 == [:no_start, :too_fast_on_return(1)]
+}
+
+test "crossing a mat again isn't flagged if the pace is believable, or the runner has finished" {
+  expect run([0], [1200, each(1800, 2701)], [2700]) == ([0, 1200, 2700], [])
+}
+
 test "without a start there are no times, but the pace is still checked" {
   expect run([], [1300], [2600]) == ([none, none, none], [:no_start])
   expect run([], [1300], [1400]).1 == [:no_start, :too_fast(Stretch { from: 1, to: 2 }, 100)]
