@@ -61,6 +61,36 @@ test "chips that aren't entered are ignored, with a warning" with scenarios {
   })
 }
 
+test "only the first ten unknown chips are named" with scenarios {
+  (extra, count, more) = each(("", 10, ""), ("k", 11, ", ..."))
+  with_example(() => {
+    rows = "{extra}jihgfedcba".char_list().map(chip => "5k,{chip},2027-01-03 09:20:00\n")
+    write_file("x", "mat,chip,time\n{rows.join("")}")
+    warning = "ignored {count} chips not on the entry list: a, b, c, d, e, f, g, h, i, j{more}"
+    expect run_command("{options} {all_logs} x")
+      == CommandResult { stdout: results, stderr: "reconcile: warning: {warning}\n" }
+  })
+}
+
+test "a lift from a mat is flagged, though every split is believable" with scenarios {
+  with_example(() => {
+    write_file("x", "mat,chip,time\n5k,B2,2027-01-03 09:47:00\n")
+    flagged =
+      results.replace("0:48:51  finished", "0:48:51  finished   too fast after crossing 5k again")
+    expect run_command("{options} {all_logs} x") == CommandResult { stdout: flagged }
+  })
+}
+
+test "a chip must match exactly, apart from spaces around it" with scenarios {
+  with_example(() => {
+    write_file("x", "mat,chip,time\n 8k , F6 ,2027-01-03 09:40:00\n8k,d4,2027-01-03 09:55:00\n")
+    expect run_command("{options} {all_logs} x") == CommandResult {
+      stdout: results.replace("not seen", "no start   not read at start"),
+      stderr: "reconcile: warning: ignored 1 chip not on the entry list: d4\n",
+    }
+  })
+}
+
 test "a forgotten log and doubtful clock checks get warnings" with scenarios {
   checks = """
     mat,mat_time,true_time

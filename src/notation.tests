@@ -5,6 +5,12 @@ test "a time has a date, and up to six places" {
   expect parse_time("9999-12-31 23:59:59.999999") is not none
 }
 
+test "leap days are counted" {
+  (year, days) = each((2027, 1), (2028, 2), (2100, 1), (2400, 2))
+  before = parse_time("{year}-02-28 23:00:00") else panic("that's a time")
+  expect parse_time("{year}-03-01 23:00:00") == before + days * 86_400_000_000
+}
+
 test "anything else isn't a time" {
   day = "2027-01-06"
   expect parse_time(each("", "09:00:00", "2027-02-30 09:00:00", "{day}_09:00:00", "{day} 09:00"))

@@ -50,7 +50,7 @@ def show_km(km):
 
 
 def result(kms, pace, true_reads):
-    """Returns one runner's net time and their cells after the name, given their reads at each mat."""
+    """Returns one runner's crossings that count and their cells after the name, from their reads."""
     starts = [burst[-1] for burst in bursts(true_reads[0])]
     others = [[burst[0] for burst in bursts(reads)] for reads in true_reads[1:]]
     start = max(starts, default=None, key=lambda s: (sum(any(t > s for t in m) for m in others), s))
@@ -82,8 +82,21 @@ def result(kms, pace, true_reads):
         status = "no start" if seen else "not seen"
     else:
         status = "no finish" if times[-1] is None else "finished"
-    splits = [elapsed(start, time) for time in times[1:]]
-    return splits[-1], [show_seconds(split) for split in splits] + [status, "; ".join(flags)]
+    return times, [show_seconds(elapsed(start, time)) for time in times[1:]] + [status, "; ".join(flags)]
+
+
+def warnings_for(mat, checks, crossings):
+    for (mat_a, true_a), (mat_b, true_b) in zip(checks, checks[1:]):
+        if abs((mat_b - mat_a) / (true_b - true_a) - 1) > Fraction(1, 1000):
+            yield f"mat m{mat} drifts over 0.1% from {stamp(true_a)} to {stamp(true_b)}; is a check mistyped?"
+    outside = sum(not checks[0][1] <= time <= checks[-1][1] for time in crossings)
+    if not crossings:
+        yield f"mat m{mat} timed nobody; is its log missing?"
+    elif len(checks) == 1:
+        yield f"mat m{mat} has only one clock check, so its drift is unknown"
+    elif outside:
+        count = "1 crossing" if outside == 1 else f"{outside} crossings"
+        yield f"mat m{mat} has {count} outside its clock checks, corrected at its average drift"
 
 
 def crowded_race(rng):
@@ -177,9 +190,11 @@ def check_race(make_race, seed):
     write("a", "mat chip time", reads[::2], rng)
     write("b", "mat chip time", reads[1::2] + reads[::5], rng)
 
-    results = []
+    results, all_times = [], []
     for bib, runner in zip(bibs, runners):
-        net, cells = result(kms, pace, [[correct(checks[mat], t) for t in runner[mat]] for mat in mats])
+        times, cells = result(kms, pace, [[correct(checks[mat], t) for t in runner[mat]] for mat in mats])
+        all_times.append(times)
+        net = elapsed(times[0], times[-1])
         results.append((math.inf if net is None else net, [str(bib), f"n{bib}"] + cells))
     results.sort(key=lambda pair: pair[0])
     headings = ["bib", "name"] + [f"m{mat}" for mat in mats[1:-1]] + ["net", "status", "review"]
@@ -196,6 +211,11 @@ def check_race(make_race, seed):
     assert run("--csv", "b", "a", "b") == (as_csv, warnings), race
     for got, wanted in zip(csv.reader(as_csv.splitlines()), expected, strict=True):
         assert got == wanted, f"{race}: {got} should be {wanted}"
+
+    assert warnings.splitlines() == [
+        f"reconcile: warning: {warning}" for mat in mats for warning in
+        warnings_for(mat, checks[mat], [times[mat] for times in all_times if times[mat] is not None])
+    ], f"{race}: {warnings}"
 
     for line, row in zip(run("a", "b")[0].splitlines(), expected, strict=True):
         wanted = " ".join([cell or "-" for cell in row[:-1]] + row[-1:])

@@ -28,3 +28,9 @@ reconcile log missing > out 2> err || code=$?
 test "$code" = 1
 test ! -s out
 grep -q 'missing: no such file or folder' err
+
+# Results that couldn't be written mustn't look like a success.
+code=0
+reconcile log > /dev/full 2> err || code=$?
+test "$code" = 3
+grep -q 'the output is incomplete' err
