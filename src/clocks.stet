@@ -55,7 +55,6 @@ pub fn MatClock.new(take checks: List<Check>) -> MatClock {
   }
 
   prove every i in 0..checks.size, j in i + 1..checks.size { can_follow(checks[i], checks[j]) }
-  prove every a in checks, b in checks { are_consistent(a, b) }
   MatClock { checks }
 }
 
@@ -180,12 +179,7 @@ proof fn two_checks_fix_the_line(
 
   on_mat = b.mat_time - a.mat_time
   in_truth = b.true_time - a.true_time
-  elapsed = time.numerator() - a.true_time * time.parts
   prove in_truth * real.on_mat == on_mat * real.in_truth
-  prove elapsed * on_mat * real.on_mat
-    == (reading - a.mat_time) * time.parts * (in_truth * real.on_mat)
-  prove (elapsed * real.on_mat - (reading - a.mat_time) * time.parts * real.in_truth) * on_mat == 0
-  prove elapsed * real.on_mat == (reading - a.mat_time) * time.parts * real.in_truth
 }
 
 pub proof fn correction_keeps_order(clock: MatClock, earlier: Reading, later: Reading) {

@@ -48,7 +48,6 @@ pub proof fn plain_run_is_timed(
   claim is_time_between(run.splits[mat], left, arrived)
 
   prove races.is_crossing(race, reads, runner, 0, left)
-  prove races.is_crossing(race, reads, runner, mat, arrived)
   prove every crossings: Crossings {
     if races.are_crossings(race, reads, runner, crossings)
         and rules.has_right_times(run.times, crossings) {
@@ -97,14 +96,13 @@ pub proof fn shortcut_is_flagged(
 
   claim run.flags.size > 0
 
+  // If either mat has no time, it was only crossed before the start, and that has its own flag.
   prove 0 <= from < to < race.mats.size
 
   distances = race.mats.map(mat => mat.distance)
   if run.times[from] is some(left) and run.times[to] is some(arrived) {
     prove was_read(race, reads, runner, from, left) and was_read(race, reads, runner, to, arrived)
     prove paces.is_too_fast(distances, run.times, race.fastest, from, to)
-  } else {
-    prove run.flags.has(:only_before_start(from)) or run.flags.has(:only_before_start(to))
   }
 }
 

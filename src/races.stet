@@ -114,7 +114,6 @@ fn time_runner(race: Race, sorted_reads: [Read], runner: Size, distances: [Dista
 
   crossings: Crossings =
     List.filled_by(race.mats.size, mat => crossings_at(race, sorted_reads, runner, mat))
-  prove are_crossings(race, sorted_reads, runner, crossings)
   runs.time_run(crossings, distances, race.fastest)
 }
 

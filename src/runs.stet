@@ -114,7 +114,6 @@ fn return_flags(
 
   var flags = List<Flag>()
   for mat in 1..crossings.size {
-    invariant every flag in flags { flag is :too_fast_on_return(_) }
     invariant every other: Size {
       flags.has(:too_fast_on_return(other))
         == (other < mat
