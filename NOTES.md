@@ -7,6 +7,10 @@
   from there too. So if an out-and-back course passes a mat twice, most runners are flagged.
 - **Should a runner with no start read get a time from the gun?** SPEC.md has no gun time, and
   measures from the runner's own start. So that runner gets no times, and is flagged for review.
+  A gun time would also show up a runner whose warm-up was read and whose real start was missed.
+  Today their time runs from the warm-up.
+- **Should time spent standing on a mat count toward the next stretch's pace?** SPEC.md has one
+  crossing for each burst, and past the start that's its first read, so it does count.
 
 ## Rules that must always hold
 1. My time is rounded once, up to a whole second, after the clocks are corrected and my start is

@@ -47,20 +47,45 @@ to six decimal places.
   starting, and for setting off more than once. A flag changes no time.
 
 ## What's proved, and what's tested
-Proved, for every input:
-- A split or net time is the exact time from the runner's chosen start crossing, rounded up to a
-  second. An exact second stays put, and there's no time without both crossings.
-- At a clock check, the corrected time is the true time. Between two checks it's exactly in
-  proportion, and correction never swaps two reads.
-- Given a chip's reads at a mat in order of time, each burst becomes exactly one of its own reads.
-- If a runner's chosen crossings of any two mats are too close for the pace, a stretch between them
-  is flagged, however many mats were missed. No other stretch is called too fast.
-- Once the logs are parsed, the order and repeats of their reads change no time and no flag.
+**Proved, for every race and every list of parsed reads.** These are claims about `reconcile` in
+src/races.stet. Its rules are spelled out in src/rules.stet, and what a runner can count on is in
+src/promises.stet.
+- A runner's crossings of a mat come from their own reads at that mat, corrected by that mat's
+  clock. Each burst gives one, and the start and the crossings that count are those described above.
+- A split or net time is the exact time from that start, rounded up to a second. An exact second
+  stays put, and there's no time without both crossings.
+- If all of a runner's start reads come before their other reads, their time at each mat that read
+  them runs from their last read at the start to their first read there.
+- If the crossings that count at any two mats are too close for this course's distances and the
+  pace, a stretch between them is flagged, however many mats were missed. Nobody is called too fast
+  unless two of their own reads beat the pace. Each other flag is given just when its reason holds.
+- The order and repeats of the reads change no time and no flag.
 
-Only tested: reading the files, passing the right reads, clocks and distances to those steps, drift
-outside the checks, which end of a burst and which start count, the other flags, the warnings and
-the printed results. The built program is compared with a model in exact fractions on random races.
-It's also run on a marathon of 60,000 runners and 2.4 million reads, which takes it under a second
-and about 160 MB.
+**Proved of the clocks.**
+- Drift is corrected exactly as described above: between the checks, outside them, and with only
+  one. At a check the corrected time is the true time, and correction never swaps two reads.
+- If a clock runs at a steady rate and has two or more exact checks, every read gets its true time.
+- A mat's checks are refused just if it has none, or no running clock could give some two of them.
 
-Overflow and indexes are checked at run time wherever the compiler couldn't rule out a fault.
+**Proved of the input and the output.**
+- Bibs, chips, mat names and distances are unique, and the mats are in order from the one at 0 km.
+- Once a log's row is split into cells, it gives one read, for the runner with that chip and the mat
+  with that name. It gives none only if the chip isn't entered, or the row is refused.
+- The rows that go to the table or the CSV list each entrant once, finishers first and from the
+  fastest, with their own bib, name, splits and every flag. The command prints just that report.
+
+**Where the proofs stop.** They're about calls that return, and about the reads that exist:
+- If the start mat reads a warm-up and misses the real start, the time runs from the warm-up, and
+  may not be flagged.
+- A pace is judged from crossings, and not from every read. So time that's spent within one burst
+  counts toward the next stretch, and could hide a shortcut on it.
+- A clock whose rate changes between two checks is only corrected approximately.
+
+**Only tested:** splitting the files into cells, reading times, distances and the pace, giving each
+mat its own rows of checks, that every row of every log reaches `reconcile`, the wording of statuses
+and flags, the order of a runner's flags, the table's layout and the CSV's quoting, the warnings and
+the exit codes. test/model.py compares the built program's table, CSV and warnings about mats with
+a model in exact fractions, on 400 random races of up to 300 km. test/marathon.sh runs it on 60,000
+runners and 2.4 million reads, which takes it under a second and about 160 MB.
+
+**Checked at run time:** overflow and indexes, wherever the compiler couldn't rule out a fault.
