@@ -81,6 +81,21 @@ test "a lift from a mat is flagged, though every split is believable" with scena
   })
 }
 
+// Bo reaches 5k at 9:24:31, is read there every five seconds until 9:47, and finishes at 9:49.
+test "a lift is flagged even if the runner waited for it on the mat" with scenarios {
+  var waiting = "mat,chip,time\n"
+  for second in 24 * 60 + 35..=47 * 60 by 5 {
+    waiting.add("5k,B2,2027-01-03 09:{second / 60}:{(second % 60).zero_pad(2)}\n")
+  }
+
+  with_example(() => {
+    write_file("x", waiting)
+    flagged =
+      results.replace("0:48:51  finished", "0:48:51  finished   too fast from a later read at 5k")
+    expect run_command("{options} {all_logs} x") == CommandResult { stdout: flagged }
+  })
+}
+
 test "a chip must match exactly, apart from spaces around it" with scenarios {
   with_example(() => {
     write_file("x", "mat,chip,time\n 8k , F6 ,2027-01-03 09:40:00\n8k,d4,2027-01-03 09:55:00\n")
