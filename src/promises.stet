@@ -65,14 +65,16 @@ pub proof fn plain_run_is_timed(
   }
 }
 
+// The time from one mat to another at the fastest believable pace.
+spec fn least_micros(race: Race, from: Int, to: Int) -> Int {
+  require 0 <= from < to < race.mats.size
+
+  (race.mats[to].distance.units - race.mats[from].distance.units) * race.fastest
+}
+
 // Whether going from one mat to another between these times beats the fastest believable pace.
 spec fn beats_pace(race: Race, from: Int, left: Instant, to: Int, arrived: Instant) -> Bool {
-  0 <= from < to < race.mats.size
-    and excess(
-      left,
-      arrived,
-      (race.mats[to].distance.units - race.mats[from].distance.units) * race.fastest,
-    ) < 0
+  0 <= from < to < race.mats.size and excess(left, arrived, least_micros(race, from, to)) < 0
 }
 
 // If two mats read me, and no choice of those reads gives a believable pace, I'm flagged for
@@ -144,6 +146,25 @@ pub proof fn waiting_hides_no_shortcut(
 
     prove run.flags.has(:too_fast_on_return(from))
   }
+}
+
+// Nor does standing on it. If I get from any read of mine to my time at a mat farther on, and beat
+// the pace by ten seconds or more, I'm flagged for review.
+pub proof fn standing_hides_no_shortcut(
+  race: Race,
+  reads: [Read],
+  runner: Int,
+  run: Run,
+  from: Int,
+  left: Instant,
+  to: Int,
+) {
+  require is_right_run(race, reads, runner, run), 0 < from < to < race.mats.size
+  require was_read(race, reads, runner, from, left)
+  require run.times[to] is some(arrived)
+    and excess(left, arrived, 0) >= 0
+    and excess(left, arrived, least_micros(race, from, to) - 10_000_000) <= 0
+  claim run.flags.size > 0
 }
 
 // I'm only called too fast if two of my own reads beat the pace, from the mat that the flag names.
