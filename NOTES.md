@@ -9,8 +9,9 @@
   measures from the runner's own start. So that runner gets no times, and is flagged for review.
   A gun time would also show up a runner whose warm-up was read and whose real start was missed.
   Today their time runs from the warm-up.
-- **Should time spent standing on a mat count toward the next stretch's pace?** SPEC.md has one
-  crossing for each burst, and past the start that's its first read, so it does count.
+- **Is 10 s the right allowance for passing over a mat?** The next stretch's pace is also judged
+  from each read that comes 10 s or more after the crossing. With no allowance, the ordinary reads
+  of someone running at the fastest believable pace would get them flagged.
 
 ## Rules that must always hold
 1. My time is rounded once, up to a whole second, after the clocks are corrected and my start is
@@ -19,8 +20,8 @@
    true time, and correction never swaps two reads.
 3. However long I linger on a mat, that's one crossing, at a moment when the mat really read me.
 4. My splits and net time run from my own start crossing. If a mat missed me, no time is made up.
-5. Nobody covers a stretch impossibly fast without being flagged, even across a missed mat. A
-   stretch at the fastest believable pace, or slower, isn't called too fast.
+5. Nobody covers a stretch impossibly fast without being flagged, even across a missed mat or
+   after waiting on one. A stretch at the fastest believable pace, or slower, isn't called too fast.
 6. Loading a log twice, or the logs in another order, never changes a result.
 
 ## Other rules

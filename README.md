@@ -42,9 +42,10 @@ to six decimal places.
   the runner leaves, and at any other mat its first.
 - **The start.** If a runner crossed the start several times, the one that counts is the latest of
   those that are followed by the most mats. At each other mat it's the first crossing after that.
-- **Review.** A runner is flagged for a stretch faster than the pace, for going on too fast after
-  crossing a mat again, for mats out of order, for no start read, for crossing a mat only before
-  starting, and for setting off more than once. A flag changes no time.
+- **Review.** A runner is flagged for a stretch faster than the pace, for going on too fast from a
+  later read at a mat (10 s or more after the crossing that counts), for mats out of order, for no
+  start read, for crossing a mat only before starting, and for setting off more than once. A flag
+  changes no time.
 
 ## What's proved, and what's tested
 **Proved, for every race and every list of parsed reads.** These are claims about `reconcile` in
@@ -59,6 +60,8 @@ src/promises.stet.
 - If the crossings that count at any two mats are too close for this course's distances and the
   pace, a stretch between them is flagged, however many mats were missed. Nobody is called too fast
   unless two of their own reads beat the pace. Each other flag is given just when its reason holds.
+- Waiting at a mat along the way hides no shortcut. A runner is flagged if, from any of their reads
+  there to their time at a mat farther on, they beat the pace by 10 s or more.
 - The order and repeats of the reads change no time and no flag.
 
 **Proved of the clocks.**
@@ -77,8 +80,8 @@ src/promises.stet.
 **Where the proofs stop.** They're about calls that return, and about the reads that exist:
 - If the start mat reads a warm-up and misses the real start, the time runs from the warm-up, and
   may not be flagged.
-- A pace is judged from crossings, and not from every read. So time that's spent within one burst
-  counts toward the next stretch, and could hide a shortcut on it.
+- A wait only shows if the mat reads it. Up to 10 s on a mat, and any time spent out of its range,
+  count toward the next stretch.
 - A clock whose rate changes between two checks is only corrected approximately.
 
 **Only tested:** splitting the files into cells, reading times, distances and the pace, giving each

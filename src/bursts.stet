@@ -2,7 +2,7 @@
 import ./instants { Instant, excess, is_in_order, takes_less_than }
 
 // A burst ends when the mat hasn't read the chip for this long.
-const quiet_micros = 10 * instants.micros_per_second
+pub const quiet_micros = 10 * instants.micros_per_second
 
 // Which read of a burst stands for it: the first or the last.
 pub type Edge = arrival | departure

@@ -78,3 +78,12 @@ pub proof fn legs_add_up(a: Instant, b: Instant, c: Instant, first: Int, second:
   prove excess(a, c, first + second) * b.parts
     == excess(a, b, first) * c.parts + excess(b, c, second) * a.parts
 }
+
+// If one leg is quicker than its own time and the next is no slower, together they beat the sum.
+pub proof fn quick_legs_add_up(a: Instant, b: Instant, c: Instant, first: Int, second: Int) {
+  require excess(a, b, first) < 0, excess(b, c, second) <= 0
+  claim excess(a, c, first + second) < 0
+
+  prove excess(a, c, first + second) * b.parts
+    == excess(a, b, first) * c.parts + excess(b, c, second) * a.parts
+}

@@ -76,7 +76,7 @@ test "a lift from a mat is flagged, though every split is believable" with scena
   with_example(() => {
     write_file("x", "mat,chip,time\n5k,B2,2027-01-03 09:47:00\n")
     flagged =
-      results.replace("0:48:51  finished", "0:48:51  finished   too fast after crossing 5k again")
+      results.replace("0:48:51  finished", "0:48:51  finished   too fast from a later read at 5k")
     expect run_command("{options} {all_logs} x") == CommandResult { stdout: flagged }
   })
 }

@@ -131,20 +131,20 @@ pub proof fn waiting_hides_no_shortcut(
   if run.times[from] == left {
     prove paces.is_too_fast(distances, run.times, race.fastest, from, to)
   } else {
-    prove paces.is_too_fast_from(distances, run.times, race.fastest, from, left, to)
     prove every crossings: Crossings {
       if races.are_crossings(race, reads, runner, crossings)
           and rules.has_right_times(run.times, crossings) {
-        rules.was_too_fast_on_return(from, run.times, crossings, distances, race.fastest)
+        run.times[from] is some(counted) and excess(counted, left, 10_000_000) >= 0
       }
     } by {
       prove crossings[from].has(left)
       prove run.times[from] is some(counted)
         and crossings[from].has(counted)
         and excess(counted, left, 0) > 0
+        and was_read(race, reads, runner, from, counted)
     }
 
-    prove run.flags.has(:too_fast_on_return(from))
+    later_read_is_judged(race, reads, runner, run, from, left, to)
   }
 }
 
@@ -165,6 +165,53 @@ pub proof fn standing_hides_no_shortcut(
     and excess(left, arrived, 0) >= 0
     and excess(left, arrived, least_micros(race, from, to) - 10_000_000) <= 0
   claim run.flags.size > 0
+
+  // If `from` has no time, it was only crossed before the start, and that has its own flag. If this
+  // read is less than ten seconds after the crossing that counts, the stretch itself is too fast.
+  distances = race.mats.map(mat => mat.distance)
+  if run.times[from] is some(counted) and run.times[to] is some(arrived) {
+    if excess(counted, left, 10_000_000) >= 0 {
+      prove beats_pace(race, from, left, to, arrived)
+      later_read_is_judged(race, reads, runner, run, from, left, to)
+    } else {
+      instants.quick_legs_add_up(
+        counted,
+        left,
+        arrived,
+        10_000_000,
+        least_micros(race, from, to) - 10_000_000,
+      )
+      prove paces.is_too_fast(distances, run.times, race.fastest, from, to)
+    }
+  }
+}
+
+proof fn later_read_is_judged(
+  race: Race,
+  reads: [Read],
+  runner: Int,
+  run: Run,
+  from: Int,
+  left: Instant,
+  to: Int,
+) {
+  require is_right_run(race, reads, runner, run), 0 < from < to < race.mats.size
+  require was_read(race, reads, runner, from, left)
+  require run.times[from] is some(counted) and excess(counted, left, 10_000_000) >= 0
+  require run.times[to] is some(arrived)
+    and excess(left, arrived, 0) >= 0
+    and beats_pace(race, from, left, to, arrived)
+  claim run.flags.has(:too_fast_from_later_read(from))
+
+  distances = race.mats.map(mat => mat.distance)
+  prove paces.is_too_fast_from(distances, run.times, race.fastest, from, left, to)
+  prove every own: List<List<Instant>> {
+    if races.are_own_reads(race, reads, runner, own) {
+      rules.was_too_fast_from_later_read(from, run.times, own, distances, race.fastest)
+    }
+  } by {
+    prove own[from].has(left)
+  }
 }
 
 // I'm only called too fast if two of my own reads beat the pace, from the mat that the flag names.
@@ -181,7 +228,7 @@ pub proof fn nobody_is_wrongly_accused(race: Race, reads: [Read], runner: Int, r
   }
 
   claim every flag in run.flags {
-    if flag is :too_fast_on_return(from) {
+    if flag is :too_fast_from_later_read(from) {
       any to in 0..race.mats.size, left: Instant, arrived: Instant {
         was_read(race, reads, runner, from, left)
           and was_read(race, reads, runner, to, arrived)
@@ -196,7 +243,7 @@ pub proof fn nobody_is_wrongly_accused(race: Race, reads: [Read], runner: Int, r
   }
 
   prove every from: Size {
-    if run.flags.has(:too_fast_on_return(from)) {
+    if run.flags.has(:too_fast_from_later_read(from)) {
       any to in 0..race.mats.size, left: Instant {
         was_read(race, reads, runner, from, left)
           and paces.is_too_fast_from(distances, run.times, race.fastest, from, left, to)

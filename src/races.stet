@@ -27,6 +27,13 @@ pub spec fn was_read(race: Race, reads: [Read], runner: Int, mat: Int, time: Ins
   }
 }
 
+// Whether `own` has the true time of each of this runner's reads at each mat, and nothing else.
+pub spec fn are_own_reads(race: Race, reads: [Read], runner: Int, own: [List<Instant>]) -> Bool {
+  own.size == race.mats.size and every mat in 0..own.size, time: Instant {
+    own[mat].has(time) == was_read(race, reads, runner, mat, time)
+  }
+}
+
 // A crossing is the last read of a burst at the start, and the first at any other mat.
 pub spec fn is_crossing(race: Race, reads: [Read], runner: Int, mat: Int, time: Instant) -> Bool {
   edge: bursts.Edge = if mat == 0 { :departure } else { :arrival }
@@ -51,11 +58,14 @@ pub spec fn is_right_run(race: Race, reads: [Read], runner: Int, run: Run) -> Bo
   distances = race.mats.map(mat => mat.distance)
   rules.has_right_splits(run)
     and rules.has_right_pace_flags(run, distances, race.fastest)
+    and (any own: List<List<Instant>> {
+      are_own_reads(race, reads, runner, own)
+        and rules.has_right_later_read_flags(run.flags, run.times, own, distances, race.fastest)
+    })
     and any crossings: Crossings {
       are_crossings(race, reads, runner, crossings)
         and rules.has_right_times(run.times, crossings)
         and rules.has_right_start_flags(run.flags, run.times, crossings)
-        and rules.has_right_return_flags(run.flags, run.times, crossings, distances, race.fastest)
     }
 }
 
@@ -70,6 +80,14 @@ pub fn reconcile(race: Race, take reads: List<Read>) -> List<Run> {
     if are_crossings(race, sorted_reads, runner, crossings) {
       are_crossings(race, given, runner, crossings)
     }
+  } by {
+    prove every mat in 0..race.mats.size, time: Instant {
+      was_read(race, sorted_reads, runner, mat, time) == was_read(race, given, runner, mat, time)
+    }
+  }
+
+  prove every runner in 0..race.runners.size, own: List<List<Instant>> {
+    if are_own_reads(race, sorted_reads, runner, own) { are_own_reads(race, given, runner, own) }
   } by {
     prove every mat in 0..race.mats.size, time: Instant {
       was_read(race, sorted_reads, runner, mat, time) == was_read(race, given, runner, mat, time)
@@ -112,19 +130,33 @@ fn time_runner(race: Race, sorted_reads: [Read], runner: Size, distances: [Dista
   proved require distances == race.mats.map(mat => mat.distance)
   claim is_right_run(race, sorted_reads, runner, result)
 
-  crossings: Crossings =
-    List.filled_by(race.mats.size, mat => crossings_at(race, sorted_reads, runner, mat))
-  runs.time_run(crossings, distances, race.fastest)
+  own = List.filled_by(race.mats.size, mat => reads_at(race, sorted_reads, runner, mat))
+  crossings: Crossings = List.filled_by(own.size, mat => crossings_at(mat, own[mat]))
+  prove are_crossings(race, sorted_reads, runner, crossings)
+  runs.time_run(crossings, own, distances, race.fastest)
 }
 
 // A runner's time begins as they leave the start mat, and stops as they reach any other.
-fn crossings_at(race: Race, sorted_reads: [Read], runner: Size, mat: Size) -> List<Instant> {
+fn crossings_at(mat: Size, own: [Instant]) -> List<Instant> {
+  proved require instants.is_in_order(own)
+  claim instants.is_in_order(result) and result.is_empty() == own.is_empty()
+  spec edge = if mat == 0 { bursts.Edge.departure } else { bursts.Edge.arrival }
+  claim every time: Instant {
+    result.has(time)
+      == (own.has(time) and every other: Instant {
+        if own.has(other) { not bursts.hides(other, time, edge) }
+      })
+  }
+
+  bursts.crossings(own, if mat == 0 { :departure } else { :arrival })
+}
+
+fn reads_at(race: Race, sorted_reads: [Read], runner: Size, mat: Size) -> List<Instant> {
   proved require sorted_reads.strictly_sorted((x, y) => x < y)
   proved require mat < race.mats.size
   claim instants.is_in_order(result)
   claim every time: Instant {
-    result.has(time) == is_crossing(race, sorted_reads, runner, mat, time)
-      and if was_read(race, sorted_reads, runner, mat, time) { result.size > 0 }
+    result.has(time) == was_read(race, sorted_reads, runner, mat, time)
   }
 
   from = sorted_reads.partition_point(item => (item.runner, item.mat) < (runner, mat))
@@ -143,9 +175,5 @@ fn crossings_at(race: Race, sorted_reads: [Read], runner: Size, mat: Size) -> Li
     if item.runner == runner and item.mat == mat { own.has(item) }
   }
 
-  prove every time: Instant {
-    corrected.has(time) == was_read(race, sorted_reads, runner, mat, time)
-  }
-
-  bursts.crossings(corrected, if mat == 0 { :departure } else { :arrival })
+  corrected
 }

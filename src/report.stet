@@ -142,7 +142,7 @@ fn review(flags: [Flag], mats: [Mat]) -> Text {
 fn describe(flag: Flag, mats: [Mat]) -> Text {
   match flag {
     :too_fast(stretch, seconds) => describe_too_fast(mats[stretch.from], mats[stretch.to], seconds)
-    :too_fast_on_return(mat) => "too fast after crossing {mats[mat].name} again"
+    :too_fast_from_later_read(mat) => "too fast from a later read at {mats[mat].name}"
     :no_start => "not read at {mats[0].name}"
     :several_starts => "set off more than once"
     :only_before_start(mat) => "crossed {mats[mat].name} only before starting"

@@ -1,5 +1,5 @@
-// Says what one runner's result has to be, given their crossings. Only claims use this module, and
-// it calls none of the code that it judges.
+// Says what one runner's result has to be, given their crossings and reads. Only claims use this
+// module, and it calls none of the code that it judges.
 import ./instants { Instant, excess, is_in_order }
 import ./paces { Distance, Pace, is_too_fast }
 import ./runs { Crossings, Flag, Run }
@@ -80,33 +80,33 @@ pub spec fn has_right_pace_flags(run: Run, distances: [Distance], fastest: Pace)
   }
 }
 
-// Whether the runner crossed `mat` again after the crossing that counts, and went on from there too
-// fast.
-pub spec fn was_too_fast_on_return(
+// Whether `mat` read the runner ten seconds or more after the crossing that counts, and they went
+// on from that read too fast.
+pub spec fn was_too_fast_from_later_read(
   mat: Int,
   times: [Instant?],
-  crossings: Crossings,
+  reads: [List<Instant>],
   distances: [Distance],
   fastest: Pace,
 ) -> Bool {
-  0 < mat < min(times.size, crossings.size)
+  0 < mat < min(times.size, reads.size)
     and times[mat] is some(counted)
-    and any again in crossings[mat], to in mat + 1..times.size {
-      excess(counted, again, 0) > 0
-        and paces.is_too_fast_from(distances, times, fastest, mat, again, to)
+    and any later in reads[mat], to in mat + 1..times.size {
+      excess(counted, later, 10_000_000) >= 0
+        and paces.is_too_fast_from(distances, times, fastest, mat, later, to)
     }
 }
 
-pub spec fn has_right_return_flags(
+pub spec fn has_right_later_read_flags(
   flags: [Flag],
   times: [Instant?],
-  crossings: Crossings,
+  reads: [List<Instant>],
   distances: [Distance],
   fastest: Pace,
 ) -> Bool {
   every mat: Size {
-    flags.has(:too_fast_on_return(mat))
-      == was_too_fast_on_return(mat, times, crossings, distances, fastest)
+    flags.has(:too_fast_from_later_read(mat))
+      == was_too_fast_from_later_read(mat, times, reads, distances, fastest)
   }
 }
 

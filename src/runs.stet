@@ -1,5 +1,6 @@
-// Works out one runner's splits, and the reasons to review them, from their crossings.
-import ./instants { Instant, seconds_between }
+// Works out one runner's splits, and the reasons to review them, from their crossings and reads.
+import ./bursts { quiet_micros }
+import ./instants { Instant, seconds_between, takes_less_than }
 import ./paces { Distance, Pace, Stretch }
 import ./rules { are_in_order, is_right_start, mats_after }
 
@@ -8,7 +9,7 @@ pub type Crossings = List<List<Instant>> where it.size > 0
 
 pub type Flag =
   | too_fast(Stretch, seconds: Int)  // The seconds are 0 or less if the mats were out of order.
-  | too_fast_on_return(mat: Size)
+  | too_fast_from_later_read(mat: Size)
   | no_start
   | several_starts
   | only_before_start(mat: Size)
@@ -78,7 +79,7 @@ fn seconds_for(times: [Instant?], from: Size, to: Size) -> Int? {
 fn start_flags(crossings: Crossings, times: [Instant?]) -> List<Flag> {
   proved require are_in_order(crossings), rules.has_right_times(times, crossings)
   claim rules.has_right_start_flags(result, times, crossings)
-  claim every flag in result { flag is not :too_fast(_, _) | :too_fast_on_return(_) }
+  claim every flag in result { flag is not :too_fast(_, _) | :too_fast_from_later_read(_) }
 
   if times[0] is none {
     return if times.any(time => time is not none) { [:no_start] } else { [] }
@@ -101,51 +102,59 @@ fn pace_flag(times: [Instant?], stretch: Stretch) -> Flag {
 }
 
 // A runner who drops out at a mat and is later driven on from it has believable splits. Only their
-// later crossing of that mat gives them away. Coming back to the start has a flag of its own.
-fn return_flags(
-  crossings: Crossings,
+// later reads at that mat give them away, whether they stood on it or crossed it again. Anyone is
+// read a few times as they pass, so those first seconds aren't held against them. Coming back to
+// the start has a flag of its own.
+fn later_read_flags(
+  reads: [List<Instant>],
   times: [Instant?],
   distances: [Distance],
   fastest: Pace,
 ) -> List<Flag> {
-  require times.size == crossings.size, distances.size == crossings.size
-  claim rules.has_right_return_flags(result, times, crossings, distances, fastest)
-  claim every flag in result { flag is :too_fast_on_return(_) }
+  require times.size == reads.size, distances.size == reads.size
+  claim rules.has_right_later_read_flags(result, times, reads, distances, fastest)
+  claim every flag in result { flag is :too_fast_from_later_read(_) }
 
   var flags = List<Flag>()
-  for mat in 1..crossings.size {
+  for mat in 1..reads.size {
     invariant every other: Size {
-      flags.has(:too_fast_on_return(other))
+      flags.has(:too_fast_from_later_read(other))
         == (other < mat
-          and rules.was_too_fast_on_return(other, times, crossings, distances, fastest))
+          and rules.was_too_fast_from_later_read(other, times, reads, distances, fastest))
     }
 
     counted = times[mat] else continue
-    if crossings[mat].any(
-      again => counted.is_before(again)
-        and paces.goes_on_too_fast(distances, times, fastest, mat, again)
+    if reads[mat].any(
+      later => not takes_less_than(counted, later, quiet_micros)
+        and paces.goes_on_too_fast(distances, times, fastest, mat, later)
     ) {
-      flags.push(:too_fast_on_return(mat))
+      flags.push(:too_fast_from_later_read(mat))
     }
   }
 
   flags
 }
 
-pub fn time_run(crossings: Crossings, distances: [Distance], fastest: Pace) -> Run {
-  require distances.size == crossings.size
+// `reads` has the true time of each of the runner's reads, mat by mat.
+pub fn time_run(
+  crossings: Crossings,
+  reads: [List<Instant>],
+  distances: [Distance],
+  fastest: Pace,
+) -> Run {
+  require reads.size == crossings.size, distances.size == crossings.size
   proved require are_in_order(crossings)
   claim rules.has_right_times(result.times, crossings)
   claim rules.has_right_splits(result)
   claim rules.has_right_pace_flags(result, distances, fastest)
   claim rules.has_right_start_flags(result.flags, result.times, crossings)
-  claim rules.has_right_return_flags(result.flags, result.times, crossings, distances, fastest)
+  claim rules.has_right_later_read_flags(result.flags, result.times, reads, distances, fastest)
 
   times = choose_times(crossings)
   splits = List.filled_by(times.size, mat => seconds_for(times, 0, mat))
   pace_flags =
     paces.impossible_stretches(distances, times, fastest).map(stretch => pace_flag(times, stretch))
   flags =
-    start_flags(crossings, times) + pace_flags + return_flags(crossings, times, distances, fastest)
+    start_flags(crossings, times) + pace_flags + later_read_flags(reads, times, distances, fastest)
   Run { times, splits, flags }
 }

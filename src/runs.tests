@@ -1,10 +1,19 @@
 // Times a run from its crossings, in seconds, of mats at 0, 5 and 10 km. 3:00 a kilometer is
-// believable.
-fn run(start: List<Int>, middle: List<Int>, finish: List<Int>) -> (List<Int?>, List<Flag>) {
-  crossings =
-    [start, middle, finish].map(times => times.map(time => Instant { micros: time * 1_000_000 }))
-  timed = time_run(crossings, [0, 5, 10], 180)
+// believable. `lingering` has the middle mat's other reads.
+fn run(
+  start: List<Int>,
+  middle: List<Int>,
+  finish: List<Int>,
+  lingering: List<Int> = [],
+) -> (List<Int?>, List<Flag>) {
+  crossings = [start, middle, finish].map(at_seconds)
+  reads = [start, middle + lingering, finish].map(at_seconds)
+  timed = time_run(crossings, reads, [0, 5, 10], 180)
   (timed.splits, timed.flags)
+}
+
+fn at_seconds(times: List<Int>) -> List<Instant> {
+  times.map(time => Instant { micros: time * 1_000_000 })
 }
 
 test "times run from the runner's own start" {
@@ -36,8 +45,17 @@ test "a warm-up doesn't hide a shortcut" {
 
 test "waiting near a mat doesn't hide a shortcut" {
   expect run([0], [1200, each(1801, 2640, 2700)], [2700])
-    == ([0, 1200, 2700], [:too_fast_on_return(1)])
-  expect run([], [1200, 2640], [2700]).1 == [:no_start, :too_fast_on_return(1)]
+    == ([0, 1200, 2700], [:too_fast_from_later_read(1)])
+  expect run([], [1200, 2640], [2700]).1 == [:no_start, :too_fast_from_later_read(1)]
+}
+
+test "standing on a mat doesn't hide a shortcut" {
+  expect run([0], [1200], [2109], lingering: [1205, 1210]).1 == [:too_fast_from_later_read(1)]
+  expect run([0], [1200], [2110], lingering: [1205, 1210]).1 == []
+}
+
+test "the reads of a runner who passes at the fastest pace aren't held against them" {
+  expect run([0], [900], [1800], lingering: [901, 909]) == ([0, 900, 1800], [])
 }
 
 test "crossing a mat again isn't flagged if the pace is believable, or the runner has finished" {

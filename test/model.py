@@ -74,9 +74,9 @@ def result(kms, pace, true_reads):
             took = show_seconds(elapsed(times[a], times[b]))
             flags.append(f"too fast: m{a} to m{b}, {show_km(km)} km in {took}")
     for a in seen:
-        again = [t for t in others[a - 1] if t > times[a]] if a > 0 else []
-        if any(0 <= times[b] - t < (kms[b] - kms[a]) * pace for t in again for b in seen if b > a):
-            flags.append(f"too fast after crossing m{a} again")
+        later = [t for t in true_reads[a] if t >= times[a] + 10] if a > 0 else []
+        if any(0 <= times[b] - t < (kms[b] - kms[a]) * pace for t in later for b in seen if b > a):
+            flags.append(f"too fast from a later read at m{a}")
 
     if start is None:
         status = "no start" if seen else "not seen"
