@@ -27,3 +27,18 @@ test "a missing column is refused, even with no rows" {
     message: "there's no bib column; the first row must name bib, name",
   }
 }
+
+test "a joined file's rows are read by its own headings" {
+  expect rows("bib,name\n1,Ann\n{each("name,bib\nBo,2", "bib,club,name\n2,x,Bo")}")
+    == ["1|Ann", "2|Bo"]
+}
+
+test "a blank row is skipped wherever it is, and however many cells it has" {
+  blank = each(" ", "\t", ",", ",,")
+  expect rows(each("bib,name\n1,Ann\n{blank}\n", "{blank}\nbib,name\n1,Ann\n")) == ["1|Ann"]
+}
+
+test "only the columns that are read need names of their own" {
+  expect rows("bib,note,name,note\n1,x,Ann,y") == ["1|Ann"]
+  expect rows("bib,name,Bib\n1,Ann,2") fails BadInput { line: 1, .. }
+}
