@@ -42,3 +42,46 @@ test "only the columns that are read need names of their own" {
   expect rows("bib,note,name,note\n1,x,Ann,y") == ["1|Ann"]
   expect rows("bib,name,Bib\n1,Ann,2") fails BadInput { line: 1, .. }
 }
+
+type Few = Int where 0 <= it <= 3
+type Line = runner(u8) | blank(commas: Few)
+
+// One of the files that are joined. `notes` says where it has extra columns.
+data Sheet {
+  blank_above: Few?,
+  has_byte_order_mark: Bool,
+  is_swapped: Bool,
+  notes: List<Few>,
+  lines: List<Line>,
+}
+
+fn Sheet.row(self, bib: Text, name: Text) -> Text {
+  var cells: List<Text> = if @is_swapped { [name, bib] } else { [bib, name] }
+  for at in @notes { cells.insert(min(at, cells.size), "note") }
+  "{cells.join(",")}\n"
+}
+
+fn blank_row(commas: Few) -> Text { "{",".repeat(commas)} \n" }
+
+test "however files are laid out and joined, they give the rows that were written" (
+  first: Sheet,
+  others: List<Sheet>,
+) {
+  var text = "", written = List<Text>()
+  for sheet in [first] + others {
+    if sheet.has_byte_order_mark { text.add("\u{feff}") }
+    if sheet.blank_above is some(commas) { text.add(blank_row(commas)) }
+    text.add(sheet.row("Bib", " name"))
+    for line in sheet.lines {
+      match line {
+        :blank(commas) => text.add(blank_row(commas))
+        :runner(bib) => {
+          text.add(sheet.row("{bib}", "n{bib}"))
+          written.push("{bib}|n{bib}")
+        }
+      }
+    }
+  }
+
+  expect rows(text) == written
+}
