@@ -34,7 +34,8 @@
 - A malformed row, or a mat that isn't on the course, stops the run with its file and line.
 - Bibs, chips, mat names and distances must each be unique. Mats and chips match exactly, apart
   from spaces around them. Headings may be in any case.
-- Extra columns, blank rows and repeated rows of headings are ignored, so logs can be joined.
+- Extra columns and blank rows are ignored. Files can be joined, since each row of headings gives
+  the columns of the rows below it.
 - Two checks of a mat are refused if, between them, its clock stopped, went backward, or ran at
   under half or over double the true speed. A check that's listed twice counts once.
 - Reads of chips that aren't entered are ignored, with a warning that names the first ten.

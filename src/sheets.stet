@@ -12,29 +12,55 @@ pub fn each_row(text: Str, columns: [Str], handle: fn([Str]) fails BadInput) {
   }
 }
 
+// Files may have been joined end to end, so each row of headings gives the layout of those below
+// it.
 fn read_rows(text: Str, columns: [Str], handle: fn([Str]) fails BadInput) {
-  var reader = csv.named_reader(text, ',')
-  reader.rename_columns(name => name.trim().lower_ascii())
-  positions = columns.map(column => {
-    reader.names.find_where(name => name == column) else fail BadInput {
-      message: "there's no {column} column; the first row must name {columns.join(", ")}",
+  var reader = csv.reader(text, ',')
+  _ = next_filled_row(edit reader)  // If there is none, the headings are reported as missing.
+  var layout = Layout(reader, columns)
+  while next_filled_row(edit reader) {
+    if columns.all(column => reader.row.any(cell => is_heading(cell, column))) {
+      layout = Layout(reader, columns)
+      continue
     }
-  })
 
-  while reader.next() {
-    if reader.row.all(cell => cell.is_blank()) { continue }
-    cells = positions.map(at => reader.row[at].trim())
-    if is_heading(cells, columns) { continue }
+    if reader.row.size != layout.width {
+      fail csv.ParseError { line: reader.line, kind: :wrong_cell_count }
+    }
+
+    cells = layout.positions.map(at => trimmed(reader.row[at]))
     handle(cells) catch e { fail BadInput { line: reader.line, message: e.message } }
   }
 }
 
-// Files that were joined end to end have their headings more than once. A byte-order mark may come
-// with them.
-fn is_heading(cells: [Str], columns: [Str]) -> Bool {
-  for at, cell in cells {
-    if not cell.trim_prefix("\u{feff}").equals_no_case_ascii(columns[at]) { return false }
+// Where each wanted column is, and how many cells a row has.
+type Layout { positions: List<Int>, width: Size }
+
+// The reader's current row has the headings.
+fn Layout.new(reader: csv.Reader, columns: [Str]) -> Layout {
+  positions = columns.map(column => {
+    if reader.row.count(cell => is_heading(cell, column)) > 1 {
+      fail csv.ParseError { line: reader.line, kind: :duplicate_column }
+    }
+
+    reader.row.find_where(cell => is_heading(cell, column)) else fail BadInput {
+      message: "there's no {column} column; the first row must name {columns.join(", ")}",
+    }
+  })
+
+  Layout { positions, width: reader.row.size }
+}
+
+// Moves on to the next row that isn't blank, or returns false if there is none.
+fn next_filled_row(edit reader: csv.Reader) -> Bool {
+  while reader.next() {
+    if reader.row.any(cell => not trimmed(cell).is_empty()) { return true }
   }
 
-  true
+  false
 }
+
+fn is_heading(cell: Str, column: Str) -> Bool { trimmed(cell).equals_no_case_ascii(column) }
+
+// A file that was joined on may bring a byte-order mark with it.
+fn trimmed(cell: Str) -> Str { cell.trim_prefix("\u{feff}").trim() }
