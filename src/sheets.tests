@@ -85,3 +85,8 @@ test "however files are laid out and joined, they give the rows that were writte
 
   expect rows(text) == written
 }
+
+test "any kind of space around a cell is dropped" {
+  space = each("\u{a0}", "\u{3000}")
+  expect rows("bib{space},name\n{space}1{space},Ann\n{space}\n") == ["1|Ann"]
+}
