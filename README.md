@@ -89,6 +89,6 @@ mat its own rows of checks, that every row of every log reaches `reconcile`, the
 and flags, the order of a runner's flags, the table's layout and the CSV's quoting, the warnings and
 the exit codes. test/model.py compares the built program's table, CSV and warnings about mats with
 a model in exact fractions, on 400 random races of up to 300 km. test/marathon.sh runs it on 60,000
-runners and 2.4 million reads, which takes it under a second and about 160 MB.
+runners and 2.4 million reads, which takes it about a second and about 160 MB.
 
 **Checked at run time:** overflow and indexes, wherever the compiler couldn't rule out a fault.

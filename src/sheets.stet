@@ -1,5 +1,6 @@
 // Reads CSV files whose columns are found by their headings.
 import csv
+import unicode
 
 // What's wrong with a file. There's no line if the fault lies in the file as a whole.
 pub data BadInput { line: Size? = none, message: Text }
@@ -63,4 +64,4 @@ fn next_filled_row(edit reader: csv.Reader) -> Bool {
 fn is_heading(cell: Str, column: Str) -> Bool { trimmed(cell).equals_no_case_ascii(column) }
 
 // A file that was joined on may bring a byte-order mark with it.
-fn trimmed(cell: Str) -> Str { cell.trim_prefix("\u{feff}").trim() }
+fn trimmed(cell: Str) -> Str { unicode.trim(cell.trim_prefix("\u{feff}")) }
