@@ -155,6 +155,20 @@ test "a wrong command line exits with 2" with scenarios {
   })
 }
 
+test "an option that's given twice is refused, so that no file is passed over" with scenarios {
+  again = each(
+    "--checks checks.csv",
+    "--entries entries.csv",
+    "--course course.csv",
+    "--fastest-pace 3:00",
+  )
+  with_example(() => {
+    result = run_command("{options} {again} {all_logs}")
+    expect result.exit_code == 2 and result.stdout.is_empty()
+    expect result.stderr.contains("{again.cut(' ').0} was given twice")
+  })
+}
+
 test "a reader that goes away ends the tool with 141" with scenarios {
   with_example(() => {
     process = start_command("{options} {all_logs}")
