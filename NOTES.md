@@ -38,6 +38,7 @@
   the columns of the rows below it.
 - Two checks of a mat are refused if, between them, its clock stopped, went backward, or ran at
   under half or over double the true speed. A check that's listed twice counts once.
+- An option that's given twice is refused. Several files of checks or entries have to be joined.
 - Reads of chips that aren't entered are ignored, with a warning that names the first ten.
 - There's a warning for a mat that timed nobody, has only one check, has crossings outside its
   checks, or drifts over 0.1% between two checks.

@@ -77,7 +77,7 @@ fn run(options: Options, fastest: Pace) {
 }
 
 fn main() -> u8 {
-  options = cli.read<Options>("reconcile") catch e { return cli.report(e) }
+  options = cli.read<Options>("reconcile", reject_repeats: true) catch e { return cli.report(e) }
   fastest = notation.parse_pace(options.fastest_pace) else return cli.report(
     cli.invalid("reconcile", "--fastest-pace must be minutes and seconds, such as 2:30")
   )
