@@ -21,6 +21,7 @@ pub fn parse_entries(text: Str) -> List<Runner> {
 
   var runners = List<Runner>(), bibs = Set<Text>(), chips = Set<Text>()
   each_row(text, ["bib", "name", "chip"], cells => {
+    // The two sets hold every bib and chip so far, which keeps the runners distinct.
     invariant are_distinct(runners)
     invariant every earlier in runners { bibs.has(earlier.bib) and chips.has(earlier.chip) }
 

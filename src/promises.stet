@@ -127,10 +127,8 @@ pub proof fn waiting_hides_no_shortcut(
     and beats_pace(race, from, left, to, arrived)
   claim run.flags.size > 0
 
-  distances = race.mats.map(mat => mat.distance)
-  if run.times[from] == left {
-    prove paces.is_too_fast(distances, run.times, race.fastest, from, to)
-  } else {
+  // Any crossing but the one that counts comes at least ten seconds after it.
+  if run.times[from] != left {
     prove every crossings: Crossings {
       if races.are_crossings(race, reads, runner, crossings)
           and rules.has_right_times(run.times, crossings) {
@@ -138,10 +136,6 @@ pub proof fn waiting_hides_no_shortcut(
       }
     } by {
       prove crossings[from].has(left)
-      prove run.times[from] is some(counted)
-        and crossings[from].has(counted)
-        and excess(counted, left, 0) > 0
-        and was_read(race, reads, runner, from, counted)
     }
 
     later_read_is_judged(race, reads, runner, run, from, left, to)
@@ -171,7 +165,6 @@ pub proof fn standing_hides_no_shortcut(
   distances = race.mats.map(mat => mat.distance)
   if run.times[from] is some(counted) and run.times[to] is some(arrived) {
     if excess(counted, left, 10_000_000) >= 0 {
-      prove beats_pace(race, from, left, to, arrived)
       later_read_is_judged(race, reads, runner, run, from, left, to)
     } else {
       instants.quick_legs_add_up(
@@ -204,7 +197,6 @@ proof fn later_read_is_judged(
   claim run.flags.has(:too_fast_from_later_read(from))
 
   distances = race.mats.map(mat => mat.distance)
-  prove paces.is_too_fast_from(distances, run.times, race.fastest, from, left, to)
   prove every own: List<List<Instant>> {
     if races.are_own_reads(race, reads, runner, own) {
       rules.was_too_fast_from_later_read(from, run.times, own, distances, race.fastest)

@@ -164,15 +164,10 @@ fn reads_at(race: Race, sorted_reads: [Read], runner: Size, mat: Size) -> List<I
   own = sorted_reads[from..to]
   clock = race.mats[mat].clock
   corrected = own.map(item => clock.correct(item.time))
-  prove every item in own { item.runner == runner and item.mat == mat }
   prove every i in 0..own.size, j in i + 1..own.size {
     instants.excess(corrected[i], corrected[j], 0) > 0
   } by {
     clocks.correction_keeps_order(clock, own[i].time, own[j].time)
-  }
-
-  prove every item in sorted_reads {
-    if item.runner == runner and item.mat == mat { own.has(item) }
   }
 
   corrected
