@@ -60,8 +60,8 @@ src/promises.stet.
 - If the crossings that count at any two mats are too close for this course's distances and the
   pace, a stretch between them is flagged, however many mats were missed. Nobody is called too fast
   unless two of their own reads beat the pace. Each other flag is given just when its reason holds.
-- Waiting at a mat along the way hides no shortcut. A runner is flagged if, from any of their reads
-  there to their time at a mat farther on, they beat the pace by 10 s or more.
+- A runner is flagged if they beat the pace by 10 s or more from any of their reads at a mat past
+  the start, to a later time of theirs at a mat farther on. It doesn't matter how long they waited.
 - The order and repeats of the reads change no time and no flag.
 
 **Proved of the clocks.**
@@ -80,15 +80,18 @@ src/promises.stet.
 **Where the proofs stop.** They're about calls that return, and about the reads that exist:
 - If the start mat reads a warm-up and misses the real start, the time runs from the warm-up, and
   may not be flagged.
+- A lap that returns to the start before reaching another mat looks like a warm-up. It's left out
+  of the time, and isn't flagged.
 - A wait only shows if the mat reads it. Up to 10 s on a mat, and any time spent out of its range,
   count toward the next stretch.
 - A clock whose rate changes between two checks is only corrected approximately.
 
-**Only tested:** splitting the files into cells, reading times, distances and the pace, giving each
+**Only tested:** splitting the files into cells and finding their columns, reading times, distances
+and the pace, that each row of the entry list and the course gives its runner or mat, giving each
 mat its own rows of checks, that every row of every log reaches `reconcile`, the wording of statuses
 and flags, the order of a runner's flags, the table's layout and the CSV's quoting, the warnings and
-the exit codes. test/model.py compares the built program's table, CSV and warnings about mats with
-a model in exact fractions, on 400 random races of up to 300 km. test/marathon.sh runs it on 60,000
+the exit codes. test/model.py compares the built program's table, CSV and warnings about mats with a
+model in exact fractions, on 400 random races of up to 300 km. test/marathon.sh runs it on 60,000
 runners and 2.4 million reads, which takes it about a second and about 160 MB.
 
 **Checked at run time:** overflow and indexes, wherever the compiler couldn't rule out a fault.
