@@ -193,3 +193,109 @@ test "a damaged file gives results or a refusal, and never a crash" (
     expect (result.exit_code, result.stdout.is_empty()) is (0, false) | (1, true)
   })
 }
+
+const gun = `--gun "2027-01-03 09:00:00"`
+
+// Sets up a race on 2027-01-03 for the first `count` of four runners. Each mat's clock is right.
+fn write_race(count: Size, course: [(Str, Int)]) {
+  runners = ["101,Ann,A\n", "102,Bo,B\n", "103,Cy,C\n", "104,Di,D\n"]
+  write_file("entries.csv", "bib,name,chip\n{runners[..count].join("")}")
+  var mats = "mat,km\n", checks = "mat,mat_time,true_time\n"
+  for (mat, km) in course {
+    mats.add("{mat},{km}\n")
+    for time in ["08:00:00", "11:00:00"] {
+      checks.add("{mat},2027-01-03 {time},2027-01-03 {time}\n")
+    }
+  }
+
+  write_file("course.csv", mats)
+  write_file("checks.csv", checks)
+}
+
+// Each read is a mat, a chip and a time of day, with spaces between them.
+fn write_log(reads: [Str]) {
+  rows = reads.map(item => {
+    [mat, chip, time] = item.words().list() else panic("a read has three words")
+    "{mat},{chip},2027-01-03 {time}\n"
+  })
+
+  write_file("log.csv", "mat,chip,time\n{rows.join("")}")
+}
+
+// The start mat reads Ann's warm-up, and misses her real start.
+fn write_missed_start() {
+  write_race(2, [("start", 0), ("finish", 5)])
+  write_log(["start A 08:45:00", "finish A 09:25:00", "start B 09:00:05", "finish B 09:27:05"])
+}
+
+fn printed(lines: [Str]) -> CommandResult { CommandResult { stdout: "{lines.join("\n")}\n" } }
+
+test "with the gun, a warm-up isn't taken for a start that was missed" with scenarios {
+  with_example(() => {
+    write_missed_start()
+    expect run_command("{options} --csv {gun} log.csv") == printed([
+      "bib,name,net,status,review",
+      "102,Bo,0:27:00,finished,",
+      "101,Ann,,no start,not read at start",
+    ])
+    expect run_command("{options} --csv log.csv") == printed([
+      "bib,name,net,status,review",
+      "102,Bo,0:27:00,finished,",
+      "101,Ann,0:40:00,finished,",
+    ])
+  })
+}
+
+test "a warm-up is set aside at every mat" with scenarios {
+  with_example(() => {
+    write_race(3, [("start", 0), ("5k", 5), ("finish", 10)])
+    write_log([
+      "start A 08:10:00", "5k A 08:35:00", "start A 09:00:00", "finish A 09:50:00",
+      "start B 08:40:00", "finish B 08:55:00",
+      "start B 09:00:20", "5k B 09:20:20", "finish B 09:40:20",
+      "start C 08:50:00",
+    ])
+    expect run_command("{options} --csv {gun} log.csv") == printed([
+      "bib,name,5k,net,status,review",
+      "102,Bo,0:20:00,0:40:00,finished,",
+      "101,Ann,,0:50:00,finished,",
+      "103,Cy,,,not seen,",
+    ])
+  })
+}
+
+test "a read counts from exactly 10 s before the gun, by the corrected clock" with scenarios {
+  slow_start = """
+    mat,mat_time,true_time
+    start,2027-01-03 07:59:30,2027-01-03 08:00:00
+    start,2027-01-03 10:59:30,2027-01-03 11:00:00
+    finish,2027-01-03 08:00:00,2027-01-03 08:00:00
+    finish,2027-01-03 11:00:00,2027-01-03 11:00:00
+    """
+  with_example(() => {
+    write_race(4, [("start", 0), ("finish", 5)])
+    write_file("checks.csv", slow_start)
+    write_log([
+      "start A 08:59:20",
+      "finish A 09:25:00",
+      "start B 08:59:19.999999",
+      "finish B 09:25:00",
+      "start C 08:59:02",
+      "start C 08:59:08",
+      "start C 08:59:14",
+      "start C 08:59:20",
+      "start C 08:59:26",
+      "start C 08:59:32.5",
+      "finish C 09:20:02.5",
+      "start D 09:09:30",
+      "finish D 09:40:00",
+    ])
+    expect run_command("{options} --csv {gun} log.csv") == printed([
+      "bib,name,net,status,review",
+      "103,Cy,0:20:00,finished,",
+      "101,Ann,0:25:10,finished,",
+      "104,Di,0:30:00,finished,",
+      "102,Bo,,no start,not read at start",
+    ])
+  })
+}
