@@ -3,6 +3,7 @@ import cli
 import io
 import system
 import ./inputs
+import ./instants { Reading }
 import ./logs { Logs }
 import ./notation
 import ./paces { Pace }
@@ -18,13 +19,16 @@ data Options {
   course: cli.File,    // the mats, with columns mat and km
   checks: cli.File,    // the clock checks, with columns mat, mat_time and true_time
   fastest_pace: Text,  // the fastest believable time for a kilometer, such as 2:30
+  gun: Text?,          // the true time of the first gun; reads over 10 s before it are set aside
   csv: Bool,           // print CSV in place of a table
   logs: LogFiles,      // the reads, with columns mat, chip and time
 }
 
 type LogFiles = List<cli.File> where it.size > 0
 
-Options is cli.Cli { fastest_pace as "--fastest-pace M:SS", logs as "LOG" }
+Options is cli.Cli {
+  fastest_pace as "--fastest-pace M:SS", gun as "--gun TIME", logs as "LOG"
+}
 
 // A file that can't be read or used.
 type BadFile { message: Text }
@@ -37,17 +41,19 @@ fn load<T: Owned>(file: cli.File, parse: fn(Str) -> T fails BadInput) -> T {
   }
 }
 
-fn load_race(options: Options, fastest: Pace) -> Race {
+fn load_race(options: Options, fastest: Pace, gun: Reading?) -> Race {
   runners = load(options.entries, inputs.parse_entries)
   markers = load(options.course, inputs.parse_course)
   mats = load(options.checks, text => inputs.parse_checks(text, markers))
-  Race { runners, mats, fastest }
+  Race { runners, mats, fastest, gun }
 }
 
-fn run(options: Options, fastest: Pace) {
+fn run(options: Options, fastest: Pace, gun: Reading?) {
   // What's printed is the report on the race that was loaded, and nothing else.
   claim before races.reconcile(timed, _) {
-    any load_race(_, _) returned given { given == timed and timed.fastest == fastest }
+    any load_race(_, _, _) returned given {
+      given == timed and timed.fastest == fastest and timed.gun == gun
+    }
   }
 
   claim before races.reconcile(_, _) { Logs.add.calls.size == options.logs.size }
@@ -62,7 +68,7 @@ fn run(options: Options, fastest: Pace) {
     }
   }
 
-  race = load_race(options, fastest)
+  race = load_race(options, fastest, gun)
   var loaded = Logs(race)
   for file in options.logs { load(file, text => loaded.add(text)) }
 
@@ -82,7 +88,14 @@ fn main() -> u8 {
     cli.invalid("reconcile", "--fastest-pace must be minutes and seconds, such as 2:30")
   )
 
-  run(options, fastest) catch e {
+  gun = if options.gun is some(text) { notation.parse_time(text) } else { none }
+  if options.gun is not none and gun is none {
+    return cli.report(
+      cli.invalid("reconcile", `--gun must be a time such as "2027-01-06 09:00:00"`)
+    )
+  }
+
+  run(options, fastest, gun) catch e {
     return match e {
       BadFile(bad) => io.report(1, "reconcile: {system.unquoted_line(bad.message)}")
       io.Error(reason) => io.report(3, "reconcile: the output is incomplete: {reason}")

@@ -4,6 +4,7 @@ import server/scenarios { CommandResult, run_command, start_command, write_file 
 const example = embed "../example/"
 const options = "--entries entries.csv --course course.csv --checks checks.csv --fastest-pace 2:30"
 const all_logs = "start.csv road.csv finish.csv"
+const gun = `--gun "2027-01-03 09:00:00"`
 
 // Ann leaves the start at 9:00:00 and finishes at 9:40:00, exactly, by the corrected clocks.
 const results = """
@@ -161,6 +162,7 @@ test "an option that's given twice is refused, so that no file is passed over" w
     "--entries entries.csv",
     "--course course.csv",
     "--fastest-pace 3:00",
+    "{gun} {gun}",
   )
   with_example(() => {
     result = run_command("{options} {again} {all_logs}")
@@ -193,8 +195,6 @@ test "a damaged file gives results or a refusal, and never a crash" (
     expect (result.exit_code, result.stdout.is_empty()) is (0, false) | (1, true)
   })
 }
-
-const gun = `--gun "2027-01-03 09:00:00"`
 
 // Sets up a race on 2027-01-03 for the first `count` of four runners. Each mat's clock is right.
 fn write_race(count: Size, course: [(Str, Int)]) {
@@ -297,5 +297,13 @@ test "a read counts from exactly 10 s before the gun, by the corrected clock" wi
       "104,Di,0:30:00,finished,",
       "102,Bo,,no start,not read at start",
     ])
+  })
+}
+
+test "a gun that isn't a time is a bad command line" with scenarios {
+  value = each("9am", "09:00:00", "2027-01-03 09:00:00", `"2027-02-30 09:00:00"`, `""`, "")
+  with_example(() => {
+    result = run_command("{options} {all_logs} --gun {value}")
+    expect result.exit_code == 2 and result.stdout.is_empty() and result.stderr.contains("--gun")
   })
 }

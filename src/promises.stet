@@ -3,7 +3,7 @@
 // every runner.
 import ./instants { Instant, excess }
 import ./paces
-import ./races { Race, Read, is_right_run, was_read }
+import ./races { Race, Read, is_right_run, reconcile, was_read }
 import ./rules { is_time_between }
 import ./runs { Crossings, Run }
 
@@ -242,4 +242,33 @@ pub proof fn nobody_is_wrongly_accused(race: Race, reads: [Read], runner: Int, r
       }
     }
   }
+}
+
+// Whether the gun is given, and this read came more than ten seconds before it, in true time.
+spec fn is_warm_up(race: Race, item: Read) -> Bool {
+  race.gun is some(gun)
+    and race.mats.get(item.mat) is some(mat)
+    and excess(mat.clock.correct(item.time), Instant { micros: gun }, 10_000_000) > 0
+}
+
+// Nothing that I did more than ten seconds before the gun changes my times or my flags. Nor do
+// anyone else's reads.
+pub proof fn warm_up_changes_nothing(race: Race, a: List<Read>, b: List<Read>, runner: Int) {
+  require 0 <= runner < race.runners.size
+  require every item in a {
+    item.runner != runner or is_warm_up(race, item) or b.has(item)
+  }
+
+  require every item in b {
+    item.runner != runner or is_warm_up(race, item) or a.has(item)
+  }
+
+  claim reconcile(race, a)[runner] == reconcile(race, b)[runner]
+}
+
+// If none of my reads came that early, my result is the same with the gun as without it.
+pub proof fn gun_changes_nothing_else(race: Race, reads: List<Read>, runner: Int) {
+  require 0 <= runner < race.runners.size
+  require every item in reads { item.runner != runner or not is_warm_up(race, item) }
+  claim reconcile(race, reads)[runner] == reconcile(Race { ..race, gun: none }, reads)[runner]
 }

@@ -9,8 +9,8 @@ import ./runs { Crossings, Run }
 pub data Runner { bib: Text, name: Text, chip: Text }
 pub data Mat { name: Text, distance: Distance, clock: MatClock }
 
-// The mats are in order along the course, from the start to the finish.
-pub data Race { runners: List<Runner>, mats: List<Mat>, fastest: Pace }
+// The mats are in order along the course, from the start to the finish. `gun` is a true time.
+pub data Race { runners: List<Runner>, mats: List<Mat>, fastest: Pace, gun: Reading? = none }
   where mats.size >= 2
     and mats[0].distance == 0
     and every at in 1..mats.size { mats[at - 1].distance < mats[at].distance }
