@@ -29,6 +29,9 @@
 5. Nobody covers a stretch impossibly fast without being flagged, even across a missed mat or
    after waiting on one. A stretch at the fastest believable pace, or slower, isn't called too fast.
 6. Loading a log twice, or the logs in another order, never changes a result.
+7. If the gun is given, nothing that I did more than 10 s before it changes my times, my status or
+   my flags. The rules above are about the reads that are left.
+8. If none of my reads is set aside, my result is the same with the gun as without it.
 
 ## Other rules
 - Finishers are listed by net time, flagged or not, and then everyone else. Ties keep the order of

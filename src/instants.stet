@@ -87,3 +87,11 @@ pub proof fn quick_legs_add_up(a: Instant, b: Instant, c: Instant, first: Int, s
   prove excess(a, c, first + second) * b.parts
     == excess(a, b, first) * c.parts + excess(b, c, second) * a.parts
 }
+
+// There's only one way to put some times in order.
+pub proof fn same_times_in_order(a: [Instant], b: [Instant]) {
+  require is_in_order(a), is_in_order(b), every time: Instant { a.has(time) == b.has(time) }
+  claim identical(a, b)
+
+  same_members_sorted(a, b, (x, y) => excess(x, y, 0) > 0)
+}

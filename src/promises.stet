@@ -264,6 +264,8 @@ pub proof fn warm_up_changes_nothing(race: Race, a: List<Read>, b: List<Read>, r
   }
 
   claim reconcile(race, a)[runner] == reconcile(race, b)[runner]
+
+  races.same_reads_give_same_run(race, a, race, b, runner)
 }
 
 // If none of my reads came that early, my result is the same with the gun as without it.
@@ -271,4 +273,6 @@ pub proof fn gun_changes_nothing_else(race: Race, reads: List<Read>, runner: Int
   require 0 <= runner < race.runners.size
   require every item in reads { item.runner != runner or not is_warm_up(race, item) }
   claim reconcile(race, reads)[runner] == reconcile(Race { ..race, gun: none }, reads)[runner]
+
+  races.same_reads_give_same_run(race, reads, Race { ..race, gun: none }, reads, runner)
 }

@@ -1,10 +1,13 @@
 // Times every runner in a race from the reads of their chips.
 import ./bursts
 import ./clocks { MatClock }
-import ./instants { Instant, Reading }
+import ./instants { Instant, Reading, excess, takes_less_than }
 import ./paces { Distance, Pace }
 import ./rules
 import ./runs { Crossings, Run }
+
+// A read still counts this long before the gun, for the front row and for a gun noted by hand.
+const gun_allowance_micros = 10 * instants.micros_per_second
 
 pub data Runner { bib: Text, name: Text, chip: Text }
 pub data Mat { name: Text, distance: Distance, clock: MatClock }
@@ -20,9 +23,17 @@ pub data Read { runner: Size, mat: Size, time: Reading }
 
 Read is Ordered
 
-// Whether this mat read this runner's chip at `time`, once this mat's clock is corrected.
+// Whether a read at this true time is set aside, for coming too long before the gun.
+fn Race.sets_aside(self, time: Instant) -> Bool {
+  gun = @gun else return false
+  takes_less_than(Instant { micros: gun }, time, -gun_allowance_micros)
+}
+
+// Whether this mat read this runner's chip at `time`, once this mat's clock is corrected. A read
+// from more than ten seconds before the gun doesn't count, here or in any rule that builds on this.
 pub spec fn was_read(race: Race, reads: [Read], runner: Int, mat: Int, time: Instant) -> Bool {
-  0 <= mat < race.mats.size and any item in reads {
+  is_early = race.gun is some(gun) and excess(time, Instant { micros: gun }, 10_000_000) > 0
+  0 <= mat < race.mats.size and not is_early and any item in reads {
     item.runner == runner and item.mat == mat and race.mats[mat].clock.correct(item.time) == time
   }
 }
@@ -106,6 +117,46 @@ pub proof fn order_and_repeats_are_ignored(race: Race, a: List<Read>, b: List<Re
   same_members_sorted(without_order_or_repeats(a), without_order_or_repeats(b), (x, y) => x < y)
 }
 
+// On a given course and at a given pace, a runner's result depends only on their reads that count.
+pub proof fn same_reads_give_same_run(
+  race: Race,
+  reads: List<Read>,
+  other_race: Race,
+  other_reads: List<Read>,
+  runner: Size,
+) {
+  require runner < race.runners.size, runner < other_race.runners.size
+  require race.mats == other_race.mats, race.fastest == other_race.fastest
+  require every mat in 0..race.mats.size, time: Instant {
+    was_read(race, reads, runner, mat, time) == was_read(other_race, other_reads, runner, mat, time)
+  }
+
+  claim reconcile(race, reads)[runner] == reconcile(other_race, other_reads)[runner]
+
+  a = without_order_or_repeats(reads)
+  b = without_order_or_repeats(other_reads)
+  own = own_reads(race, a, runner)
+  other_own = own_reads(other_race, b, runner)
+  prove every mat in 0..race.mats.size { identical(own[mat], other_own[mat]) } by {
+    prove every time: Instant {
+      own[mat].has(time) == was_read(race, reads, runner, mat, time)
+    }
+
+    prove every time: Instant {
+      other_own[mat].has(time) == was_read(other_race, other_reads, runner, mat, time)
+    }
+
+    instants.same_times_in_order(own[mat], other_own[mat])
+  }
+
+  prove identical(own, other_own)
+  distances = race.mats.map(mat => mat.distance)
+  prove if time_runner(race, a, runner, distances) returns run
+      and time_runner(other_race, b, runner, distances) returns other_run {
+    run == other_run
+  }
+}
+
 fn without_order_or_repeats(take reads: List<Read>) -> List<Read> {
   claim result.strictly_sorted((x, y) => x < y)
   claim every item in result { (old reads).has(item) }
@@ -121,6 +172,13 @@ fn time_runners(race: Race, sorted_reads: [Read]) -> List<Run> {
   claim result.size == race.runners.size
   claim every runner, run in result { is_right_run(race, sorted_reads, runner, run) }
 
+  // Each run is worked out by itself, so one runner's runs in two races can be compared.
+  spec course = race.mats.map(mat => mat.distance)
+  claim every runner, run in result {
+    time_runner(race, sorted_reads, runner, course) returns _
+      and run == time_runner(race, sorted_reads, runner, course)
+  }
+
   distances = race.mats.map(mat => mat.distance)
   List.filled_by(race.runners.size, runner => time_runner(race, sorted_reads, runner, distances))
 }
@@ -130,7 +188,7 @@ fn time_runner(race: Race, sorted_reads: [Read], runner: Size, distances: [Dista
   proved require distances == race.mats.map(mat => mat.distance)
   claim is_right_run(race, sorted_reads, runner, result)
 
-  own = List.filled_by(race.mats.size, mat => reads_at(race, sorted_reads, runner, mat))
+  own = own_reads(race, sorted_reads, runner)
   crossings: Crossings = List.filled_by(own.size, mat => crossings_at(mat, own[mat]))
   prove are_crossings(race, sorted_reads, runner, crossings)
   runs.time_run(crossings, own, distances, race.fastest)
@@ -151,6 +209,13 @@ fn crossings_at(mat: Size, own: [Instant]) -> List<Instant> {
   bursts.crossings(own, if mat == 0 { :departure } else { :arrival })
 }
 
+fn own_reads(race: Race, sorted_reads: [Read], runner: Size) -> List<List<Instant>> {
+  proved require sorted_reads.strictly_sorted((x, y) => x < y)
+  claim are_own_reads(race, sorted_reads, runner, result) and rules.are_in_order(result)
+
+  List.filled_by(race.mats.size, mat => reads_at(race, sorted_reads, runner, mat))
+}
+
 fn reads_at(race: Race, sorted_reads: [Read], runner: Size, mat: Size) -> List<Instant> {
   proved require sorted_reads.strictly_sorted((x, y) => x < y)
   proved require mat < race.mats.size
@@ -163,12 +228,13 @@ fn reads_at(race: Race, sorted_reads: [Read], runner: Size, mat: Size) -> List<I
   to = sorted_reads.partition_point(item => (item.runner, item.mat) <= (runner, mat))
   own = sorted_reads[from..to]
   clock = race.mats[mat].clock
-  corrected = own.map(item => clock.correct(item.time))
+  var corrected = own.map(item => clock.correct(item.time))
   prove every i in 0..own.size, j in i + 1..own.size {
-    instants.excess(corrected[i], corrected[j], 0) > 0
+    excess(corrected[i], corrected[j], 0) > 0
   } by {
     clocks.correction_keeps_order(clock, own[i].time, own[j].time)
   }
 
+  corrected.retain(time => not race.sets_aside(time))
   corrected
 }
