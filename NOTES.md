@@ -51,5 +51,9 @@
 - Reads of chips that aren't entered are ignored, with a warning that names the first ten.
 - There's a warning for a mat that timed nobody, has only one check, has crossings outside its
   checks, or drifts over 0.1% between two checks.
+- There's a warning that names the gun if the start mat read entered runners, and all of those reads
+  are set aside. A mat whose reads are all set aside also counts as having timed nobody.
+- However early a row was read, it's still refused if it's malformed, and warned of if its chip
+  isn't entered.
 - Times have no zone, so keep to one clock if daylight saving begins or ends during the race.
 - In CSV output, a cell that a spreadsheet could run as a formula gets a ' in front.

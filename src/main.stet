@@ -77,7 +77,7 @@ fn run(options: Options, fastest: Pace, gun: Reading?) {
   io.with_stdout(add => add(output))
 
   // These come last, so that a long table doesn't scroll them off the screen.
-  for warning in warnings.collect(race, results, loaded.unknown_chips) {
+  for warning in warnings.collect(race, loaded.reads, results, loaded.unknown_chips) {
     Log.line("reconcile: warning: {system.unquoted_line(warning)}")
   }
 }

@@ -307,3 +307,40 @@ test "a gun that isn't a time is a bad command line" with scenarios {
     expect result.exit_code == 2 and result.stdout.is_empty() and result.stderr.contains("--gun")
   })
 }
+
+test "a gun that sets aside every read at the start gets a warning" with scenarios {
+  with_example(() => {
+    write_missed_start()
+    result = run_command("{options} --csv --gun \"2027-01-04 09:00:00\" log.csv")
+    expect result.exit_code == 0
+    expect result.stdout == "bib,name,net,status,review\n101,Ann,,not seen,\n102,Bo,,not seen,\n"
+    expect result.stderr.replace("reconcile: warning: ", "").lines() == [
+      "mat start only read runners over 10 s before the gun at 2027-01-04 09:00:00; is --gun mistyped?",
+      "mat start timed nobody; is its log missing?",
+      "mat finish timed nobody; is its log missing?",
+    ]
+  })
+}
+
+test "only entered runners' reads at the start decide whether the gun is doubted" with scenarios {
+  with_example(() => {
+    write_race(2, [("start", 0), ("finish", 5)])
+    write_log(["start A 08:45:00", "start Z 09:00:00", "finish A 09:25:00"])
+    expect run_command("{options} {gun} log.csv").stderr.contains("gun")
+    write_log(["start A 08:45:00", "start B 08:59:50"])
+    expect not run_command("{options} {gun} log.csv").stderr.contains("gun")
+    write_log(["start Z 08:45:00", "finish A 08:50:00"])
+    expect not run_command("{options} {gun} log.csv").stderr.contains("gun")
+  })
+}
+
+test "a row from before the gun is still refused, or warned of" with scenarios {
+  with_example(() => {
+    write_file("x", "mat,chip,time\n5K,A1,2027-01-03 08:40:00\n")
+    expect run_command("{options} {gun} {all_logs} x")
+      == refusal(`x:2: mat "5K" isn't on the course`)
+    write_file("x", "mat,chip,time\n5k,Z9,2027-01-03 08:40:00\n")
+    stderr = "reconcile: warning: ignored 1 chip not on the entry list: Z9\n"
+    expect run_command("{options} {gun} {all_logs} x") == CommandResult { stdout: results, stderr }
+  })
+}

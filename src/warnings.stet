@@ -2,7 +2,7 @@
 import ./clocks { Check }
 import ./instants { Instant }
 import ./notation { format_time }
-import ./races { Mat, Race }
+import ./races { Mat, Race, Read }
 import ./runs { Run }
 
 const max_chips_named = 10
@@ -10,9 +10,10 @@ const max_chips_named = 10
 // A quartz clock drifts some twenty times less than this, so more suggests a mistyped check.
 const suspicious_drift_one_in = 1000
 
-pub fn collect(race: Race, results: [Run], unknown_chips: Set<Text>) -> List<Text> {
+pub fn collect(race: Race, reads: [Read], results: [Run], unknown_chips: Set<Text>) -> List<Text> {
   var found = List<Text>()
   if not unknown_chips.is_empty() { found.push(about_unknown_chips(unknown_chips)) }
+  if about_gun(race, reads, results) is some(warning) { found.push(warning) }
   for at, mat in race.mats {
     found += about_drift(mat)
     if about_crossings(mat, results.filter_map(run => run.times[at])) is some(warning) {
@@ -27,6 +28,16 @@ fn about_unknown_chips(chips: Set<Text>) -> Text {
   names = chips.keys().sorted().first_items(max_chips_named).join(", ")
   more = if chips.size > max_chips_named { ", ..." } else { "" }
   "ignored {chips.size.with_noun("chip", "chips")} not on the entry list: {names}{more}"
+}
+
+// Any read at the start that isn't set aside gives its runner a start.
+fn about_gun(race: Race, reads: [Read], results: [Run]) -> Text? {
+  gun = try race.gun
+  if results.any(run => run.times[0] is not none) or not reads.any(item => item.mat == 0) {
+    return none
+  }
+
+  "mat {race.mats[0].name} only read runners over 10 s before the gun at {format_time(gun)}; is --gun mistyped?"
 }
 
 fn about_drift(mat: Mat) -> List<Text> {
