@@ -2,7 +2,7 @@
 """Compares the built program with a slow model of the rules, on random messy races.
 
 The model uses exact fractions. There are two kinds of race, and in both of them ties, exact seconds
-and paces right at the limit are common.
+and paces right at the limit are common. Some races are timed again, with a gun.
 """
 import csv
 import math
@@ -164,6 +164,13 @@ def road_race(rng):
     return kms, pace, checks, runners + runners[:2]  # The last two tie with the first two.
 
 
+def choose_gun(rng, true_reads):
+    """A gun that's as near as can be to 10 s after some read, often the last one at the start."""
+    starts = [time for runner in true_reads for time in runner[0]]
+    time = rng.choice([max(starts), rng.choice(starts), rng.choice(sum(sum(true_reads, []), []))])
+    return (math.floor((time + 10) / MILLIONTH) + rng.choice([0, 1])) * MILLIONTH
+
+
 def stamp(seconds):
     assert seconds % MILLIONTH == 0
     return datetime(2026, 12, 31, 23, 58) + timedelta(microseconds=int(seconds / MILLIONTH))
@@ -174,7 +181,7 @@ def write(name, heading, rows, rng):
         csv.writer(file).writerows([heading.split()] + (rng.sample(rows, len(rows)) if rng else rows))
 
 
-def check_race(make_race, seed):
+def check_race(make_race, seed, has_gun):
     rng = random.Random(seed)
     kms, pace, checks, runners = make_race(rng)
     mats = range(len(kms))
@@ -190,9 +197,20 @@ def check_race(make_race, seed):
     write("a", "mat chip time", reads[::2], rng)
     write("b", "mat chip time", reads[1::2] + reads[::5], rng)
 
+    true_reads = [[[correct(checks[mat], t) for t in runner[mat]] for mat in mats] for runner in runners]
+    gun_option, gun_warnings = [], []
+    if has_gun:
+        gun = choose_gun(rng, true_reads)
+        gun_option = ["--gun", str(stamp(gun))]
+        starts = [time for runner in true_reads for time in runner[0]]
+        if starts and all(gun - time > 10 for time in starts):
+            gun_warnings = [f"reconcile: warning: mat m0 only read runners over 10 s before the gun "
+                            f"at {stamp(gun)}; is --gun mistyped?"]
+        true_reads = [[[t for t in at_mat if gun - t <= 10] for at_mat in runner] for runner in true_reads]
+
     results, all_times = [], []
-    for bib, runner in zip(bibs, runners):
-        times, cells = result(kms, pace, [[correct(checks[mat], t) for t in runner[mat]] for mat in mats])
+    for bib, runner in zip(bibs, true_reads):
+        times, cells = result(kms, pace, runner)
         all_times.append(times)
         net = elapsed(times[0], times[-1])
         results.append((math.inf if net is None else net, [str(bib), f"n{bib}"] + cells))
@@ -202,17 +220,17 @@ def check_race(make_race, seed):
 
     def run(*arguments):
         command = [os.environ["PROGRAM"], "--fastest-pace", f"{pace // 60}:{pace % 60:02}"]
-        command += "--entries entries --course course --checks checks".split()
+        command += "--entries entries --course course --checks checks".split() + gun_option
         done = subprocess.run(command + list(arguments), capture_output=True, text=True, check=True)
         return done.stdout, done.stderr
 
-    race = f"{make_race.__name__}, seed {seed}"
+    race = f"{make_race.__name__}, seed {seed}, {gun_option}"
     as_csv, warnings = run("--csv", "a", "b")
     assert run("--csv", "b", "a", "b") == (as_csv, warnings), race
     for got, wanted in zip(csv.reader(as_csv.splitlines()), expected, strict=True):
         assert got == wanted, f"{race}: {got} should be {wanted}"
 
-    assert warnings.splitlines() == [
+    assert warnings.splitlines() == gun_warnings + [
         f"reconcile: warning: {warning}" for mat in mats for warning in
         warnings_for(mat, checks[mat], [times[mat] for times in all_times if times[mat] is not None])
     ], f"{race}: {warnings}"
@@ -222,6 +240,7 @@ def check_race(make_race, seed):
         assert line.split() == wanted.split(), f"{race}: {line} should be {wanted}"
 
 
-for seed in range(200):
-    check_race(crowded_race, seed)
-    check_race(road_race, seed)
+for has_gun, seeds in (False, 200), (True, 50):
+    for seed in range(seeds):
+        check_race(crowded_race, seed, has_gun)
+        check_race(road_race, seed, has_gun)
