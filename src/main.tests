@@ -344,3 +344,29 @@ test "a row from before the gun is still refused, or warned of" with scenarios {
     expect run_command("{options} {gun} {all_logs} x") == CommandResult { stdout: results, stderr }
   })
 }
+
+// Gives a file a byte-order mark, and puts each of its cells in quotes.
+fn exported(lines: [Str]) -> Text {
+  "\u{feff}{lines.map(line => "\"{line.replace(",", `","`)}\"\r\n").join("")}"
+}
+
+test "files with a byte-order mark and quoted cells can be joined" with scenarios {
+  checks = ["08:00:00", "11:00:00"].map(time => exported([
+    "mat,mat_time,true_time",
+    "start,2027-01-03 {time},2027-01-03 {time}",
+    "finish,2027-01-03 {time},2027-01-03 {time}",
+  ]))
+  start = exported(["mat,chip,time", "start,A,2027-01-03 09:00:00"])
+  finish = exported(["mat,chip,time", "finish,A,2027-01-03 09:25:00"])
+  with_example(() => {
+    write_file(
+      "entries.csv",
+      exported(["bib,name,chip"]) + exported(["bib,name,chip", "101,Ann,A"]),
+    )
+    write_file("course.csv", exported(["mat,km", "start,0"]) + exported(["mat,km", "finish,5"]))
+    write_file("checks.csv", checks.join(""))
+    write_file("log.csv", start + finish)
+    expect run_command("{options} --csv log.csv")
+      == printed(["bib,name,net,status,review", "101,Ann,0:25:00,finished,"])
+  })
+}

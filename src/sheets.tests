@@ -90,3 +90,13 @@ test "any kind of space around a cell is dropped" {
   space = each("\u{a0}", "\u{3000}")
   expect rows("bib{space},name\n{space}1{space},Ann\n{space}\n") == ["1|Ann"]
 }
+
+test "a byte-order mark doesn't hide a joined file's headings" {
+  (gap, headings) = each(("", `"bib","name"`), ("\u{feff}", "bib,name"), (" ", "bib,name"))
+  expect rows("bib,name\n1,Ann\n{gap}\u{feff}{headings}\n2,Bo") == ["1|Ann", "2|Bo"]
+}
+
+test "a fault in a joined file has its line in the whole" {
+  joined = "bib,name\n1,\"Ann\nLee\"\n\u{feff}\"bib\",name\n"
+  expect rows(joined + each("bad,Bo", "2", `2,B"o`)) fails BadInput { line: 5, .. }
+}
