@@ -44,12 +44,26 @@ test "only the columns that are read need names of their own" {
 }
 
 type Few = Int where 0 <= it <= 3
-type Line = runner(u8) | blank(commas: Few)
 
-// One of the files that are joined. `notes` says where it has extra columns.
+// What may lie in the middle of a name, and has to be kept.
+table Inside  | text: Str {
+  space       | " "
+  comma       | ","
+  quote       | "\""
+  line_break  | "\n"
+  mark        | "\u{feff}"
+  marked_line | "\n\u{feff}"
+}
+
+type Line = runner(u8, List<Inside>) | blank(commas: Few)
+
+// One of the files that are joined. `notes` says where it has extra columns. It has several marks
+// if the files before it held nothing else.
 data Sheet {
   blank_above: Few?,
-  has_byte_order_mark: Bool,
+  byte_order_marks: Few,
+  quotes_every_cell: Bool,
+  has_crlf: Bool,
   is_swapped: Bool,
   notes: List<Few>,
   lines: List<Line>,
@@ -58,7 +72,12 @@ data Sheet {
 fn Sheet.row(self, bib: Text, name: Text) -> Text {
   var cells: List<Text> = if @is_swapped { [name, bib] } else { [bib, name] }
   for at in @notes { cells.insert(min(at, cells.size), "note") }
-  "{cells.join(",")}\n"
+  cells.map(cell => @written(cell)).join(",") + if @has_crlf { "\r\n" } else { "\n" }
+}
+
+fn Sheet.written(self, cell: Text) -> Text {
+  if not @quotes_every_cell and not cell.bytes.any(byte => byte is ',' | '"' | '\n') { return cell }
+  "\"{cell.replace(`"`, `""`)}\""
 }
 
 fn blank_row(commas: Few) -> Text { "{",".repeat(commas)} \n" }
@@ -69,15 +88,16 @@ test "however files are laid out and joined, they give the rows that were writte
 ) {
   var text = "", written = List<Text>()
   for sheet in [first] + others {
-    if sheet.has_byte_order_mark { text.add("\u{feff}") }
+    text.add("\u{feff}".repeat(sheet.byte_order_marks))
     if sheet.blank_above is some(commas) { text.add(blank_row(commas)) }
     text.add(sheet.row("Bib", " name"))
     for line in sheet.lines {
       match line {
         :blank(commas) => text.add(blank_row(commas))
-        :runner(bib) => {
-          text.add(sheet.row("{bib}", "n{bib}"))
-          written.push("{bib}|n{bib}")
+        :runner(bib, inside) => {
+          name = "n{inside.map(piece => piece.text).join("")}{bib}"
+          text.add(sheet.row("{bib}", name))
+          written.push("{bib}|{name}")
         }
       }
     }
