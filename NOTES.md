@@ -32,6 +32,7 @@
 7. If the gun is given, nothing that I did more than 10 s before it changes my times, my status or
    my flags. The rules above are about the reads that are left.
 8. If none of my reads is set aside, my result is the same with the gun as without it.
+9. Logs that each end in a line break give the same results joined as they do apart.
 
 ## Other rules
 - Finishers are listed by net time, flagged or not, and then everyone else. Ties keep the order of
@@ -44,7 +45,8 @@
 - Bibs, chips, mat names and distances must each be unique. Mats and chips match exactly, apart
   from spaces around them. Headings may be in any case.
 - Extra columns and blank rows are ignored. Files can be joined, since each row of headings gives
-  the columns of the rows below it.
+  the columns of the rows below it. A byte-order mark that begins a row is ignored in any kind of
+  file, and one in the middle of a cell is kept.
 - Two checks of a mat are refused if, between them, its clock stopped, went backward, or ran at
   under half or over double the true speed. A check that's listed twice counts once.
 - An option that's given twice is refused. Several files of checks or entries have to be joined.
