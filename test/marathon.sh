@@ -42,3 +42,16 @@ awk '
 
 "$PROGRAM" --entries entries --course course --checks checks --fastest-pace 2:30 --csv log > out
 tail -n +2 out | sort -n | cmp - expected
+
+# The same race with its gun. The log is joined from many files, which have byte-order marks and
+# quoted cells, and two mats have read each runner's warm-up too. Runner 1's real start is lost.
+awk -F, '
+  NR == 1 { next }
+  NR % 1000 == 2 { printf "\357\273\277\"mat\",\"chip\",\"time\"\r\n" }
+  $1 == "m9" { printf "m0,%s,2027-01-03 08:30:00\r\nm1,%s,2027-01-03 08:50:00\r\n", $2, $2 }
+  $1 != "m0" || $2 != "c1" { printf "\"%s\",\"%s\",\"%s\"\r\n", $1, $2, $3 }' log > joined
+
+"$PROGRAM" --entries entries --course course --checks checks --fastest-pace 2:30 --csv \
+  --gun "2027-01-03 09:00:00" joined > out
+tail -n +2 out | sort -n > sorted
+sed '1s/.*/1,Runner,,,,,,,,,,no start,not read at m0/' expected | cmp - sorted
