@@ -72,12 +72,13 @@ fn run(options: Options, fastest: Pace, gun: Reading?) {
   var loaded = Logs(race)
   for file in options.logs { load(file, text => loaded.add(text)) }
 
+  has_start_reads = loaded.reads.any(item => item.mat == 0)
   results = races.reconcile(race, loaded.reads)
   output = if options.csv { report.as_csv(race, results) } else { report.as_table(race, results) }
   io.with_stdout(add => add(output))
 
   // These come last, so that a long table doesn't scroll them off the screen.
-  for warning in warnings.collect(race, loaded.reads, results, loaded.unknown_chips) {
+  for warning in warnings.collect(race, results, loaded.unknown_chips, has_start_reads) {
     Log.line("reconcile: warning: {system.unquoted_line(warning)}")
   }
 }

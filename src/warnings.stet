@@ -2,7 +2,7 @@
 import ./clocks { Check }
 import ./instants { Instant }
 import ./notation { format_time }
-import ./races { Mat, Race, Read }
+import ./races { Mat, Race }
 import ./runs { Run }
 
 const max_chips_named = 10
@@ -10,10 +10,16 @@ const max_chips_named = 10
 // A quartz clock drifts some twenty times less than this, so more suggests a mistyped check.
 const suspicious_drift_one_in = 1000
 
-pub fn collect(race: Race, reads: [Read], results: [Run], unknown_chips: Set<Text>) -> List<Text> {
+// `has_start_reads` says whether the start mat read any entered runner, however early.
+pub fn collect(
+  race: Race,
+  results: [Run],
+  unknown_chips: Set<Text>,
+  has_start_reads: Bool,
+) -> List<Text> {
   var found = List<Text>()
   if not unknown_chips.is_empty() { found.push(about_unknown_chips(unknown_chips)) }
-  if about_gun(race, reads, results) is some(warning) { found.push(warning) }
+  if has_start_reads and about_gun(race, results) is some(warning) { found.push(warning) }
   for at, mat in race.mats {
     found += about_drift(mat)
     if about_crossings(mat, results.filter_map(run => run.times[at])) is some(warning) {
@@ -31,12 +37,9 @@ fn about_unknown_chips(chips: Set<Text>) -> Text {
 }
 
 // Any read at the start that isn't set aside gives its runner a start.
-fn about_gun(race: Race, reads: [Read], results: [Run]) -> Text? {
+fn about_gun(race: Race, results: [Run]) -> Text? {
   gun = try race.gun
-  if results.any(run => run.times[0] is not none) or not reads.any(item => item.mat == 0) {
-    return none
-  }
-
+  if results.any(run => run.times[0] is not none) { return none }
   "mat {race.mats[0].name} only read runners over 10 s before the gun at {format_time(gun)}; is --gun mistyped?"
 }
 
