@@ -1,23 +1,13 @@
 # Notes
 
 ## Open questions
-- **Is a mat ever meant to be crossed twice,** as on a course with laps, or with one mat for both
-  the start and the finish? SPEC.md gives each mat a distance, so a mat has just one here.
-  A runner who crosses it again is taken to be at that distance again, and their pace is judged
-  from there too. So if an out-and-back course passes a mat twice, most runners are flagged. If
-  they pass over the finish mat as they set off, that's their finish, and it's flagged. If a lap
-  takes them over the start mat before any other, it's taken for a warm-up, and left out of their
-  time with no flag. The course file would have to list each pass of a mat to tell these apart.
-- **Should a runner with no start read get a time from the gun?** SPEC.md has no gun time, and
-  measures from the runner's own start. So that runner gets no times, and is flagged for review.
-  A gun time would also show up a runner whose warm-up was read and whose real start was missed.
-  Today their time runs from the warm-up. And a runner whose start was missed, and who walks home
-  over the start mat, is listed as "no finish", with flags for crossing mats before starting.
-- **Is 0.1% the right drift to warn at?** A clock that's reset between two checks looks like drift.
-  With checks four hours apart, a jump of up to 14 s gets no warning, and moves times by seconds.
-- **Is 10 s the right allowance for passing over a mat?** The next stretch's pace is also judged
-  from each read that comes 10 s or more after the crossing. With no allowance, the ordinary reads
-  of someone running at the fastest believable pace would get them flagged.
+None. The owner has settled these:
+- Nobody is timed from the gun. A runner with no start read has no times, and is flagged. If they
+  walk home over the start mat, "no finish" with its flags will do.
+- For now a mat has one distance, so laps have the limits that README.md gives.
+- The warning for drift is at 0.1%. A smaller jump in a clock passes for drift.
+- The allowance for passing over a mat is 10 s.
+- A mat may have any name, even that of another column.
 
 ## Rules that must always hold
 1. My time is rounded once, up to a whole second, after the clocks are corrected and my start is
