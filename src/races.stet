@@ -149,6 +149,7 @@ pub proof fn same_reads_give_same_run(
     instants.same_times_in_order(own[mat], other_own[mat])
   }
 
+  // Past this point, timing a runner looks at nothing but these, the distances and the pace.
   prove identical(own, other_own)
   distances = race.mats.map(mat => mat.distance)
   prove if time_runner(race, a, runner, distances) returns run
