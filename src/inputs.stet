@@ -1,13 +1,11 @@
 // Reads the timer's files, and refuses what contradicts itself.
 import ./clocks { Check, MatClock }
+import ./courses { Marker }
 import ./instants { Reading }
 import ./notation { format_time }
 import ./paces { Distance, Km }
 import ./races { Mat, Runner }
 import ./sheets { BadInput, each_row }
-
-// A mat as the course file gives it, before its clock is known.
-pub data Marker { name: Text, distance: Distance }
 
 // Whether no two runners share a bib or a chip.
 spec fn are_distinct(runners: [Runner]) -> Bool {

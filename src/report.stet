@@ -1,7 +1,7 @@
 // Lays out the results for the timer.
 import csv
 import unicode
-import ./notation { format_seconds }
+import ./notation { format_km, format_seconds }
 import ./paces { Km }
 import ./races { Mat, Race, Runner }
 import ./runs { Flag, Run }
@@ -155,5 +155,5 @@ fn describe_too_fast(from: Mat, to: Mat, seconds: Int) -> Text {
   }
 
   length: Km = to.distance - from.distance
-  "too fast: {from.name} to {to.name}, {length.text().without_trailing_zeros()} km in {format_seconds(seconds)}"
+  "too fast: {from.name} to {to.name}, {format_km(length)} km in {format_seconds(seconds)}"
 }
