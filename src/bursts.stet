@@ -1,44 +1,61 @@
 // Reduces the many reads of a chip that lingers over a mat to one crossing.
-import ./instants { Instant, excess, is_in_order, takes_less_than }
+import ./instants { Instant, excess, is_in_order, is_within_half, takes_less_than_half }
+import ./paces { Km, Pace }
 
-// A burst ends when the mat hasn't read the chip for this long.
+// Anyone may be read for this long as they pass over a mat.
 pub const quiet_micros = 10 * instants.micros_per_second
+
+// A burst ends when the mat hasn't read the chip for this many halves of a microsecond.
+pub type Gap = i128 where it >= 2 * quiet_micros
 
 // Which read of a burst stands for it: the first or the last.
 pub type Edge = arrival | departure
 
+// The gap is ten seconds, or half the time for the mat's shortest lap if that's more.
+pub spec fn right_gap(shortest_lap: Km?, fastest: Pace) -> Int {
+  if shortest_lap is some(lap) { max(lap.units * fastest, 20_000_000) } else { 20_000_000 }
+}
+
+// Runners mill about at a mat that they'll pass again, and that mustn't earn them a lap.
+pub fn gap_for(shortest_lap: Km?, fastest: Pace) -> Gap {
+  claim result == right_gap(shortest_lap, fastest)
+
+  lap = shortest_lap else return 2 * quiet_micros
+  max(i128(lap.units) * fastest, 2 * quiet_micros)
+}
+
 // Whether a burst ends just before `reads[at]`. The two ends of the list count as breaks too.
-fn is_break(reads: [Instant], at: Int) -> Bool {
+fn is_break(reads: [Instant], at: Int, gap: Gap) -> Bool {
   require 0 <= at <= reads.size
 
-  at == 0 or at == reads.size or not takes_less_than(reads[at - 1], reads[at], quiet_micros)
+  at == 0 or at == reads.size or not takes_less_than_half(reads[at - 1], reads[at], gap)
 }
 
-spec fn is_edge(reads: [Instant], at: Int, edge: Edge) -> Bool {
+spec fn is_edge(reads: [Instant], at: Int, edge: Edge, gap: Int) -> Bool {
   match edge {
-    :arrival => at == 0 or excess(reads[at - 1], reads[at], 10_000_000) >= 0
-    :departure => at == reads.size - 1 or excess(reads[at], reads[at + 1], 10_000_000) >= 0
+    :arrival => at == 0 or not is_within_half(reads[at - 1], reads[at], gap)
+    :departure => at == reads.size - 1 or not is_within_half(reads[at], reads[at + 1], gap)
   }
 }
 
-// Whether `other` shows that `time` isn't that edge of its burst, by coming less than ten seconds
-// before an arrival, or after a departure.
-pub spec fn hides(other: Instant, time: Instant, edge: Edge) -> Bool {
+// Whether `other` shows that `time` isn't that edge of its burst, by coming less than a gap before
+// an arrival, or after a departure.
+pub spec fn hides(other: Instant, time: Instant, edge: Edge, gap: Int) -> Bool {
   match edge {
-    :arrival => excess(other, time, 0) > 0 and excess(other, time, 10_000_000) < 0
-    :departure => excess(time, other, 0) > 0 and excess(time, other, 10_000_000) < 0
+    :arrival => excess(other, time, 0) > 0 and is_within_half(other, time, gap)
+    :departure => excess(time, other, 0) > 0 and is_within_half(time, other, gap)
   }
 }
 
-spec fn is_one_burst(reads: [Instant]) -> Bool {
-  reads.size > 0 and every at in 1..reads.size { excess(reads[at - 1], reads[at], 10_000_000) < 0 }
+spec fn is_one_burst(reads: [Instant], gap: Int) -> Bool {
+  reads.size > 0 and every at in 1..reads.size { is_within_half(reads[at - 1], reads[at], gap) }
 }
 
 // `reads` are those of one chip at one mat.
-pub fn crossings(reads: [Instant], edge: Edge) -> List<Instant> {
+pub fn crossings(reads: [Instant], edge: Edge, gap: Gap) -> List<Instant> {
   proved require is_in_order(reads)
   claim result
-    == range_list(0, reads.size).filter(at => is_edge(reads, at, edge)).map(at => reads[at])
+    == range_list(0, reads.size).filter(at => is_edge(reads, at, edge, gap)).map(at => reads[at])
 
   // No crossing is made up, and a runner who was read isn't lost.
   claim every crossing in result { reads.has(crossing) }
@@ -46,14 +63,14 @@ pub fn crossings(reads: [Instant], edge: Edge) -> List<Instant> {
 
   // A read is a crossing just if no other read hides it.
   claim every time in reads {
-    result.has(time) == every other in reads { not hides(other, time, edge) }
+    result.has(time) == every other in reads { not hides(other, time, edge, gap) }
   }
 
   // However long a runner lingers, that's one crossing.
-  claim if is_one_burst(reads) { result.size == 1 }
+  claim if is_one_burst(reads, gap) { result.size == 1 }
   claim is_in_order(result)
 
-  proof neighbors_decide(reads, edge)
+  proof neighbors_decide(reads, edge, gap)
   var kept = List<Instant>()
   for at, time in reads {
     invariant is_in_order(kept)
@@ -61,28 +78,28 @@ pub fn crossings(reads: [Instant], edge: Edge) -> List<Instant> {
       excess(crossing, reads[later], 0) > 0
     }
 
-    invariant if is_one_burst(reads) {
+    invariant if is_one_burst(reads, gap) {
       kept.size == if at == reads.size or (at > 0 and edge is :arrival) { 1 } else { 0 }
     }
 
-    if is_break(reads, if edge is :arrival { at } else { at + 1 }) { kept.push(time) }
+    if is_break(reads, if edge is :arrival { at } else { at + 1 }, gap) { kept.push(time) }
   }
 
   kept
 }
 
 // If any read hides another, so does the one that's next to it.
-proof fn neighbors_decide(reads: [Instant], edge: Edge) {
+proof fn neighbors_decide(reads: [Instant], edge: Edge, gap: Int) {
   require is_in_order(reads)
   claim every at in 0..reads.size, other in 0..reads.size {
-    if is_edge(reads, at, edge) { not hides(reads[other], reads[at], edge) }
+    if is_edge(reads, at, edge, gap) { not hides(reads[other], reads[at], edge, gap) }
   } by {
     if other + 1 < at {
-      instants.legs_add_up(reads[other], reads[at - 1], reads[at], 0, 10_000_000)
+      instants.legs_are_within_half(reads[other], reads[at - 1], reads[at], gap)
     }
 
     if at + 1 < other {
-      instants.legs_add_up(reads[at], reads[at + 1], reads[other], 10_000_000, 0)
+      instants.legs_are_within_half(reads[at], reads[at + 1], reads[other], gap)
     }
   }
 }

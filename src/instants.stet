@@ -21,6 +21,11 @@ pub spec fn excess(from: Instant, to: Instant, micros: Int) -> Int {
   to.numerator() * from.parts - from.numerator() * to.parts - micros * from.parts * to.parts
 }
 
+// Whether `to - from` is less than half of `micros`.
+pub spec fn is_within_half(from: Instant, to: Instant, micros: Int) -> Bool {
+  2 * excess(from, to, 0) < micros * from.parts * to.parts
+}
+
 // Whether each time is later than all those before it.
 pub spec fn is_in_order(times: [Instant]) -> Bool {
   every i in 0..times.size, j in i + 1..times.size { excess(times[i], times[j], 0) > 0 }
@@ -39,6 +44,20 @@ pub fn takes_less_than(from: Instant, to: Instant, micros: i128) -> Bool {
   claim result == (excess(from, to, micros) < 0)
 
   micros_between(from, to) < micros
+}
+
+// Returns true if `to - from` is less than half of `micros`, which may be odd.
+pub fn takes_less_than_half(from: Instant, to: Instant, micros: i128) -> Bool {
+  claim result == is_within_half(from, to, micros)
+
+  whole = micros_between(from, to)
+  if 2 * whole + 1 != micros { return 2 * whole < micros }
+
+  // The limit is in the middle of this microsecond, so the fraction that's left over decides.
+  parts = i128(from.parts) * to.parts
+  difference = i128(to.part) * from.parts - i128(from.part) * to.parts
+  left_over = if difference < 0 { difference + parts } else { difference }
+  2 * left_over < parts
 }
 
 pub fn Instant.is_before(self, other: Instant) -> Bool {
@@ -86,6 +105,20 @@ pub proof fn quick_legs_add_up(a: Instant, b: Instant, c: Instant, first: Int, s
 
   prove excess(a, c, first + second) * b.parts
     == excess(a, b, first) * c.parts + excess(b, c, second) * a.parts
+}
+
+// If two legs are within a limit together, so is each of them.
+pub proof fn legs_are_within_half(a: Instant, b: Instant, c: Instant, micros: Int) {
+  require excess(a, b, 0) >= 0, excess(b, c, 0) >= 0
+  claim if is_within_half(a, c, micros) {
+    is_within_half(a, b, micros) and is_within_half(b, c, micros)
+  }
+
+  over = 2 * excess(a, c, 0) - micros * a.parts * c.parts
+  prove over * b.parts
+    == (2 * excess(a, b, 0) - micros * a.parts * b.parts) * c.parts + 2 * excess(b, c, 0) * a.parts
+  prove over * b.parts
+    == (2 * excess(b, c, 0) - micros * b.parts * c.parts) * a.parts + 2 * excess(a, b, 0) * c.parts
 }
 
 // There's only one way to put some times in order.

@@ -49,7 +49,7 @@ pub spec fn are_own_reads(race: Race, reads: [Read], runner: Int, own: [List<Ins
 pub spec fn is_crossing(race: Race, reads: [Read], runner: Int, mat: Int, time: Instant) -> Bool {
   edge: bursts.Edge = if mat == 0 { :departure } else { :arrival }
   was_read(race, reads, runner, mat, time) and every other: Instant {
-    if was_read(race, reads, runner, mat, other) { not bursts.hides(other, time, edge) }
+    if was_read(race, reads, runner, mat, other) { not bursts.hides(other, time, edge, 20_000_000) }
   }
 }
 
@@ -190,24 +190,24 @@ fn time_runner(race: Race, sorted_reads: [Read], runner: Size, distances: [Dista
   claim is_right_run(race, sorted_reads, runner, result)
 
   own = own_reads(race, sorted_reads, runner)
-  crossings: Crossings = List.filled_by(own.size, mat => crossings_at(mat, own[mat]))
+  crossings: Crossings = List.filled_by(own.size, mat => crossings_at(mat, own[mat], race.fastest))
   prove are_crossings(race, sorted_reads, runner, crossings)
   runs.time_run(crossings, own, distances, race.fastest)
 }
 
 // A runner's time begins as they leave the start mat, and stops as they reach any other.
-fn crossings_at(mat: Size, own: [Instant]) -> List<Instant> {
+fn crossings_at(mat: Size, own: [Instant], fastest: Pace) -> List<Instant> {
   proved require instants.is_in_order(own)
   claim instants.is_in_order(result) and result.is_empty() == own.is_empty()
   spec edge = if mat == 0 { bursts.Edge.departure } else { bursts.Edge.arrival }
   claim every time: Instant {
     result.has(time)
       == (own.has(time) and every other: Instant {
-        if own.has(other) { not bursts.hides(other, time, edge) }
+        if own.has(other) { not bursts.hides(other, time, edge, 20_000_000) }
       })
   }
 
-  bursts.crossings(own, if mat == 0 { :departure } else { :arrival })
+  bursts.crossings(own, if mat == 0 { :departure } else { :arrival }, bursts.gap_for(none, fastest))
 }
 
 fn own_reads(race: Race, sorted_reads: [Read], runner: Size) -> List<List<Instant>> {
