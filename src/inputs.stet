@@ -1,10 +1,10 @@
 // Reads the timer's files, and refuses what contradicts itself.
 import ./clocks { Check, MatClock }
-import ./courses { Marker }
+import ./courses { Marker, Mat }
 import ./instants { Reading }
 import ./notation { format_time }
 import ./paces { Distance, Km }
-import ./races { Mat, Runner }
+import ./races { Runner }
 import ./sheets { BadInput, each_row }
 
 // Whether no two runners share a bib or a chip.
@@ -44,18 +44,16 @@ pub fn parse_entries(text: Str) -> List<Runner> {
 }
 
 pub fn parse_course(text: Str) -> List<Marker> {
-  // The start comes first, and the rest are in order of distance, each with a name of its own.
+  // The start comes first, and the rest are in order of distance.
   claim if succeeds { result.size >= 2 and result[0].distance == 0 }
   claim if succeeds {
-    every i in 0..result.size, j in i + 1..result.size {
-      result[i].distance < result[j].distance and result[i].name != result[j].name
-    }
+    every i in 0..result.size, j in i + 1..result.size { result[i].distance < result[j].distance }
   }
 
   var markers = List<Marker>()
   each_row(text, ["mat", "km"], cells => {
     invariant every i in 0..markers.size, j in i + 1..markers.size {
-      markers[i].distance != markers[j].distance and markers[i].name != markers[j].name
+      markers[i].distance != markers[j].distance
     }
 
     name = required("mat", cells[0])
@@ -63,12 +61,14 @@ pub fn parse_course(text: Str) -> List<Marker> {
       message: "\"{cells[1]}\" isn't a distance such as 21.0975, with at most six places",
     }
 
-    if markers.any(other => other.name == name) {
-      fail BadInput { message: "mat {name} is listed twice" }
-    }
-
     if markers.first_where(other => other.distance == distance) is some(other) {
-      fail BadInput { message: "mats {other.name} and {name} are at the same distance" }
+      subject = if other.name == name {
+        "mat {name} is listed twice"
+      } else {
+        "mats {other.name} and {name} are"
+      }
+
+      fail BadInput { message: "{subject} at the same distance" }
     }
 
     markers.push(Marker { name, distance })
@@ -79,30 +79,25 @@ pub fn parse_course(text: Str) -> List<Marker> {
     fail BadInput { message: "the course needs a start mat at 0 km, and a finish mat beyond it" }
   }
 
+  if markers[1..].any(marker => marker.name == markers[0].name) {
+    fail BadInput { message: "the start mat is listed twice" }
+  }
+
   markers
 }
 
-// Gives each mat its clock.
-pub fn parse_checks(text: Str, markers: [Marker]) -> List<Mat> {
-  claim if succeeds {
-    result.size == markers.size and every at, mat in result {
-      mat.name == markers[at].name and mat.distance == markers[at].distance
-    }
-  }
+// Returns each mat's clock.
+pub fn parse_checks(text: Str, mats: [Mat]) -> List<MatClock> {
+  claim if succeeds { result.size == mats.size }
 
-  var checks = List.filled(markers.size, List<Check>())
+  var checks = List.filled(mats.size, List<Check>())
   each_row(text, ["mat", "mat_time", "true_time"], cells => {
-    mat = markers.find_where(marker => marker.name == cells[0]) else fail unknown_mat(cells[0])
-    checks[mat].push(Check {
-      mat_time: required_time(cells[1]),
-      true_time: required_time(cells[2]),
-    })
+    at = mats.find_where(mat => mat.name == cells[0]) else fail unknown_mat(cells[0])
+    checks[at].push(Check { mat_time: required_time(cells[1]), true_time: required_time(cells[2]) })
   })
 
-  List.filled_by(markers.size, at => {
-    marker = markers[at]
-    clock = MatClock(checks[at]) catch problem { fail bad_clock(marker.name, problem) }
-    Mat { name: marker.name, distance: marker.distance, clock }
+  List.filled_by(mats.size, at => {
+    MatClock(checks[at]) catch problem { fail bad_clock(mats[at].name, problem) }
   })
 }
 

@@ -1,3 +1,5 @@
+import ./courses { Course }
+
 const course = "mat,km\nfinish,21.0975\nstart,0\n"
 const one_check = "mat,mat_time,true_time\nstart,2027-01-06 09:00:02,2027-01-06 09:00:00\n"
 
@@ -23,9 +25,23 @@ test "mats are put in order of distance" {
     == [Marker { name: "start", distance: 0 }, Marker { name: "finish", distance: 21.0975 }]
 }
 
-test "each mat has a name and a distance of its own" {
-  row = each("start,5", "other,0.0", ",5", "other,-1", "other,5k", "other,", "other,1.0000001")
+test "each mat has a name, and each point a distance of its own" {
+  row = each("start,0", "other,0.0", ",5", "other,-1", "other,5k", "other,", "other,1.0000001")
   expect parse_course("{course}{row}") fails BadInput { line: 4, .. }
+}
+
+test "a mat may be listed at several distances, but only once at each" {
+  expect parse_course("{course}finish,10").map(marker => marker.name)
+    == ["start", "finish", "finish"]
+  expect parse_course("{course}finish,21.09750") fails BadInput {
+    line: 4,
+    message: "mat finish is listed twice at the same distance",
+  }
+
+  expect parse_course("{course}half,0") fails BadInput {
+    line: 4,
+    message: "mats start and half are at the same distance",
+  }
 }
 
 test "a course needs a start and a finish" {
@@ -36,26 +52,28 @@ test "a course needs a start and a finish" {
 }
 
 test "each mat gets its own checks" {
-  mats =
-    parse_checks("{one_check}finish,2027-01-06 09:00:00,2027-01-06 09:00:03", parse_course(course))
-  offsets = mats.map(mat => mat.clock.checks.map(check => check.mat_time - check.true_time))
+  mat_clocks = parse_checks(
+    "{one_check}finish,2027-01-06 09:00:00,2027-01-06 09:00:03",
+    Course(parse_course(course)).mats,
+  )
+  offsets = mat_clocks.map(clock => clock.checks.map(check => check.mat_time - check.true_time))
   expect offsets == [[2_000_000], [-3_000_000]]
 }
 
 test "checks that are missing, misplaced or contradictory are refused" {
-  markers = parse_course(course)
-  expect parse_checks(one_check, markers) fails BadInput {
+  mats = Course(parse_course(course)).mats
+  expect parse_checks(one_check, mats) fails BadInput {
     message: "mat finish has no clock check",
     ..,
   }
 
   expect parse_checks(
     "{one_check}5k,2027-01-06 09:00:00,2027-01-06 09:00:00",
-    markers,
+    mats,
   ) fails BadInput { line: 3, message: "mat \"5k\" isn't on the course" }
   expect parse_checks(
     "{one_check}start,2027-01-06 10:00:00,2027-01-06 08:00:00",
-    markers,
+    mats,
   ) fails BadInput {
     message: "mat start has checks that no running clock could give: it showed 2027-01-06 09:00:02 at 2027-01-06 09:00:00, and it showed 2027-01-06 10:00:00 at 2027-01-06 08:00:00",
     ..,

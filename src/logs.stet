@@ -15,15 +15,17 @@ pub type Logs {
     at < @race.runners.size and @race.runners[at].chip == chip
   }
   claim every runner in @race.runners { @runner_by_chip.has(runner.chip) }
-  claim every name, at in @mat_by_name { at < @race.mats.size and @race.mats[at].name == name }
-  claim every mat in @race.mats { @mat_by_name.has(mat.name) }
+  claim every name, at in @mat_by_name {
+    at < @race.course.mats.size and @race.course.mats[at].name == name
+  }
+  claim every mat in @race.course.mats { @mat_by_name.has(mat.name) }
 
 pub fn Logs.new(race: Race) -> Logs {
   claim result.race == race and result.reads.is_empty()
 
   var runner_by_chip = Map<Text, Size>(), mat_by_name = Map<Text, Size>()
   for at, runner in race.runners { runner_by_chip[runner.chip] = at }
-  for at, mat in race.mats { mat_by_name[mat.name] = at }
+  for at, mat in race.course.mats { mat_by_name[mat.name] = at }
   Logs { race: proof_only(race), runner_by_chip, mat_by_name }
 }
 
@@ -39,7 +41,7 @@ pub fn Logs.add(edit self, text: Str) {
 fn Logs.add_row(edit self, mat_cell: Str, chip_cell: Str, time_cell: Str) {
   claim @race == old @race
   claim succeeds
-    == (@race.mats.any(mat => mat.name == mat_cell)
+    == (@race.course.mats.any(mat => mat.name == mat_cell)
       and not chip_cell.is_empty()
       and notation.parse_time(time_cell) is not none)
 
@@ -48,7 +50,7 @@ fn Logs.add_row(edit self, mat_cell: Str, chip_cell: Str, time_cell: Str) {
     @reads.last() is some(added)
       and @reads == old @reads + [added]
       and @race.runners.get(added.runner)?.chip == chip_cell
-      and @race.mats.get(added.mat)?.name == mat_cell
+      and @race.course.mats.get(added.mat)?.name == mat_cell
       and notation.parse_time(time_cell) == added.time
   } else {
     @reads == old @reads

@@ -2,6 +2,7 @@
 import cli
 import io
 import system
+import ./courses { Course }
 import ./inputs
 import ./instants { Reading }
 import ./logs { Logs }
@@ -16,7 +17,7 @@ import ./warnings
 // The files are CSV with headings, and a time looks like 2027-01-06 09:00:01.25.
 data Options {
   entries: cli.File,   // the runners, with columns bib, name and chip
-  course: cli.File,    // the mats, with columns mat and km
+  course: cli.File,    // each pass over a mat, with columns mat and km
   checks: cli.File,    // the clock checks, with columns mat, mat_time and true_time
   fastest_pace: Text,  // the fastest believable time for a kilometer, such as 2:30
   gun: Text?,          // the true time of the first gun; reads over 10 s before it are set aside
@@ -43,9 +44,9 @@ fn load<T: Owned>(file: cli.File, parse: fn(Str) -> T fails BadInput) -> T {
 
 fn load_race(options: Options, fastest: Pace, gun: Reading?) -> Race {
   runners = load(options.entries, inputs.parse_entries)
-  markers = load(options.course, inputs.parse_course)
-  mats = load(options.checks, text => inputs.parse_checks(text, markers))
-  Race { runners, mats, fastest, gun }
+  course = load(options.course, text => Course(inputs.parse_course(text)))
+  clocks = load(options.checks, text => inputs.parse_checks(text, course.mats))
+  Race { runners, course, clocks, fastest, gun }
 }
 
 fn run(options: Options, fastest: Pace, gun: Reading?) {

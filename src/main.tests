@@ -1,5 +1,6 @@
 // These tests run the real main on a simulated machine, which has the race in example/.
 import server/scenarios { CommandResult, run_command, start_command, write_file }
+import ./paces { Km }
 
 const example = embed "../example/"
 const options = "--entries entries.csv --course course.csv --checks checks.csv --fastest-pace 2:30"
@@ -197,7 +198,7 @@ test "a damaged file gives results or a refusal, and never a crash" (
 }
 
 // Sets up a race on 2027-01-03 for the first `count` of four runners. Each mat's clock is right.
-fn write_race(count: Size, course: [(Str, Int)]) {
+fn write_race(count: Size, course: [(Str, Km)]) {
   runners = ["101,Ann,A\n", "102,Bo,B\n", "103,Cy,C\n", "104,Di,D\n"]
   write_file("entries.csv", "bib,name,chip\n{runners[..count].join("")}")
   var mats = "mat,km\n", checks = "mat,mat_time,true_time\n"
@@ -368,5 +369,47 @@ test "files with a byte-order mark and quoted cells can be joined" with scenario
     write_file("log.csv", start + finish)
     expect run_command("{options} --csv log.csv")
       == printed(["bib,name,net,status,review", "101,Ann,0:25:00,finished,"])
+  })
+}
+
+const out_and_back: [(Str, Km)] = [("start", 0), ("a", 2), ("turn", 5), ("a", 8), ("finish", 10)]
+
+test "each point of a repeated mat has a column, and only its own later reads" with scenarios {
+  with_example(() => {
+    write_race(4, out_and_back)
+    write_log([
+      "start A 09:00:00", "a A 09:10:00", "turn A 09:25:00", "a A 09:40:00", "finish A 09:50:00",
+      "start B 09:00:00", "a B 09:10:00", "a B 09:17:29", "turn B 09:20:00",
+      "start C 09:00:00", "a C 09:10:00", "turn C 09:20:00", "a C 09:25:00",
+      "start D 09:00:00", "a D 09:10:00", "a D 09:30:00", "turn D 09:31:00",
+    ])
+    expect run_command("{options} log.csv") == printed([
+      "bib  name      a@2     turn      a@8      net  status     review",
+      "101  Ann   0:10:00  0:25:00  0:40:00  0:50:00  finished",
+      "102  Bo    0:10:00  0:20:00        -        -  no finish  too fast from a later read at a@2",
+      "103  Cy    0:10:00  0:20:00  0:25:00        -  no finish  too fast: turn to a@8, 3 km in 0:05:00",
+      "104  Di    0:10:00  0:31:00  0:30:00        -  no finish  out of order: reached a@8 no later than turn",
+    ])
+  })
+}
+
+test "a repeated mat gets each warning once, for all of its points" with scenarios {
+  checks = """
+    mat,mat_time,true_time
+    start,2027-01-03 08:00:00,2027-01-03 08:00:00
+    start,2027-01-03 11:00:00,2027-01-03 11:00:00
+    a,2027-01-03 08:00:00,2027-01-03 08:00:00
+    a,2027-01-03 08:31:00,2027-01-03 08:30:00
+    b,2027-01-03 08:00:00,2027-01-03 08:00:00
+    """
+  with_example(() => {
+    write_race(1, [("start", 0), ("a", 1), ("b", 2), ("a", 3), ("b", 4), ("a", 5)])
+    write_file("checks.csv", checks)
+    write_log(["start A 09:00:00", "a A 09:10:00", "a A 09:20:00"])
+    expect run_command("{options} log.csv").stderr.replace("reconcile: warning: ", "").lines() == [
+      "mat a drifts over 0.1% from 2027-01-03 08:00:00 to 2027-01-03 08:30:00; is a check mistyped?",
+      "mat a has 2 crossings outside its clock checks, corrected at its average drift",
+      "mat b timed nobody; is its log missing?",
+    ]
   })
 }

@@ -7,10 +7,10 @@ pub type Distance = Km where it >= 0
 // In seconds for each kilometer.
 pub type Pace = Int where it > 0
 
-// The part of the course between two mats, which are given by their positions in the course.
+// The part of the course between two points, which are given by their positions in the course.
 pub data Stretch { from: Size, to: Size }
 
-// Whether the runner crossed both mats, in less time than the pace allows. A millionth of a
+// Whether the runner crossed both points, in less time than the pace allows. A millionth of a
 // kilometer at one second for each kilometer takes one microsecond.
 pub spec fn is_too_fast(
   distances: [Distance],
@@ -29,7 +29,7 @@ pub spec fn has_one_within(stretches: [Stretch], from: Int, to: Int) -> Bool {
   any stretch in stretches { from <= stretch.from and stretch.to <= to }
 }
 
-// `times` has the runner's crossing of each mat, or none for a mat that missed them. Each crossing
+// `times` has the runner's crossing at each point, or none where they were missed. Each crossing
 // is compared with the nearest one before it on the course.
 pub fn impossible_stretches(
   distances: [Distance],
@@ -43,7 +43,7 @@ pub fn impossible_stretches(
     is_too_fast(distances, times, fastest, stretch.from, stretch.to)
   }
 
-  // Between any two mats that were too fast, however many were missed, some stretch is flagged.
+  // Between any two points that were too fast, however many were missed, some stretch is flagged.
   claim every from in 0..times.size, to in from + 1..times.size {
     if is_too_fast(distances, times, fastest, from, to) { has_one_within(result, from, to) }
   }
@@ -56,7 +56,7 @@ pub fn impossible_stretches(
 
     arrived = time else continue
     from = times[..to].find_last_where(earlier => earlier is not none) else continue
-    left = times[from] else panic("that mat was crossed")
+    left = times[from] else panic("that point was crossed")
     least_micros = i128(distances[to].units - distances[from].units) * fastest
     if takes_less_than(left, arrived, least_micros) { stretches.push(Stretch { from, to }) }
 
@@ -73,8 +73,8 @@ pub fn impossible_stretches(
   stretches
 }
 
-// Whether a runner who was at mat `from` at `left` went on to mat `to` in less time than the pace
-// allows.
+// Whether a runner who was at point `from` at `left` went on to point `to` in less time than the
+// pace allows.
 pub spec fn is_too_fast_from(
   distances: [Distance],
   times: [Instant?],
@@ -89,7 +89,7 @@ pub spec fn is_too_fast_from(
     and excess(left, arrived, (distances[to].units - distances[from].units) * pace) < 0
 }
 
-// Every mat farther on is tried, and one that the runner had already reached doesn't count.
+// Every point farther on is tried, and one that the runner had already reached doesn't count.
 pub fn goes_on_too_fast(
   distances: [Distance],
   times: [Instant?],

@@ -7,13 +7,23 @@ import ./races { Race, Read, is_right_run, reconcile, was_read }
 import ./rules { is_time_between }
 import ./runs { Crossings, Run }
 
+// Whether the mat at this point read me at `time`, on any lap.
+spec fn was_read_at(race: Race, reads: [Read], runner: Int, point: Int, time: Instant) -> Bool {
+  race.course.mat_at.get(point) is some(mat) and was_read(race, reads, runner, mat, time)
+}
+
+// Whether this point's mat has no other point.
+spec fn is_passed_once(race: Race, point: Int) -> Bool {
+  race.course.mat_at.get(point) is some(mat) and not race.course.is_repeated(mat)
+}
+
 // A time runs from a moment when the start mat read me to one when the other mat did.
-pub proof fn no_time_is_made_up(race: Race, reads: [Read], runner: Int, run: Run, mat: Int) {
-  require is_right_run(race, reads, runner, run), 0 <= mat < race.mats.size
-  claim if run.splits[mat] is some(seconds) {
+pub proof fn no_time_is_made_up(race: Race, reads: [Read], runner: Int, run: Run, point: Int) {
+  require is_right_run(race, reads, runner, run), 0 <= point < race.course.mat_at.size
+  claim if run.splits[point] is some(seconds) {
     seconds >= 0 and any left: Instant, arrived: Instant {
-      was_read(race, reads, runner, 0, left)
-        and was_read(race, reads, runner, mat, arrived)
+      was_read_at(race, reads, runner, 0, left)
+        and was_read_at(race, reads, runner, point, arrived)
         and is_time_between(seconds, left, arrived)
     }
   }
@@ -21,43 +31,45 @@ pub proof fn no_time_is_made_up(race: Race, reads: [Read], runner: Int, run: Run
 
 // If I left the start for good before any other mat read me, my time at a mat runs from my last
 // read at the start to my first read there, however long I lingered and whichever other mats missed
-// me.
+// me. This is about a start mat and another that are listed once.
 pub proof fn plain_run_is_timed(
   race: Race,
   reads: [Read],
   runner: Int,
   run: Run,
-  mat: Int,
+  point: Int,
   left: Instant,
   arrived: Instant,
 ) {
-  require is_right_run(race, reads, runner, run), 0 < mat < race.mats.size
-  require was_read(race, reads, runner, 0, left), was_read(race, reads, runner, mat, arrived)
+  require is_right_run(race, reads, runner, run), 0 < point < race.course.mat_at.size
+  require is_passed_once(race, 0), is_passed_once(race, point)
+  require was_read_at(race, reads, runner, 0, left),
+    was_read_at(race, reads, runner, point, arrived)
   require every time: Instant {
-    if was_read(race, reads, runner, 0, time) { excess(time, left, 0) >= 0 }
+    if was_read_at(race, reads, runner, 0, time) { excess(time, left, 0) >= 0 }
   }
 
   require every time: Instant {
-    if was_read(race, reads, runner, mat, time) { excess(arrived, time, 0) >= 0 }
+    if was_read_at(race, reads, runner, point, time) { excess(arrived, time, 0) >= 0 }
   }
 
-  require every other in 1..race.mats.size, time: Instant {
-    if was_read(race, reads, runner, other, time) { excess(left, time, 0) > 0 }
+  require every other in 1..race.course.mat_at.size, time: Instant {
+    if was_read_at(race, reads, runner, other, time) { excess(left, time, 0) > 0 }
   }
 
-  claim is_time_between(run.splits[mat], left, arrived)
+  claim is_time_between(run.splits[point], left, arrived)
 
-  prove races.is_crossing(race, reads, runner, 0, left)
+  prove races.is_crossing(race, reads, runner, 0, left, :departure)
   prove every crossings: Crossings {
     if races.are_crossings(race, reads, runner, crossings)
-        and rules.has_right_times(run.times, crossings) {
-      run.times[0] == left and run.times[mat] == arrived
+        and rules.has_right_times(run.times, crossings, race.course) {
+      run.times[0] == left and run.times[point] == arrived
     }
   } by {
-    prove crossings[0].has(left) and crossings[mat].has(arrived)
-    prove every at_mat in crossings[1..], time in at_mat { excess(left, time, 0) > 0 }
-    prove every start in crossings[0] { excess(start, left, 0) >= 0 }
-    prove every start in crossings[0] {
+    prove crossings.starts.has(left) and crossings.arrivals[race.course.mat_at[point]].has(arrived)
+    prove every at_mat in crossings.arrivals[1..], time in at_mat { excess(left, time, 0) > 0 }
+    prove every start in crossings.starts { excess(start, left, 0) >= 0 }
+    prove every start in crossings.starts {
       rules.mats_after(start, crossings) <= rules.mats_after(left, crossings)
     }
 
@@ -67,18 +79,19 @@ pub proof fn plain_run_is_timed(
 
 // The time from one mat to another at the fastest believable pace.
 spec fn least_micros(race: Race, from: Int, to: Int) -> Int {
-  require 0 <= from < to < race.mats.size
+  require 0 <= from < to < race.course.mat_at.size
 
-  (race.mats[to].distance.units - race.mats[from].distance.units) * race.fastest
+  (race.course.distances[to].units - race.course.distances[from].units) * race.fastest
 }
 
 // Whether going from one mat to another between these times beats the fastest believable pace.
 spec fn beats_pace(race: Race, from: Int, left: Instant, to: Int, arrived: Instant) -> Bool {
-  0 <= from < to < race.mats.size and excess(left, arrived, least_micros(race, from, to)) < 0
+  0 <= from < to < race.course.mat_at.size
+    and excess(left, arrived, least_micros(race, from, to)) < 0
 }
 
-// If two mats read me, and no choice of those reads gives a believable pace, I'm flagged for
-// review.
+// If two mats that are listed once read me, and no choice of those reads gives a believable pace,
+// I'm flagged for review.
 pub proof fn shortcut_is_flagged(
   race: Race,
   reads: [Read],
@@ -88,10 +101,12 @@ pub proof fn shortcut_is_flagged(
   to: Int,
 ) {
   require is_right_run(race, reads, runner, run)
-  require any left: Instant { was_read(race, reads, runner, from, left) }
-  require any arrived: Instant { was_read(race, reads, runner, to, arrived) }
+  require is_passed_once(race, from), is_passed_once(race, to)
+  require any left: Instant { was_read_at(race, reads, runner, from, left) }
+  require any arrived: Instant { was_read_at(race, reads, runner, to, arrived) }
   require every left: Instant, arrived: Instant {
-    if was_read(race, reads, runner, from, left) and was_read(race, reads, runner, to, arrived) {
+    if was_read_at(race, reads, runner, from, left)
+        and was_read_at(race, reads, runner, to, arrived) {
       beats_pace(race, from, left, to, arrived)
     }
   }
@@ -99,11 +114,12 @@ pub proof fn shortcut_is_flagged(
   claim run.flags.size > 0
 
   // If either mat has no time, it was only crossed before the start, and that has its own flag.
-  prove 0 <= from < to < race.mats.size
+  prove 0 <= from < to < race.course.mat_at.size
 
-  distances = race.mats.map(mat => mat.distance)
+  distances = race.course.distances
   if run.times[from] is some(left) and run.times[to] is some(arrived) {
-    prove was_read(race, reads, runner, from, left) and was_read(race, reads, runner, to, arrived)
+    prove was_read_at(race, reads, runner, from, left)
+      and was_read_at(race, reads, runner, to, arrived)
     prove paces.is_too_fast(distances, run.times, race.fastest, from, to)
   }
 }
@@ -119,8 +135,9 @@ pub proof fn waiting_hides_no_shortcut(
   left: Instant,
   to: Int,
 ) {
-  require is_right_run(race, reads, runner, run), 0 < from < to < race.mats.size
-  require races.is_crossing(race, reads, runner, from, left)
+  require is_right_run(race, reads, runner, run), 0 < from < to < race.course.mat_at.size
+  require is_passed_once(race, from)
+  require races.is_crossing(race, reads, runner, race.course.mat_at[from], left, :arrival)
   require run.times[0] is some(start) and excess(start, left, 0) > 0
   require run.times[to] is some(arrived)
     and excess(left, arrived, 0) >= 0
@@ -131,11 +148,11 @@ pub proof fn waiting_hides_no_shortcut(
   if run.times[from] != left {
     prove every crossings: Crossings {
       if races.are_crossings(race, reads, runner, crossings)
-          and rules.has_right_times(run.times, crossings) {
+          and rules.has_right_times(run.times, crossings, race.course) {
         run.times[from] is some(counted) and excess(counted, left, 10_000_000) >= 0
       }
     } by {
-      prove crossings[from].has(left)
+      prove crossings.arrivals[race.course.mat_at[from]].has(left)
     }
 
     later_read_is_judged(race, reads, runner, run, from, left, to)
@@ -153,8 +170,8 @@ pub proof fn standing_hides_no_shortcut(
   left: Instant,
   to: Int,
 ) {
-  require is_right_run(race, reads, runner, run), 0 < from < to < race.mats.size
-  require was_read(race, reads, runner, from, left)
+  require is_right_run(race, reads, runner, run), 0 < from < to < race.course.mat_at.size
+  require is_passed_once(race, from), was_read_at(race, reads, runner, from, left)
   require run.times[to] is some(arrived)
     and excess(left, arrived, 0) >= 0
     and excess(left, arrived, least_micros(race, from, to) - 10_000_000) <= 0
@@ -162,7 +179,7 @@ pub proof fn standing_hides_no_shortcut(
 
   // If `from` has no time, it was only crossed before the start, and that has its own flag. If this
   // read is less than ten seconds after the crossing that counts, the stretch itself is too fast.
-  distances = race.mats.map(mat => mat.distance)
+  distances = race.course.distances
   if run.times[from] is some(counted) and run.times[to] is some(arrived) {
     if excess(counted, left, 10_000_000) >= 0 {
       later_read_is_judged(race, reads, runner, run, from, left, to)
@@ -188,22 +205,13 @@ proof fn later_read_is_judged(
   left: Instant,
   to: Int,
 ) {
-  require is_right_run(race, reads, runner, run), 0 < from < to < race.mats.size
-  require was_read(race, reads, runner, from, left)
+  require is_right_run(race, reads, runner, run), 0 < from < to < race.course.mat_at.size
+  require is_passed_once(race, from), was_read_at(race, reads, runner, from, left)
   require run.times[from] is some(counted) and excess(counted, left, 10_000_000) >= 0
   require run.times[to] is some(arrived)
     and excess(left, arrived, 0) >= 0
     and beats_pace(race, from, left, to, arrived)
   claim run.flags.has(:too_fast_from_later_read(from))
-
-  distances = race.mats.map(mat => mat.distance)
-  prove every own: List<List<Instant>> {
-    if races.are_own_reads(race, reads, runner, own) {
-      rules.was_too_fast_from_later_read(from, run.times, own, distances, race.fastest)
-    }
-  } by {
-    prove own[from].has(left)
-  }
 }
 
 // I'm only called too fast if two of my own reads beat the pace, from the mat that the flag names.
@@ -212,8 +220,8 @@ pub proof fn nobody_is_wrongly_accused(race: Race, reads: [Read], runner: Int, r
   claim every flag in run.flags {
     if flag is :too_fast(stretch, _) {
       any left: Instant, arrived: Instant {
-        was_read(race, reads, runner, stretch.from, left)
-          and was_read(race, reads, runner, stretch.to, arrived)
+        was_read_at(race, reads, runner, stretch.from, left)
+          and was_read_at(race, reads, runner, stretch.to, arrived)
           and beats_pace(race, stretch.from, left, stretch.to, arrived)
       }
     }
@@ -221,23 +229,23 @@ pub proof fn nobody_is_wrongly_accused(race: Race, reads: [Read], runner: Int, r
 
   claim every flag in run.flags {
     if flag is :too_fast_from_later_read(from) {
-      any to in 0..race.mats.size, left: Instant, arrived: Instant {
-        was_read(race, reads, runner, from, left)
-          and was_read(race, reads, runner, to, arrived)
+      any to in 0..race.course.mat_at.size, left: Instant, arrived: Instant {
+        was_read_at(race, reads, runner, from, left)
+          and was_read_at(race, reads, runner, to, arrived)
           and beats_pace(race, from, left, to, arrived)
       }
     }
   }
 
-  distances = race.mats.map(mat => mat.distance)
-  prove every mat in 0..race.mats.size {
-    if run.times[mat] is some(time) { was_read(race, reads, runner, mat, time) }
+  distances = race.course.distances
+  prove every point in 0..race.course.mat_at.size {
+    if run.times[point] is some(time) { was_read_at(race, reads, runner, point, time) }
   }
 
   prove every from: Size {
     if run.flags.has(:too_fast_from_later_read(from)) {
-      any to in 0..race.mats.size, left: Instant {
-        was_read(race, reads, runner, from, left)
+      any to in 0..race.course.mat_at.size, left: Instant {
+        was_read_at(race, reads, runner, from, left)
           and paces.is_too_fast_from(distances, run.times, race.fastest, from, left, to)
       }
     }
@@ -247,8 +255,8 @@ pub proof fn nobody_is_wrongly_accused(race: Race, reads: [Read], runner: Int, r
 // Whether the gun is given, and this read came more than ten seconds before it, in true time.
 spec fn is_warm_up(race: Race, item: Read) -> Bool {
   race.gun is some(gun)
-    and race.mats.get(item.mat) is some(mat)
-    and excess(mat.clock.correct(item.time), Instant { micros: gun }, 10_000_000) > 0
+    and race.clocks.get(item.mat) is some(clock)
+    and excess(clock.correct(item.time), Instant { micros: gun }, 10_000_000) > 0
 }
 
 // Nothing that I did more than ten seconds before the gun changes my times or my flags. Nor do

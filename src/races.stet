@@ -1,8 +1,9 @@
 // Times every runner in a race from the reads of their chips.
-import ./bursts
+import ./bursts { Edge }
 import ./clocks { MatClock }
+import ./courses { Course }
 import ./instants { Instant, Reading, excess, takes_less_than }
-import ./paces { Distance, Pace }
+import ./paces { Pace }
 import ./rules
 import ./runs { Crossings, Run }
 
@@ -10,13 +11,15 @@ import ./runs { Crossings, Run }
 const gun_allowance_micros = 10 * instants.micros_per_second
 
 pub data Runner { bib: Text, name: Text, chip: Text }
-pub data Mat { name: Text, distance: Distance, clock: MatClock }
 
-// The mats are in order along the course, from the start to the finish. `gun` is a true time.
-pub data Race { runners: List<Runner>, mats: List<Mat>, fastest: Pace, gun: Reading? = none }
-  where mats.size >= 2
-    and mats[0].distance == 0
-    and every at in 1..mats.size { mats[at - 1].distance < mats[at].distance }
+// `clocks` has the clock of each of the course's mats. `gun` is a true time.
+pub data Race {
+  runners: List<Runner>,
+  course: Course,
+  clocks: List<MatClock>,
+  fastest: Pace,
+  gun: Reading? = none,
+} where clocks.size == course.mats.size
 
 // `runner` and `mat` are positions in the race's lists, and `time` is by that mat's own clock.
 pub data Read { runner: Size, mat: Size, time: Reading }
@@ -33,51 +36,55 @@ fn Race.sets_aside(self, time: Instant) -> Bool {
 // from more than ten seconds before the gun doesn't count, here or in any rule that builds on this.
 pub spec fn was_read(race: Race, reads: [Read], runner: Int, mat: Int, time: Instant) -> Bool {
   is_early = race.gun is some(gun) and excess(time, Instant { micros: gun }, 10_000_000) > 0
-  0 <= mat < race.mats.size and not is_early and any item in reads {
-    item.runner == runner and item.mat == mat and race.mats[mat].clock.correct(item.time) == time
+  0 <= mat < race.clocks.size and not is_early and any item in reads {
+    item.runner == runner and item.mat == mat and race.clocks[mat].correct(item.time) == time
   }
 }
 
 // Whether `own` has the true time of each of this runner's reads at each mat, and nothing else.
 pub spec fn are_own_reads(race: Race, reads: [Read], runner: Int, own: [List<Instant>]) -> Bool {
-  own.size == race.mats.size and every mat in 0..own.size, time: Instant {
+  own.size == race.clocks.size and every mat in 0..own.size, time: Instant {
     own[mat].has(time) == was_read(race, reads, runner, mat, time)
   }
 }
 
-// A crossing is the last read of a burst at the start, and the first at any other mat.
-pub spec fn is_crossing(race: Race, reads: [Read], runner: Int, mat: Int, time: Instant) -> Bool {
-  edge: bursts.Edge = if mat == 0 { :departure } else { :arrival }
-  was_read(race, reads, runner, mat, time) and every other: Instant {
-    if was_read(race, reads, runner, mat, other) { not bursts.hides(other, time, edge, 20_000_000) }
+// A crossing is the first or the last read of a burst.
+pub spec fn is_crossing(
+  race: Race,
+  reads: [Read],
+  runner: Int,
+  mat: Int,
+  time: Instant,
+  edge: Edge,
+) -> Bool {
+  if not was_read(race, reads, runner, mat, time) { return false }
+  gap = bursts.right_gap(race.course.mats[mat].shortest_lap, race.fastest)
+  every other: Instant {
+    if was_read(race, reads, runner, mat, other) { not bursts.hides(other, time, edge, gap) }
   }
 }
 
 // Whether `crossings` has all of this runner's crossings of each mat, in order, and nothing else.
 // A mat that read the runner has at least one.
 pub spec fn are_crossings(race: Race, reads: [Read], runner: Int, crossings: Crossings) -> Bool {
-  crossings.size == race.mats.size
-    and rules.are_in_order(crossings)
-    and every mat in 0..crossings.size, time: Instant {
-      crossings[mat].has(time) == is_crossing(race, reads, runner, mat, time)
-        and if was_read(race, reads, runner, mat, time) { crossings[mat].size > 0 }
+  rules.fit(crossings, race.course)
+    and (every time: Instant {
+      crossings.starts.has(time) == is_crossing(race, reads, runner, 0, time, :departure)
+        and if was_read(race, reads, runner, 0, time) { crossings.starts.size > 0 }
+    })
+    and every mat in 0..crossings.arrivals.size, time: Instant {
+      crossings.arrivals[mat].has(time) == is_crossing(race, reads, runner, mat, time, :arrival)
+        and if was_read(race, reads, runner, mat, time) { crossings.arrivals[mat].size > 0 }
     }
 }
 
 // Whether `run` is what the rules give for this runner's reads, on this course and at this pace.
 pub spec fn is_right_run(race: Race, reads: [Read], runner: Int, run: Run) -> Bool {
-  distances = race.mats.map(mat => mat.distance)
-  rules.has_right_splits(run)
-    and rules.has_right_pace_flags(run, distances, race.fastest)
-    and (any own: List<List<Instant>> {
-      are_own_reads(race, reads, runner, own)
-        and rules.has_right_later_read_flags(run.flags, run.times, own, distances, race.fastest)
-    })
-    and any crossings: Crossings {
-      are_crossings(race, reads, runner, crossings)
-        and rules.has_right_times(run.times, crossings)
-        and rules.has_right_start_flags(run.flags, run.times, crossings)
-    }
+  any own: List<List<Instant>>, crossings: Crossings {
+    are_own_reads(race, reads, runner, own)
+      and are_crossings(race, reads, runner, crossings)
+      and rules.follows_rules(run, crossings, own, race.course, race.fastest)
+  }
 }
 
 // Returns a Run for each runner, in the order of the entry list.
@@ -92,7 +99,7 @@ pub fn reconcile(race: Race, take reads: List<Read>) -> List<Run> {
       are_crossings(race, given, runner, crossings)
     }
   } by {
-    prove every mat in 0..race.mats.size, time: Instant {
+    prove every mat in 0..race.clocks.size, time: Instant {
       was_read(race, sorted_reads, runner, mat, time) == was_read(race, given, runner, mat, time)
     }
   }
@@ -100,7 +107,7 @@ pub fn reconcile(race: Race, take reads: List<Read>) -> List<Run> {
   prove every runner in 0..race.runners.size, own: List<List<Instant>> {
     if are_own_reads(race, sorted_reads, runner, own) { are_own_reads(race, given, runner, own) }
   } by {
-    prove every mat in 0..race.mats.size, time: Instant {
+    prove every mat in 0..race.clocks.size, time: Instant {
       was_read(race, sorted_reads, runner, mat, time) == was_read(race, given, runner, mat, time)
     }
   }
@@ -126,8 +133,9 @@ pub proof fn same_reads_give_same_run(
   runner: Size,
 ) {
   require runner < race.runners.size, runner < other_race.runners.size
-  require race.mats == other_race.mats, race.fastest == other_race.fastest
-  require every mat in 0..race.mats.size, time: Instant {
+  require race.course == other_race.course, race.clocks == other_race.clocks
+  require race.fastest == other_race.fastest
+  require every mat in 0..race.clocks.size, time: Instant {
     was_read(race, reads, runner, mat, time) == was_read(other_race, other_reads, runner, mat, time)
   }
 
@@ -137,7 +145,7 @@ pub proof fn same_reads_give_same_run(
   b = without_order_or_repeats(other_reads)
   own = own_reads(race, a, runner)
   other_own = own_reads(other_race, b, runner)
-  prove every mat in 0..race.mats.size { identical(own[mat], other_own[mat]) } by {
+  prove every mat in 0..race.clocks.size { identical(own[mat], other_own[mat]) } by {
     prove every time: Instant {
       own[mat].has(time) == was_read(race, reads, runner, mat, time)
     }
@@ -149,11 +157,10 @@ pub proof fn same_reads_give_same_run(
     instants.same_times_in_order(own[mat], other_own[mat])
   }
 
-  // Past this point, timing a runner looks at nothing but these, the distances and the pace.
+  // Past this point, timing a runner looks at nothing but these, the course and the pace.
   prove identical(own, other_own)
-  distances = race.mats.map(mat => mat.distance)
-  prove if time_runner(race, a, runner, distances) returns run
-      and time_runner(other_race, b, runner, distances) returns other_run {
+  prove if time_runner(race, a, runner) returns run
+      and time_runner(other_race, b, runner) returns other_run {
     run == other_run
   }
 }
@@ -174,52 +181,53 @@ fn time_runners(race: Race, sorted_reads: [Read]) -> List<Run> {
   claim every runner, run in result { is_right_run(race, sorted_reads, runner, run) }
 
   // Each run is worked out by itself, so one runner's runs in two races can be compared.
-  spec course = race.mats.map(mat => mat.distance)
   claim every runner, run in result {
-    time_runner(race, sorted_reads, runner, course) returns _
-      and run == time_runner(race, sorted_reads, runner, course)
+    time_runner(race, sorted_reads, runner) returns _
+      and run == time_runner(race, sorted_reads, runner)
   }
 
-  distances = race.mats.map(mat => mat.distance)
-  List.filled_by(race.runners.size, runner => time_runner(race, sorted_reads, runner, distances))
+  List.filled_by(race.runners.size, runner => time_runner(race, sorted_reads, runner))
 }
 
-fn time_runner(race: Race, sorted_reads: [Read], runner: Size, distances: [Distance]) -> Run {
+fn time_runner(race: Race, sorted_reads: [Read], runner: Size) -> Run {
   proved require sorted_reads.strictly_sorted((x, y) => x < y)
-  proved require distances == race.mats.map(mat => mat.distance)
   claim is_right_run(race, sorted_reads, runner, result)
 
   own = own_reads(race, sorted_reads, runner)
-  crossings: Crossings = List.filled_by(own.size, mat => crossings_at(mat, own[mat], race.fastest))
+  crossings = Crossings {
+    starts: crossings_at(race, 0, own[0], :departure),
+    arrivals: List.filled_by(own.size, mat => crossings_at(race, mat, own[mat], :arrival)),
+  }
+
   prove are_crossings(race, sorted_reads, runner, crossings)
-  runs.time_run(crossings, own, distances, race.fastest)
+  runs.time_run(crossings, own, race.course, race.fastest)
 }
 
-// A runner's time begins as they leave the start mat, and stops as they reach any other.
-fn crossings_at(mat: Size, own: [Instant], fastest: Pace) -> List<Instant> {
+fn crossings_at(race: Race, mat: Size, own: [Instant], edge: Edge) -> List<Instant> {
+  require mat < race.course.mats.size
   proved require instants.is_in_order(own)
   claim instants.is_in_order(result) and result.is_empty() == own.is_empty()
-  spec edge = if mat == 0 { bursts.Edge.departure } else { bursts.Edge.arrival }
+  spec gap = bursts.right_gap(race.course.mats[mat].shortest_lap, race.fastest)
   claim every time: Instant {
     result.has(time)
       == (own.has(time) and every other: Instant {
-        if own.has(other) { not bursts.hides(other, time, edge, 20_000_000) }
+        if own.has(other) { not bursts.hides(other, time, edge, gap) }
       })
   }
 
-  bursts.crossings(own, if mat == 0 { :departure } else { :arrival }, bursts.gap_for(none, fastest))
+  bursts.crossings(own, edge, bursts.gap_for(race.course.mats[mat].shortest_lap, race.fastest))
 }
 
 fn own_reads(race: Race, sorted_reads: [Read], runner: Size) -> List<List<Instant>> {
   proved require sorted_reads.strictly_sorted((x, y) => x < y)
   claim are_own_reads(race, sorted_reads, runner, result) and rules.are_in_order(result)
 
-  List.filled_by(race.mats.size, mat => reads_at(race, sorted_reads, runner, mat))
+  List.filled_by(race.clocks.size, mat => reads_at(race, sorted_reads, runner, mat))
 }
 
 fn reads_at(race: Race, sorted_reads: [Read], runner: Size, mat: Size) -> List<Instant> {
   proved require sorted_reads.strictly_sorted((x, y) => x < y)
-  proved require mat < race.mats.size
+  proved require mat < race.clocks.size
   claim instants.is_in_order(result)
   claim every time: Instant {
     result.has(time) == was_read(race, sorted_reads, runner, mat, time)
@@ -228,7 +236,7 @@ fn reads_at(race: Race, sorted_reads: [Read], runner: Size, mat: Size) -> List<I
   from = sorted_reads.partition_point(item => (item.runner, item.mat) < (runner, mat))
   to = sorted_reads.partition_point(item => (item.runner, item.mat) <= (runner, mat))
   own = sorted_reads[from..to]
-  clock = race.mats[mat].clock
+  clock = race.clocks[mat]
   var corrected = own.map(item => clock.correct(item.time))
   prove every i in 0..own.size, j in i + 1..own.size {
     excess(corrected[i], corrected[j], 0) > 0

@@ -1,4 +1,5 @@
 import ./clocks { Check }
+import ./courses { course_of }
 
 // The start's clock is 5 s ahead. The finish's is right at 0, and gains 1 s in every 1,000.
 fn two_runner_race() -> Race {
@@ -12,10 +13,8 @@ fn two_runner_race() -> Race {
       Runner { bib: "1", name: "Ann", chip: "A" },
       Runner { bib: "2", name: "Bo", chip: "B" },
     ],
-    mats: [
-      Mat { name: "start", distance: 0, clock: start },
-      Mat { name: "finish", distance: 5, clock: finish },
-    ],
+    course: course_of([("start", 0), ("finish", 5)]),
+    clocks: [start, finish],
     fastest: 150,
   }
 }

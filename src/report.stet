@@ -1,9 +1,10 @@
 // Lays out the results for the timer.
 import csv
 import unicode
+import ./courses { Course }
 import ./notation { format_km, format_seconds }
-import ./paces { Km }
-import ./races { Mat, Race, Runner }
+import ./paces { Km, Stretch }
+import ./races { Race, Runner }
 import ./runs { Flag, Run }
 
 pub fn as_table(race: Race, results: [Run]) -> Text {
@@ -15,7 +16,7 @@ pub fn as_table(race: Race, results: [Run]) -> Text {
   claim any unicode.format_table(_, _) returned text { text == result }
 
   var alignments: List<unicode.Align> = [:right, :left]
-  alignments.grow_by(race.mats.size - 1, :right)
+  alignments.grow_by(race.course.mat_at.size - 1, :right)
   unicode.format_table(rows(race, results, missing: "-"), alignments)
 }
 
@@ -60,15 +61,15 @@ spec fn is_right_order(order: [Int], results: [Run]) -> Bool {
     }
 }
 
-// Whether `cells` has this runner's bib and name, their split at each mat, their status and their
+// Whether `cells` has this runner's bib and name, their split at each point, their status and their
 // flags.
-spec fn is_row_of(cells: [Text], runner: Runner, run: Run, mats: [Mat], missing: Str) -> Bool {
+spec fn is_row_of(cells: [Text], runner: Runner, run: Run, course: Course, missing: Str) -> Bool {
   if run.splits.size == 0 or cells.size != run.splits.size + 3 { return false }
-  shows_splits = every mat in 1..run.splits.size {
-    if run.splits[mat] is some(seconds) {
-      seconds >= 0 and cells[mat + 1] == format_seconds(seconds)
+  shows_splits = every point in 1..run.splits.size {
+    if run.splits[point] is some(seconds) {
+      seconds >= 0 and cells[point + 1] == format_seconds(seconds)
     } else {
-      cells[mat + 1] == missing
+      cells[point + 1] == missing
     }
   }
 
@@ -76,7 +77,7 @@ spec fn is_row_of(cells: [Text], runner: Runner, run: Run, mats: [Mat], missing:
     and cells[1] == runner.name
     and shows_splits
     and (if status(run) returns word { cells[cells.size - 2] == word })
-    and (if review(run.flags, mats) returns text { cells[cells.size - 1] == text })
+    and (if review(run.flags, course) returns text { cells[cells.size - 1] == text })
 }
 
 // Whether the headings are followed by one row for each entrant, made from their own run.
@@ -85,7 +86,7 @@ spec fn lists_everyone(listed: [List<Text>], race: Race, results: [Run], missing
     is_right_order(order, results) and every line, at in order {
       0 <= at < min(race.runners.size, results.size)
         and line + 1 < listed.size
-        and is_row_of(listed[line + 1], race.runners[at], results[at], race.mats, missing)
+        and is_row_of(listed[line + 1], race.runners[at], results[at], race.course, missing)
     }
   }
 }
@@ -94,16 +95,19 @@ fn rows(race: Race, results: [Run], missing: Str) -> List<List<Text>> {
   proved require results.size == race.runners.size
   claim lists_everyone(result, race, results, missing)
 
-  // Each split is under its mat's name.
-  claim result[0].size == race.mats.size + 3 and result[0][race.mats.size] == "net"
-  claim every mat in 1..race.mats.size - 1 { result[0][mat + 1] == race.mats[mat].name }
+  // Each split is under its point's name.
+  claim result[0].size == race.course.mat_at.size + 3
+    and result[0][race.course.mat_at.size] == "net"
+  claim every point in 1..race.course.mat_at.size - 1 {
+    result[0][point + 1] == race.course.point_name(point)
+  }
 
   var headings: List<Text> = ["bib", "name"]
-  headings += race.mats[1..race.mats.size - 1].map(mat => mat.name)
+  headings += List.filled_by(race.course.mat_at.size - 2, at => race.course.point_name(at + 1))
   headings += ["net", "status", "review"]
 
   order = listing_order(results)
-  [headings] + order.map(at => row(race.runners[at], results[at], race.mats, missing))
+  [headings] + order.map(at => row(race.runners[at], results[at], race.course, missing))
 }
 
 fn listing_order(results: [Run]) -> List<Int> {
@@ -114,12 +118,12 @@ fn listing_order(results: [Run]) -> List<Int> {
   order
 }
 
-fn row(runner: Runner, run: Run, mats: [Mat], missing: Str) -> List<Text> {
-  claim is_row_of(result, runner, run, mats, missing)
+fn row(runner: Runner, run: Run, course: Course, missing: Str) -> List<Text> {
+  claim is_row_of(result, runner, run, course, missing)
 
   var cells: List<Text> = [runner.bib, runner.name]
   cells += run.splits[1..].map(split => split.map(format_seconds) else Text(missing))
-  cells += [status(run), review(run.flags, mats)]
+  cells += [status(run), review(run.flags, course)]
   cells
 }
 
@@ -131,29 +135,29 @@ fn status(run: Run) -> Text {
   if run.times.any(time => time is not none) { "no start" } else { "not seen" }
 }
 
-fn review(flags: [Flag], mats: [Mat]) -> Text {
+fn review(flags: [Flag], course: Course) -> Text {
   // Every flag is shown, and a runner with no flags has nothing to review.
-  claim every flag in flags { result.contains(describe(flag, mats)) }
+  claim every flag in flags { result.contains(describe(flag, course)) }
   claim result.is_empty() == flags.is_empty()
 
-  flags.map(flag => describe(flag, mats)).join("; ")
+  flags.map(flag => describe(flag, course)).join("; ")
 }
 
-fn describe(flag: Flag, mats: [Mat]) -> Text {
+fn describe(flag: Flag, course: Course) -> Text {
   match flag {
-    :too_fast(stretch, seconds) => describe_too_fast(mats[stretch.from], mats[stretch.to], seconds)
-    :too_fast_from_later_read(mat) => "too fast from a later read at {mats[mat].name}"
-    :no_start => "not read at {mats[0].name}"
+    :too_fast(stretch, seconds) => describe_too_fast(stretch, seconds, course)
+    :too_fast_from_later_read(point) => "too fast from a later read at {course.point_name(point)}"
+    :no_start => "not read at {course.point_name(0)}"
     :several_starts => "set off more than once"
-    :only_before_start(mat) => "crossed {mats[mat].name} only before starting"
+    :only_before_start(mat) => "crossed {course.mats[mat].name} only before starting"
   }
 }
 
-fn describe_too_fast(from: Mat, to: Mat, seconds: Int) -> Text {
-  if seconds <= 0 {
-    return "out of order: reached {to.name} no later than {from.name}"
-  }
+fn describe_too_fast(stretch: Stretch, seconds: Int, course: Course) -> Text {
+  from = course.point_name(stretch.from)
+  to = course.point_name(stretch.to)
+  if seconds <= 0 { return "out of order: reached {to} no later than {from}" }
 
-  length: Km = to.distance - from.distance
-  "too fast: {from.name} to {to.name}, {format_km(length)} km in {format_seconds(seconds)}"
+  length: Km = course.distances[stretch.to] - course.distances[stretch.from]
+  "too fast: {from} to {to}, {format_km(length)} km in {format_seconds(seconds)}"
 }

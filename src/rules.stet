@@ -1,22 +1,30 @@
 // Says what one runner's result has to be, given their crossings and reads. Only claims use this
 // module, and it calls none of the code that it judges.
+import ./courses { Course }
 import ./instants { Instant, excess, is_in_order }
 import ./paces { Distance, Pace, is_too_fast }
 import ./runs { Crossings, Flag, Run }
 
-pub spec fn are_in_order(crossings: Crossings) -> Bool {
-  every at_mat in crossings { is_in_order(at_mat) }
+pub spec fn are_in_order(times: [List<Instant>]) -> Bool {
+  every at_mat in times { is_in_order(at_mat) }
+}
+
+// Whether these could be a runner's crossings on this course.
+pub spec fn fit(crossings: Crossings, course: Course) -> Bool {
+  crossings.arrivals.size == course.mats.size
+    and is_in_order(crossings.starts)
+    and are_in_order(crossings.arrivals)
 }
 
 // How many of the other mats the runner crossed after `start`.
 pub spec fn mats_after(start: Instant, crossings: Crossings) -> Int {
-  crossings[1..].count(at_mat => any crossing in at_mat { excess(start, crossing, 0) > 0 })
+  crossings.arrivals[1..].count(at_mat => any crossing in at_mat { excess(start, crossing, 0) > 0 })
 }
 
 // The start is the latest of the start crossings that are followed by the most mats.
 pub spec fn is_right_start(start: Instant?, crossings: Crossings) -> Bool {
-  chosen = start else return crossings[0].is_empty()
-  crossings[0].has(chosen) and every other in crossings[0] {
+  chosen = start else return crossings.starts.is_empty()
+  crossings.starts.has(chosen) and every other in crossings.starts {
     if excess(chosen, other, 0) > 0 {
       mats_after(other, crossings) < mats_after(chosen, crossings)
     } else {
@@ -26,22 +34,67 @@ pub spec fn is_right_start(start: Instant?, crossings: Crossings) -> Bool {
 }
 
 // A crossing can count if it's after the start, or if there's no start.
-spec fn can_count(crossing: Instant, start: Instant?) -> Bool {
+pub spec fn can_count(crossing: Instant, start: Instant?) -> Bool {
   if start is some(left) { excess(left, crossing, 0) > 0 } else { true }
 }
 
-// At any other mat, the time is the earliest crossing that can count.
-pub spec fn is_right_time(time: Instant?, start: Instant?, at_mat: [Instant]) -> Bool {
-  chosen = time else return every other in at_mat { not can_count(other, start) }
-  at_mat.has(chosen) and can_count(chosen, start) and every other in at_mat {
-    if can_count(other, start) { excess(chosen, other, 0) >= 0 }
+// Whether this crossing of `mat` can count, and isn't one of the times at the points so far.
+pub spec fn is_waiting(crossing: Instant, mat: Int, so_far: [Instant?], course: Course) -> Bool {
+  so_far.size > 0
+    and can_count(crossing, so_far[0])
+    and every point in 1..min(so_far.size, course.mat_at.size) {
+      course.mat_at[point] != mat or so_far[point] != crossing
+    }
+}
+
+// Whether the runner was already past the next point by `time`: a crossing that's still waiting
+// came before then, at a mat that has a point farther on.
+pub spec fn was_past(
+  time: Instant,
+  so_far: [Instant?],
+  arrivals: [List<Instant>],
+  course: Course,
+) -> Bool {
+  any mat in 0..min(arrivals.size, course.mats.size), crossing in arrivals[mat] {
+    course.mats[mat].last_point > so_far.size
+      and is_waiting(crossing, mat, so_far, course)
+      and excess(crossing, time, 0) > 0
   }
 }
 
-pub spec fn has_right_times(times: [Instant?], crossings: Crossings) -> Bool {
-  times.size == crossings.size
-    and is_right_start(times[0], crossings)
-    and every mat in 1..times.size { is_right_time(times[mat], times[0], crossings[mat]) }
+// The time at the next point is the earliest crossing of its mat that's waiting. At a repeated mat,
+// there's none if the runner was past the point by then.
+pub spec fn is_right_time(
+  time: Instant?,
+  so_far: [Instant?],
+  arrivals: [List<Instant>],
+  course: Course,
+) -> Bool {
+  if so_far.size >= course.mat_at.size or arrivals.size != course.mats.size { return false }
+  mat = course.mat_at[so_far.size]
+  chosen = time else return every other in arrivals[mat] {
+    if is_waiting(other, mat, so_far, course) {
+      course.is_repeated(mat) and was_past(other, so_far, arrivals, course)
+    }
+  }
+
+  arrivals[mat].has(chosen)
+    and is_waiting(chosen, mat, so_far, course)
+    and not (course.is_repeated(mat) and was_past(chosen, so_far, arrivals, course))
+    and every other in arrivals[mat] {
+      if is_waiting(other, mat, so_far, course) { excess(chosen, other, 0) >= 0 }
+    }
+}
+
+// Whether every point has the right time, given that the start is `times[0]`.
+pub spec fn are_counted(times: [Instant?], arrivals: [List<Instant>], course: Course) -> Bool {
+  times.size == course.mat_at.size and every point in 1..times.size {
+    is_right_time(times[point], times[..point], arrivals, course)
+  }
+}
+
+pub spec fn has_right_times(times: [Instant?], crossings: Crossings, course: Course) -> Bool {
+  are_counted(times, crossings.arrivals, course) and is_right_start(times[0], crossings)
 }
 
 // Whether `seconds` is the exact time from one crossing to the other, rounded up. There's no time
@@ -55,17 +108,17 @@ pub spec fn is_time_between(seconds: Int?, from: Instant?, to: Instant?) -> Bool
 
 pub spec fn has_right_splits(run: Run) -> Bool {
   run.splits.size == run.times.size
-    and every mat, split in run.splits { is_time_between(split, run.times[0], run.times[mat]) }
+    and every point, split in run.splits { is_time_between(split, run.times[0], run.times[point]) }
 }
 
-// Whether some part of the course from one mat to the other is flagged as too fast.
+// Whether some part of the course from one point to the other is flagged as too fast.
 pub spec fn is_flagged_within(run: Run, from: Int, to: Int) -> Bool {
   any flag in run.flags {
     flag is :too_fast(stretch, _) and from <= stretch.from and stretch.to <= to
   }
 }
 
-// A runner is flagged as too fast if, and only if, they were too fast between two mats. The flag
+// A runner is flagged as too fast if, and only if, they were too fast between two points. The flag
 // has the time that they took.
 pub spec fn has_right_pace_flags(run: Run, distances: [Distance], fastest: Pace) -> Bool {
   misses_none = every from in 0..run.times.size, to in from + 1..run.times.size {
@@ -80,20 +133,38 @@ pub spec fn has_right_pace_flags(run: Run, distances: [Distance], fastest: Pace)
   }
 }
 
-// Whether `mat` read the runner ten seconds or more after the crossing that counts, and they went
-// on from that read too fast.
+// Whether a mat's read at `later` is held against the point that `counted` counts for: it's ten
+// seconds or more later, and at a repeated mat it's in the same burst.
+pub spec fn is_later_read(
+  later: Instant,
+  counted: Instant,
+  arrivals: [Instant],
+  is_repeated: Bool,
+) -> Bool {
+  excess(counted, later, 10_000_000) >= 0
+    and if is_repeated {
+      every next in arrivals {
+        if excess(counted, next, 0) > 0 { excess(later, next, 0) > 0 }
+      }
+    }
+}
+
+// Whether the runner went on too fast from a later read at this point.
 pub spec fn was_too_fast_from_later_read(
-  mat: Int,
+  point: Int,
   times: [Instant?],
   reads: [List<Instant>],
-  distances: [Distance],
+  arrivals: [List<Instant>],
+  course: Course,
   fastest: Pace,
 ) -> Bool {
-  0 < mat < min(times.size, reads.size)
-    and times[mat] is some(counted)
-    and any later in reads[mat], to in mat + 1..times.size {
-      excess(counted, later, 10_000_000) >= 0
-        and paces.is_too_fast_from(distances, times, fastest, mat, later, to)
+  if not (0 < point < min(times.size, course.mat_at.size)) { return false }
+  mat = course.mat_at[point]
+  mat < min(reads.size, arrivals.size)
+    and times[point] is some(counted)
+    and any later in reads[mat], to in point + 1..times.size {
+      is_later_read(later, counted, arrivals[mat], course.is_repeated(mat))
+        and paces.is_too_fast_from(course.distances, times, fastest, point, later, to)
     }
 }
 
@@ -101,77 +172,102 @@ pub spec fn has_right_later_read_flags(
   flags: [Flag],
   times: [Instant?],
   reads: [List<Instant>],
-  distances: [Distance],
+  arrivals: [List<Instant>],
+  course: Course,
   fastest: Pace,
 ) -> Bool {
-  every mat: Size {
-    flags.has(:too_fast_from_later_read(mat))
-      == was_too_fast_from_later_read(mat, times, reads, distances, fastest)
+  every point: Size {
+    flags.has(:too_fast_from_later_read(point))
+      == was_too_fast_from_later_read(point, times, reads, arrivals, course, fastest)
   }
 }
 
 // Whether the runner crossed another mat after `left` and before `back`.
 pub spec fn was_away_between(left: Instant, back: Instant, crossings: Crossings) -> Bool {
-  any mat in 1..crossings.size, crossing in crossings[mat] {
+  any mat in 1..crossings.arrivals.size, crossing in crossings.arrivals[mat] {
     excess(left, crossing, 0) > 0 and excess(crossing, back, 0) > 0
   }
 }
 
 pub spec fn set_off_twice(crossings: Crossings) -> Bool {
-  any left in crossings[0], back in crossings[0] {
+  any left in crossings.starts, back in crossings.starts {
     was_away_between(left, back, crossings) and mats_after(back, crossings) > 0
   }
 }
 
+// Whether the runner crossed this mat, which isn't the start, but never after their start.
+pub spec fn was_only_before(start: Instant?, mat: Int, crossings: Crossings) -> Bool {
+  0 < mat < crossings.arrivals.size
+    and crossings.arrivals[mat].size > 0
+    and every crossing in crossings.arrivals[mat] { not can_count(crossing, start) }
+}
+
 // Each of the other flags is given just when its reason holds.
-pub spec fn has_right_start_flags(flags: [Flag], times: [Instant?], crossings: Crossings) -> Bool {
-  flags.has(:no_start) == (crossings[0].is_empty() and any at_mat in crossings { at_mat.size > 0 })
+pub spec fn has_right_start_flags(flags: [Flag], start: Instant?, crossings: Crossings) -> Bool {
+  flags.has(:no_start) == (start is none and any at_mat in crossings.arrivals { at_mat.size > 0 })
     and flags.has(:several_starts) == set_off_twice(crossings)
     and every mat: Size {
-      flags.has(:only_before_start(mat))
-        == (mat < min(times.size, crossings.size)
-          and times[mat] is none
-          and crossings[mat].size > 0)
+      flags.has(:only_before_start(mat)) == was_only_before(start, mat, crossings)
     }
 }
 
+// Whether `run` keeps all of these rules. `reads` has the runner's reads, mat by mat.
+pub spec fn follows_rules(
+  run: Run,
+  crossings: Crossings,
+  reads: [List<Instant>],
+  course: Course,
+  fastest: Pace,
+) -> Bool {
+  has_right_times(run.times, crossings, course)
+    and has_right_splits(run)
+    and has_right_pace_flags(run, course.distances, fastest)
+    and has_right_start_flags(run.flags, run.times[0], crossings)
+    and has_right_later_read_flags(run.flags, run.times, reads, crossings.arrivals, course, fastest)
+}
+
 // Walking back over the start loses a runner no time: a mat that they crossed after any crossing of
-// the start is timed.
+// the start is timed. This is about mats that are listed once.
 pub proof fn walking_home_loses_nothing(
   times: [Instant?],
   crossings: Crossings,
-  mat: Int,
+  course: Course,
+  point: Int,
   start: Instant,
   crossing: Instant,
 ) {
-  require are_in_order(crossings), has_right_times(times, crossings), 0 < mat < crossings.size
-  require crossings[0].has(start), crossings[mat].has(crossing), excess(start, crossing, 0) > 0
-  claim times[0] is not none and times[mat] is not none
+  require fit(crossings, course), has_right_times(times, crossings, course), 0 < point < times.size
+  require not course.is_repeated(0), not course.is_repeated(course.mat_at[point])
+  require crossings.starts.has(start), crossings.arrivals[course.mat_at[point]].has(crossing)
+  require excess(start, crossing, 0) > 0
+  claim times[0] is not none and times[point] is not none
 }
 
 // A warm-up isn't counted in a runner's time: they don't cross the start again until they've
-// reached another mat.
+// reached another mat. This is about courses that list each mat once.
 pub proof fn warm_up_is_left_out(
   times: [Instant?],
   crossings: Crossings,
+  course: Course,
   start: Instant,
   later: Instant,
 ) {
-  require are_in_order(crossings), has_right_times(times, crossings), times[0] == start
-  require crossings[0].has(later), excess(start, later, 0) > 0
-  claim any mat in 1..times.size { times[mat] is some(time) and excess(time, later, 0) >= 0 }
+  require fit(crossings, course), has_right_times(times, crossings, course), times[0] == start
+  require every mat in 0..course.mats.size { not course.is_repeated(mat) }
+  require crossings.starts.has(later), excess(start, later, 0) > 0
+  claim any point in 1..times.size { times[point] is some(time) and excess(time, later, 0) >= 0 }
 
   // The later start is followed by fewer mats, so some mat was only crossed between the two.
   prove mats_after(later, crossings) < mats_after(start, crossings)
-  prove any at_mat in crossings[1..] {
+  prove any at_mat in crossings.arrivals[1..] {
     (any crossing in at_mat { excess(start, crossing, 0) > 0 })
       and not any crossing in at_mat { excess(later, crossing, 0) > 0 }
   }
 }
 
 pub proof fn first_start_has_most_mats(crossings: Crossings) {
-  require are_in_order(crossings)
-  claim every start in crossings[0] {
-    mats_after(start, crossings) <= mats_after(crossings[0][0], crossings)
+  require is_in_order(crossings.starts)
+  claim every start in crossings.starts {
+    mats_after(start, crossings) <= mats_after(crossings.starts[0], crossings)
   }
 }

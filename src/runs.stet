@@ -1,94 +1,98 @@
 // Works out one runner's splits, and the reasons to review them, from their crossings and reads.
 import ./bursts { quiet_micros }
+import ./courses { Course }
 import ./instants { Instant, seconds_between, takes_less_than }
-import ./paces { Distance, Pace, Stretch }
-import ./rules { are_in_order, is_right_start, mats_after }
+import ./paces { Pace, Stretch }
+import ./rules { are_in_order, fit, is_right_start, mats_after }
+import ./tallies { count_points, count_until }
 
-// One runner's crossings of each mat, in order of time. The first mat is the start.
-pub type Crossings = List<List<Instant>> where it.size > 0
+// One runner's crossings, in order of time. `starts` has each moment that they left the start mat,
+// and `arrivals` each moment that they reached a mat, mat by mat. The first mat is the start.
+pub data Crossings { starts: List<Instant>, arrivals: List<List<Instant>> } where arrivals.size > 0
 
 pub type Flag =
   | too_fast(Stretch, seconds: Int)  // The seconds are 0 or less if the mats were out of order.
-  | too_fast_from_later_read(mat: Size)
+  | too_fast_from_later_read(point: Size)
   | no_start
   | several_starts
   | only_before_start(mat: Size)
 
-// `times` has the crossing that counts for each mat, and `splits` the seconds from the start to it.
+// `times` has the crossing that counts for each point, and `splits` the seconds from the start to
+// it.
 pub data Run { times: List<Instant?>, splits: List<Int?>, flags: List<Flag> }
 
 pub fn Run.net_time(self) -> Int? {
-  // The net time is the split at the finish, which is the last mat.
+  // The net time is the split at the finish, which is the last point.
   claim if @splits.size > 0 { result == @splits[@splits.size - 1] }
 
   try @splits.last()
 }
 
 fn first_after(start: Instant, crossings: [Instant]) -> Instant? {
-  crossings.first_where(crossing => start.is_before(crossing))
+  proved require instants.is_in_order(crossings)
+
+  crossings.get(count_until(start, crossings))
 }
 
 fn count_mats_after(start: Instant, crossings: Crossings) -> Int {
-  proved require are_in_order(crossings)
+  proved require are_in_order(crossings.arrivals)
   claim result == mats_after(start, crossings)
 
-  crossings[1..].count(at_mat => at_mat.last() is some(last) and start.is_before(last))
+  crossings.arrivals[1..].count(at_mat => at_mat.last() is some(last) and start.is_before(last))
 }
 
 // Runners cross the start as they warm up and again as they walk home. The crossing that counts is
 // the latest of those that are followed by the most mats.
 fn choose_start(crossings: Crossings) -> Instant? {
-  proved require are_in_order(crossings)
+  proved require instants.is_in_order(crossings.starts), are_in_order(crossings.arrivals)
   claim is_right_start(result, crossings)
 
   proof rules.first_start_has_most_mats(crossings)
-  starts = crossings[0]
+  starts = crossings.starts
   most_mats = count_mats_after(try starts.first(), crossings)
   starts.last_where(start => count_mats_after(start, crossings) == most_mats)
 }
 
 // Whether the runner went from the start to another mat, came back, and did so again.
 fn has_several_starts(crossings: Crossings) -> Bool {
-  proved require are_in_order(crossings)
+  proved require instants.is_in_order(crossings.starts), are_in_order(crossings.arrivals)
   claim result == rules.set_off_twice(crossings)
 
-  first_start = crossings[0].first() else return false
-  reached = crossings[1..].filter_map(at_mat => first_after(first_start, at_mat))
-  crossings[0].any(
+  first_start = crossings.starts.first() else return false
+  reached = crossings.arrivals[1..].filter_map(at_mat => first_after(first_start, at_mat))
+  crossings.starts.any(
     start => reached.any(time => time.is_before(start)) and count_mats_after(start, crossings) > 0
   )
 }
 
-// Without a start there are no splits, but the first crossings can still show an impossible pace.
-fn choose_times(crossings: Crossings) -> List<Instant?> {
-  proved require are_in_order(crossings)
-  claim rules.has_right_times(result, crossings)
+// Without a start there are no splits, but the crossings can still show an impossible pace.
+fn choose_times(crossings: Crossings, course: Course) -> List<Instant?> {
+  proved require fit(crossings, course)
+  claim rules.has_right_times(result, crossings, course)
 
-  start = choose_start(crossings) else return crossings.map(at_mat => at_mat.first())
-  List.filled_by(crossings.size, mat => if mat == 0 {
-    some(start)
-  } else {
-    first_after(start, crossings[mat])
-  })
+  count_points(choose_start(crossings), crossings.arrivals, course)
 }
 
 fn seconds_for(times: [Instant?], from: Size, to: Size) -> Int? {
   seconds_between(try times[from], try times[to])
 }
 
-fn start_flags(crossings: Crossings, times: [Instant?]) -> List<Flag> {
-  proved require are_in_order(crossings), rules.has_right_times(times, crossings)
-  claim rules.has_right_start_flags(result, times, crossings)
-  claim every flag in result { flag is not :too_fast(_, _) | :too_fast_from_later_read(_) }
+fn start_flags(start: Instant?, crossings: Crossings) -> List<Flag> {
+  proved require instants.is_in_order(crossings.starts), are_in_order(crossings.arrivals)
+  proved require is_right_start(start, crossings)
+  claim rules.has_right_start_flags(result, start, crossings)
+  claim every flag in result { flag is :no_start | :several_starts | :only_before_start(_) }
 
-  if times[0] is none {
-    return if times.any(time => time is not none) { [:no_start] } else { [] }
+  left = start else {
+    return if crossings.arrivals.any(at_mat => not at_mat.is_empty()) { [:no_start] } else { [] }
   }
 
   var flags = List<Flag>()
   if has_several_starts(crossings) { flags.push(:several_starts) }
-  for mat, time in times {
-    if time is none and not crossings[mat].is_empty() { flags.push(:only_before_start(mat)) }
+  for mat in 1..crossings.arrivals.size {
+    if crossings.arrivals[mat].last() is some(last) and not left.is_before(last) {
+      flags.push(:only_before_start(mat))
+    }
   }
 
   flags
@@ -97,38 +101,59 @@ fn start_flags(crossings: Crossings, times: [Instant?]) -> List<Flag> {
 fn pace_flag(times: [Instant?], stretch: Stretch) -> Flag {
   :too_fast(
     stretch,
-    seconds_for(times, stretch.from, stretch.to) else panic("both mats were crossed"),
+    seconds_for(times, stretch.from, stretch.to) else panic("both points were crossed"),
   )
 }
 
+// Anyone is read a few times as they pass, so those first seconds aren't held against them. At a
+// repeated mat, the next burst belongs to another lap.
+fn later_reads(
+  counted: Instant,
+  reads: [Instant],
+  arrivals: [Instant],
+  is_repeated: Bool,
+) -> [Instant] {
+  proved require instants.is_in_order(reads), instants.is_in_order(arrivals)
+  claim every later: Instant {
+    result.has(later)
+      == (reads.has(later) and rules.is_later_read(later, counted, arrivals, is_repeated))
+  }
+
+  later = reads[reads.partition_point(time => takes_less_than(counted, time, quiet_micros))..]
+  if not is_repeated { return later }
+  next = first_after(counted, arrivals) else return later
+  later[..later.partition_point(time => time.is_before(next))]
+}
+
 // A runner who drops out at a mat and is later driven on from it has believable splits. Only their
-// later reads at that mat give them away, whether they stood on it or crossed it again. Anyone is
-// read a few times as they pass, so those first seconds aren't held against them. Coming back to
-// the start has a flag of its own.
+// later reads at that mat give them away, whether they stood on it or crossed it again. Coming back
+// to the start has a flag of its own.
 fn later_read_flags(
   reads: [List<Instant>],
+  arrivals: [List<Instant>],
   times: [Instant?],
-  distances: [Distance],
+  course: Course,
   fastest: Pace,
 ) -> List<Flag> {
-  require times.size == reads.size, distances.size == reads.size
-  claim rules.has_right_later_read_flags(result, times, reads, distances, fastest)
+  require times.size == course.mat_at.size
+  require reads.size == course.mats.size, arrivals.size == course.mats.size
+  proved require are_in_order(reads), are_in_order(arrivals)
+  claim rules.has_right_later_read_flags(result, times, reads, arrivals, course, fastest)
   claim every flag in result { flag is :too_fast_from_later_read(_) }
 
   var flags = List<Flag>()
-  for mat in 1..reads.size {
+  for point in 1..times.size {
     invariant every other: Size {
       flags.has(:too_fast_from_later_read(other))
-        == (other < mat
-          and rules.was_too_fast_from_later_read(other, times, reads, distances, fastest))
+        == (other < point
+          and rules.was_too_fast_from_later_read(other, times, reads, arrivals, course, fastest))
     }
 
-    counted = times[mat] else continue
-    if reads[mat].any(
-      later => not takes_less_than(counted, later, quiet_micros)
-        and paces.goes_on_too_fast(distances, times, fastest, mat, later)
-    ) {
-      flags.push(:too_fast_from_later_read(mat))
+    counted = times[point] else continue
+    mat = course.mat_at[point]
+    later = later_reads(counted, reads[mat], arrivals[mat], course.is_repeated(mat))
+    if later.any(left => paces.goes_on_too_fast(course.distances, times, fastest, point, left)) {
+      flags.push(:too_fast_from_later_read(point))
     }
   }
 
@@ -139,22 +164,18 @@ fn later_read_flags(
 pub fn time_run(
   crossings: Crossings,
   reads: [List<Instant>],
-  distances: [Distance],
+  course: Course,
   fastest: Pace,
 ) -> Run {
-  require reads.size == crossings.size, distances.size == crossings.size
-  proved require are_in_order(crossings)
-  claim rules.has_right_times(result.times, crossings)
-  claim rules.has_right_splits(result)
-  claim rules.has_right_pace_flags(result, distances, fastest)
-  claim rules.has_right_start_flags(result.flags, result.times, crossings)
-  claim rules.has_right_later_read_flags(result.flags, result.times, reads, distances, fastest)
+  require reads.size == course.mats.size
+  proved require fit(crossings, course), are_in_order(reads)
+  claim rules.follows_rules(result, crossings, reads, course, fastest)
 
-  times = choose_times(crossings)
-  splits = List.filled_by(times.size, mat => seconds_for(times, 0, mat))
-  pace_flags =
-    paces.impossible_stretches(distances, times, fastest).map(stretch => pace_flag(times, stretch))
-  flags =
-    start_flags(crossings, times) + pace_flags + later_read_flags(reads, times, distances, fastest)
+  times = choose_times(crossings, course)
+  splits = List.filled_by(times.size, point => seconds_for(times, 0, point))
+  stretches = paces.impossible_stretches(course.distances, times, fastest)
+  flags = start_flags(times[0], crossings)
+    + stretches.map(stretch => pace_flag(times, stretch))
+    + later_read_flags(reads, crossings.arrivals, times, course, fastest)
   Run { times, splits, flags }
 }

@@ -1,3 +1,5 @@
+import ./courses { course_of }
+
 // Times a run from its crossings, in seconds, of mats at 0, 5 and 10 km. 3:00 a kilometer is
 // believable. `lingering` has the middle mat's other reads.
 fn run(
@@ -6,9 +8,11 @@ fn run(
   finish: List<Int>,
   lingering: List<Int> = [],
 ) -> (List<Int?>, List<Flag>) {
-  crossings = [start, middle, finish].map(at_seconds)
+  arrivals = [start, middle, finish].map(at_seconds)
+  crossings = Crossings { starts: arrivals[0], arrivals }
   reads = [start, middle + lingering, finish].map(at_seconds)
-  timed = time_run(crossings, reads, [0, 5, 10], 180)
+  course = course_of([("start", 0), ("5k", 5), ("finish", 10)])
+  timed = time_run(crossings, reads, course, 180)
   (timed.splits, timed.flags)
 }
 

@@ -2,7 +2,7 @@
 import ./clocks { Check }
 import ./instants { Instant }
 import ./notation { format_time }
-import ./races { Mat, Race }
+import ./races { Race }
 import ./runs { Run }
 
 const max_chips_named = 10
@@ -20,14 +20,25 @@ pub fn collect(
   var found = List<Text>()
   if not unknown_chips.is_empty() { found.push(about_unknown_chips(unknown_chips)) }
   if has_start_reads and about_gun(race, results) is some(warning) { found.push(warning) }
-  for at, mat in race.mats {
-    found += about_drift(mat)
-    if about_crossings(mat, results.filter_map(run => run.times[at])) is some(warning) {
+  for at, mat in race.course.mats {
+    checks = race.clocks[at].checks
+    found += about_drift(mat.name, checks)
+    if about_crossings(mat.name, checks, counted_at(at, race, results)) is some(warning) {
       found.push(warning)
     }
   }
 
   found
+}
+
+// The crossings that count at any of this mat's points.
+fn counted_at(mat: Size, race: Race, results: [Run]) -> List<Instant> {
+  var counted = List<Instant>()
+  for point, other in race.course.mat_at {
+    if other == mat { counted += results.filter_map(run => run.times[point]) }
+  }
+
+  counted
 }
 
 fn about_unknown_chips(chips: Set<Text>) -> Text {
@@ -40,16 +51,15 @@ fn about_unknown_chips(chips: Set<Text>) -> Text {
 fn about_gun(race: Race, results: [Run]) -> Text? {
   gun = try race.gun
   if results.any(run => run.times[0] is not none) { return none }
-  "mat {race.mats[0].name} only read runners over 10 s before the gun at {format_time(gun)}; is --gun mistyped?"
+  "mat {race.course.mats[0].name} only read runners over 10 s before the gun at {format_time(gun)}; is --gun mistyped?"
 }
 
-fn about_drift(mat: Mat) -> List<Text> {
-  checks = mat.clock.checks
+fn about_drift(name: Str, checks: [Check]) -> List<Text> {
   var found = List<Text>()
   for at in 1..checks.size {
     if not is_suspicious(checks[at - 1], checks[at]) { continue }
     period = "{format_time(checks[at - 1].true_time)} to {format_time(checks[at].true_time)}"
-    found.push("mat {mat.name} drifts over 0.1% from {period}; is a check mistyped?")
+    found.push("mat {name} drifts over 0.1% from {period}; is a check mistyped?")
   }
 
   found
@@ -61,16 +71,15 @@ fn is_suspicious(earlier: Check, later: Check) -> Bool {
   gained.abs() > in_truth / suspicious_drift_one_in
 }
 
-fn about_crossings(mat: Mat, crossings: [Instant]) -> Text? {
-  if crossings.is_empty() { return "mat {mat.name} timed nobody; is its log missing?" }
-  checks = mat.clock.checks
+fn about_crossings(name: Str, checks: [Check], crossings: [Instant]) -> Text? {
+  if crossings.is_empty() { return "mat {name} timed nobody; is its log missing?" }
   if checks.size == 1 {
-    return "mat {mat.name} has only one clock check, so its drift is unknown"
+    return "mat {name} has only one clock check, so its drift is unknown"
   }
 
   first = Instant { micros: checks[0].true_time }
   last = Instant { micros: checks[checks.size - 1].true_time }
   outside = crossings.count(time => time.is_before(first) or last.is_before(time))
   if outside == 0 { return none }
-  "mat {mat.name} has {outside.with_noun("crossing", "crossings")} outside its clock checks, corrected at its average drift"
+  "mat {name} has {outside.with_noun("crossing", "crossings")} outside its clock checks, corrected at its average drift"
 }

@@ -1,0 +1,59 @@
+// Decides which of a runner's crossings counts for each point of the course.
+import ./courses { Course }
+import ./instants { Instant, excess }
+import ./rules { are_counted, are_in_order, can_count, is_waiting }
+
+// `arrivals` has the runner's crossings of each mat. The result has the start, and then the
+// crossing that counts for each other point.
+//
+// The rule takes the crossings in order of time, and gives each the first point that it can have.
+// It comes to the same to take the points in order, and give each the next crossing of its mat,
+// unless a mat that's farther on was crossed sooner.
+pub fn count_points(start: Instant?, arrivals: [List<Instant>], course: Course) -> List<Instant?> {
+  require arrivals.size == course.mats.size
+  proved require are_in_order(arrivals)
+  claim are_counted(result, arrivals, course) and result[0] == start
+
+  // For each mat, this is the position of its first crossing that hasn't counted yet.
+  var next: List<Size> = arrivals.map(at_mat => count_until(start, at_mat))
+  var times: List<Instant?> = [start]
+  for point in 1..course.mat_at.size {
+    invariant times.size == point and times[0] == start and next.size == arrivals.size
+    invariant every mat in 0..arrivals.size, at in 0..arrivals[mat].size {
+      is_waiting(arrivals[mat][at], mat, times, course) == (at >= next[mat])
+    }
+
+    invariant every nearer in 1..point {
+      rules.is_right_time(times[nearer], times[..nearer], arrivals, course)
+    }
+
+    time = time_at(point, next, arrivals, course)
+    if time is not none { next[course.mat_at[point]] += 1 }
+    times.push(time)
+  }
+
+  times
+}
+
+// A mat that's listed once can only have one point, so its crossing counts even out of order.
+fn time_at(point: Size, next: [Size], arrivals: [List<Instant>], course: Course) -> Instant? {
+  mat = course.mat_at[point]
+  time = try arrivals[mat].get(next[mat])
+  if not course.is_repeated(mat) { return time }
+  for other, at_mat in arrivals {
+    if course.mats[other].last_point <= point { continue }
+    if at_mat.get(next[other]) is some(crossing) and crossing.is_before(time) { return none }
+  }
+
+  time
+}
+
+// How many of `times` come no later than `limit`. If there's no limit, none do.
+pub fn count_until(limit: Instant?, times: [Instant]) -> Size {
+  proved require instants.is_in_order(times)
+  claim result <= times.size
+  claim every at, time in times { (at >= result) == can_count(time, limit) }
+
+  last = limit else return 0
+  times.partition_point(time => not last.is_before(time))
+}
