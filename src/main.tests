@@ -197,9 +197,9 @@ test "a damaged file gives results or a refusal, and never a crash" (
   })
 }
 
-// Sets up a race on 2027-01-03 for the first `count` of four runners. Each mat's clock is right.
+// Sets up a race on 2027-01-03 for the first `count` of five runners. Each mat's clock is right.
 fn write_race(count: Size, course: [(Str, Km)]) {
-  runners = ["101,Ann,A\n", "102,Bo,B\n", "103,Cy,C\n", "104,Di,D\n"]
+  runners = ["101,Ann,A\n", "102,Bo,B\n", "103,Cy,C\n", "104,Di,D\n", "105,Ed,E\n"]
   write_file("entries.csv", "bib,name,chip\n{runners[..count].join("")}")
   var mats = "mat,km\n", checks = "mat,mat_time,true_time\n"
   for (mat, km) in course {
@@ -411,5 +411,79 @@ test "a repeated mat gets each warning once, for all of its points" with scenari
       "mat a has 2 crossings outside its clock checks, corrected at its average drift",
       "mat b timed nobody; is its log missing?",
     ]
+  })
+}
+
+test "out and back, a runner who may have turned early is flagged" with scenarios {
+  with_example(() => {
+    write_race(4, out_and_back)
+    write_log([
+      "start A 09:00:00", "a A 09:10:00", "turn A 09:25:00", "a A 09:40:00", "finish A 09:50:00",
+      "start B 09:00:00", "turn B 09:26:40", "a B 09:42:40", "finish B 09:53:20",
+      "start C 09:00:00", "a C 09:10:00", "a C 09:26:00", "finish C 09:36:00",
+      "start D 09:00:00", "a D 09:10:00", "a D 09:16:40", "finish D 09:31:40",
+    ])
+    expect run_command("{options} log.csv") == printed([
+      "bib  name      a@2     turn      a@8      net  status    review",
+      "104  Di    0:10:00        -        -  0:31:40  finished  too fast from a later read at a@2",
+      "103  Cy    0:10:00        -  0:26:00  0:36:00  finished  no read between a@2 and a@8",
+      "101  Ann   0:10:00  0:25:00  0:40:00  0:50:00  finished",
+      "102  Bo          -  0:26:40  0:42:40  0:53:20  finished",
+    ])
+  })
+}
+
+test "laps from a separate start need no gun, and a missed lap is flagged" with scenarios {
+  with_example(() => {
+    write_race(5, [("start", 0), ("line", 1), ("line", 3), ("line", 5)])
+    write_log([
+      "line A 08:45:00", "start A 08:50:00", "start A 09:00:00", "line A 09:05:00",
+      "line A 09:15:00", "line A 09:25:00",
+      "start B 09:00:00", "line B 09:05:00", "line B 09:25:00",
+      "start C 09:00:00", "line C 09:05:00", "line C 09:08:20", "line C 09:18:20",
+      "line D 08:45:00", "start D 09:00:00",
+      "line E 09:05:00", "line E 09:15:00",
+    ])
+    expect run_command("{options} log.csv") == printed([
+      "bib  name   line@1   line@3      net  status     review",
+      "103  Cy    0:05:00  0:08:20  0:18:20  finished   too fast: line@1 to line@3, 2 km in 0:03:20",
+      "101  Ann   0:05:00  0:15:00  0:25:00  finished",
+      "102  Bo    0:05:00  0:25:00        -  no finish  last timed at line@3",
+      "104  Di          -        -        -  no finish  crossed line only before starting",
+      "105  Ed          -        -        -  no start   not read at start; last timed at line@3",
+    ])
+  })
+}
+
+test "the flags for laps follow the others, and each kind is in course order" with scenarios {
+  with_example(() => {
+    write_race(1, [
+      ("start", 0),
+      ("z", 1),
+      ("y", 2),
+      ("z", 3),
+      ("y", 4),
+      ("end", 5),
+      ("x", 6),
+      ("end", 7),
+      ("x", 8),
+      ("end", 9),
+      ("w", 10),
+      ("end", 11),
+    ])
+    write_log([
+      "start A 09:00:00", "z A 09:01:00", "z A 09:10:00", "end A 09:20:00", "end A 09:30:00",
+      "y A 09:40:00", "z A 09:50:00", "z A 10:00:00", "w A 08:50:00",
+    ])
+    expect run_command("{options} log.csv").stdout.cut_text("no finish  ").1
+      == [
+        "crossed w only before starting",
+        "too fast: start to z@1, 1 km in 0:01:00",
+        "no read between z@1 and z@3",
+        "no read between end@5 and end@7",
+        "extra crossing of z",
+        "extra crossing of y",
+        "last timed at end@7\n",
+      ].join("; ")
   })
 }

@@ -150,6 +150,10 @@ fn describe(flag: Flag, course: Course) -> Text {
     :no_start => "not read at {course.point_name(0)}"
     :several_starts => "set off more than once"
     :only_before_start(mat) => "crossed {course.mats[mat].name} only before starting"
+    :no_read_between(stretch) =>
+      "no read between {course.point_name(stretch.from)} and {course.point_name(stretch.to)}"
+    :extra_crossing(mat) => "extra crossing of {course.mats[mat].name}"
+    :last_timed_at(point) => "last timed at {course.point_name(point)}"
   }
 }
 

@@ -2,8 +2,9 @@
 // module, and it calls none of the code that it judges.
 import ./courses { Course }
 import ./instants { Instant, excess, is_in_order }
-import ./paces { Distance, Pace, is_too_fast }
+import ./paces { Distance, Pace, Stretch, is_too_fast }
 import ./runs { Crossings, Flag, Run }
+import ./tallies { Tally }
 
 pub spec fn are_in_order(times: [List<Instant>]) -> Bool {
   every at_mat in times { is_in_order(at_mat) }
@@ -91,6 +92,25 @@ pub spec fn are_counted(times: [Instant?], arrivals: [List<Instant>], course: Co
   times.size == course.mat_at.size and every point in 1..times.size {
     is_right_time(times[point], times[..point], arrivals, course)
   }
+}
+
+// Whether the runner crossed this mat after their start, and that crossing counts for no point.
+pub spec fn has_left_over(
+  mat: Int,
+  times: [Instant?],
+  arrivals: [List<Instant>],
+  course: Course,
+) -> Bool {
+  0 <= mat < arrivals.size
+    and any crossing in arrivals[mat] { is_waiting(crossing, mat, times, course) }
+}
+
+pub spec fn is_right_tally(tally: Tally, arrivals: [List<Instant>], course: Course) -> Bool {
+  are_counted(tally.times, arrivals, course)
+    and tally.has_more.size == arrivals.size
+    and every mat, has_more in tally.has_more {
+      has_more == has_left_over(mat, tally.times, arrivals, course)
+    }
 }
 
 pub spec fn has_right_times(times: [Instant?], crossings: Crossings, course: Course) -> Bool {
@@ -211,6 +231,47 @@ pub spec fn has_right_start_flags(flags: [Flag], start: Instant?, crossings: Cro
     }
 }
 
+// Whether two points of one mat count, and there are points between them but none that counts.
+pub spec fn has_no_read_between(from: Int, to: Int, times: [Instant?], course: Course) -> Bool {
+  0 <= from
+    and from + 1 < to < min(times.size, course.mat_at.size)
+    and course.mat_at[from] == course.mat_at[to]
+    and times[from] is not none
+    and times[to] is not none
+    and every point in from + 1..to { times[point] is none }
+}
+
+// Whether this is the farthest point that counts, and it's at the finish mat but isn't the finish.
+pub spec fn was_last_timed_at(point: Int, times: [Instant?], course: Course) -> Bool {
+  finish = course.mat_at.size - 1
+  0 <= point < min(finish, times.size)
+    and course.mat_at[point] == course.mat_at[finish]
+    and times[point] is not none
+    and every farther in point + 1..times.size { times[farther] is none }
+}
+
+// Each flag that doubts a lap is given just when its reason holds.
+pub spec fn has_right_lap_flags(
+  flags: [Flag],
+  times: [Instant?],
+  arrivals: [List<Instant>],
+  course: Course,
+) -> Bool {
+  (every stretch: Stretch {
+    flags.has(:no_read_between(stretch))
+      == has_no_read_between(stretch.from, stretch.to, times, course)
+  })
+    and (every mat: Size {
+      flags.has(:extra_crossing(mat))
+        == (mat < course.mats.size
+          and course.is_repeated(mat)
+          and has_left_over(mat, times, arrivals, course))
+    })
+    and every point: Size {
+      flags.has(:last_timed_at(point)) == was_last_timed_at(point, times, course)
+    }
+}
+
 // Whether `run` keeps all of these rules. `reads` has the runner's reads, mat by mat.
 pub spec fn follows_rules(
   run: Run,
@@ -224,6 +285,7 @@ pub spec fn follows_rules(
     and has_right_pace_flags(run, course.distances, fastest)
     and has_right_start_flags(run.flags, run.times[0], crossings)
     and has_right_later_read_flags(run.flags, run.times, reads, crossings.arrivals, course, fastest)
+    and has_right_lap_flags(run.flags, run.times, crossings.arrivals, course)
 }
 
 // Walking back over the start loses a runner no time: a mat that they crossed after any crossing of

@@ -4,7 +4,7 @@ import ./courses { Course }
 import ./instants { Instant, seconds_between, takes_less_than }
 import ./paces { Pace, Stretch }
 import ./rules { are_in_order, fit, is_right_start, mats_after }
-import ./tallies { count_points, count_until }
+import ./tallies { Tally, count_points, count_until }
 
 // One runner's crossings, in order of time. `starts` has each moment that they left the start mat,
 // and `arrivals` each moment that they reached a mat, mat by mat. The first mat is the start.
@@ -16,6 +16,9 @@ pub type Flag =
   | no_start
   | several_starts
   | only_before_start(mat: Size)
+  | no_read_between(Stretch)
+  | extra_crossing(mat: Size)
+  | last_timed_at(point: Size)
 
 // `times` has the crossing that counts for each point, and `splits` the seconds from the start to
 // it.
@@ -66,9 +69,10 @@ fn has_several_starts(crossings: Crossings) -> Bool {
 }
 
 // Without a start there are no splits, but the crossings can still show an impossible pace.
-fn choose_times(crossings: Crossings, course: Course) -> List<Instant?> {
+fn choose_times(crossings: Crossings, course: Course) -> Tally {
   proved require fit(crossings, course)
-  claim rules.has_right_times(result, crossings, course)
+  claim rules.is_right_tally(result, crossings.arrivals, course)
+  claim rules.has_right_times(result.times, crossings, course)
 
   count_points(choose_start(crossings), crossings.arrivals, course)
 }
@@ -160,6 +164,57 @@ fn later_read_flags(
   flags
 }
 
+// These say that a crossing may have been counted for the wrong lap.
+fn lap_flags(tally: Tally, course: Course) -> List<Flag> {
+  require tally.times.size == course.mat_at.size, tally.has_more.size == course.mats.size
+  claim every arrivals: List<List<Instant>> {
+    if rules.is_right_tally(tally, arrivals, course) {
+      rules.has_right_lap_flags(result, tally.times, arrivals, course)
+    }
+  }
+
+  claim every flag in result {
+    flag is :no_read_between(_) | :extra_crossing(_) | :last_timed_at(_)
+  }
+
+  var flags = unread_stretches(tally.times, course).map(stretch => Flag.no_read_between(stretch))
+  for mat, has_more in tally.has_more {
+    if has_more and course.is_repeated(mat) { flags.push(:extra_crossing(mat)) }
+  }
+
+  finish = course.mat_at.size - 1
+  farthest = tally.times.find_last_where(time => time is not none) else return flags
+  if farthest < finish and course.mat_at[farthest] == course.mat_at[finish] {
+    flags.push(:last_timed_at(farthest))
+  }
+
+  flags
+}
+
+// The stretches on which a runner came back to a mat, unseen by the mats along the way.
+fn unread_stretches(times: [Instant?], course: Course) -> List<Stretch> {
+  require times.size == course.mat_at.size
+  claim every stretch: Stretch {
+    result.has(stretch) == rules.has_no_read_between(stretch.from, stretch.to, times, course)
+  }
+
+  var stretches = List<Stretch>()
+  for to, time in times {
+    invariant every stretch: Stretch {
+      stretches.has(stretch)
+        == (stretch.to < to and rules.has_no_read_between(stretch.from, stretch.to, times, course))
+    }
+
+    if time is none { continue }
+    from = times[..to].find_last_where(earlier => earlier is not none) else continue
+    if from + 1 < to and course.mat_at[from] == course.mat_at[to] {
+      stretches.push(Stretch { from, to })
+    }
+  }
+
+  stretches
+}
+
 // `reads` has the true time of each of the runner's reads, mat by mat.
 pub fn time_run(
   crossings: Crossings,
@@ -171,11 +226,13 @@ pub fn time_run(
   proved require fit(crossings, course), are_in_order(reads)
   claim rules.follows_rules(result, crossings, reads, course, fastest)
 
-  times = choose_times(crossings, course)
+  tally = choose_times(crossings, course)
+  times = tally.times
   splits = List.filled_by(times.size, point => seconds_for(times, 0, point))
   stretches = paces.impossible_stretches(course.distances, times, fastest)
   flags = start_flags(times[0], crossings)
     + stretches.map(stretch => pace_flag(times, stretch))
     + later_read_flags(reads, crossings.arrivals, times, course, fastest)
+    + lap_flags(tally, course)
   Run { times, splits, flags }
 }

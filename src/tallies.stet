@@ -1,18 +1,21 @@
 // Decides which of a runner's crossings counts for each point of the course.
 import ./courses { Course }
 import ./instants { Instant, excess }
-import ./rules { are_counted, are_in_order, can_count, is_waiting }
+import ./rules { are_in_order, can_count, is_waiting }
 
-// `arrivals` has the runner's crossings of each mat. The result has the start, and then the
-// crossing that counts for each other point.
+// `times` has the start, and then the crossing that counts for each other point. For each mat,
+// `has_more` says whether a crossing after the start was left over.
+pub data Tally { times: List<Instant?>, has_more: List<Bool> }
+
+// `arrivals` has the runner's crossings of each mat.
 //
 // The rule takes the crossings in order of time, and gives each the first point that it can have.
 // It comes to the same to take the points in order, and give each the next crossing of its mat,
 // unless a mat that's farther on was crossed sooner.
-pub fn count_points(start: Instant?, arrivals: [List<Instant>], course: Course) -> List<Instant?> {
+pub fn count_points(start: Instant?, arrivals: [List<Instant>], course: Course) -> Tally {
   require arrivals.size == course.mats.size
   proved require are_in_order(arrivals)
-  claim are_counted(result, arrivals, course) and result[0] == start
+  claim rules.is_right_tally(result, arrivals, course) and result.times[0] == start
 
   // For each mat, this is the position of its first crossing that hasn't counted yet.
   var next: List<Size> = arrivals.map(at_mat => count_until(start, at_mat))
@@ -32,7 +35,7 @@ pub fn count_points(start: Instant?, arrivals: [List<Instant>], course: Course) 
     times.push(time)
   }
 
-  times
+  Tally { times, has_more: List.filled_by(next.size, mat => next[mat] < arrivals[mat].size) }
 }
 
 // A mat that's listed once can only have one point, so its crossing counts even out of order.

@@ -4,7 +4,7 @@ import ./courses { course_of }
 fn counted(start: Int?, a: List<Int>, b: List<Int>, finish: List<Int> = []) -> List<Int?> {
   course = course_of([("start", 0), ("a", 1), ("b", 2), ("a", 3), ("b", 4), ("finish", 5)])
   arrivals = [List<Int>(), a, b, finish].map(at_mat => at_mat.map(at_second))
-  times = count_points(start.map(at_second), arrivals, course)
+  times = count_points(start.map(at_second), arrivals, course).times
   times[1..].map(time => time.map(known => known.micros / 1_000_000))
 }
 
@@ -33,6 +33,6 @@ test "only crossings after the start count, or all of them if there's none" {
 test "a mat that's listed once counts even out of order" {
   course = course_of([("start", 0), ("a", 2), ("turn", 5), ("a", 8)])
   arrivals = [List<Int>(), [1, 2], [3, 4]].map(at_mat => at_mat.map(at_second))
-  expect count_points(at_second(0), arrivals, course)
+  expect count_points(at_second(0), arrivals, course).times
     == [0, 1, 3, 2].map(time => some(at_second(time)))
 }
