@@ -79,10 +79,6 @@ pub fn parse_course(text: Str) -> List<Marker> {
     fail BadInput { message: "the course needs a start mat at 0 km, and a finish mat beyond it" }
   }
 
-  if markers[1..].any(marker => marker.name == markers[0].name) {
-    fail BadInput { message: "the start mat is listed twice" }
-  }
-
   markers
 }
 

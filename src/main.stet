@@ -34,6 +34,9 @@ Options is cli.Cli {
 // A file that can't be read or used.
 type BadFile { message: Text }
 
+// The course comes back over its start mat, so without the gun a warm-up looks like a lap.
+type NoGun {}
+
 fn load<T: Owned>(file: cli.File, parse: fn(Str) -> T fails BadInput) -> T {
   text = io.read_text(file.path()) catch e { fail BadFile { message: "{e.unquoted()}" } }
   parse(text) catch e {
@@ -45,6 +48,7 @@ fn load<T: Owned>(file: cli.File, parse: fn(Str) -> T fails BadInput) -> T {
 fn load_race(options: Options, fastest: Pace, gun: Reading?) -> Race {
   runners = load(options.entries, inputs.parse_entries)
   course = load(options.course, text => Course(inputs.parse_course(text)))
+  if course.is_repeated(0) and gun is none { fail NoGun {} }
   clocks = load(options.checks, text => inputs.parse_checks(text, course.mats))
   Race { runners, course, clocks, fastest, gun }
 }
@@ -73,13 +77,13 @@ fn run(options: Options, fastest: Pace, gun: Reading?) {
   var loaded = Logs(race)
   for file in options.logs { load(file, text => loaded.add(text)) }
 
-  has_start_reads = loaded.reads.any(item => item.mat == 0)
+  is_gun_doubtful = race.sets_aside_every_start(loaded.reads)
   results = races.reconcile(race, loaded.reads)
   output = if options.csv { report.as_csv(race, results) } else { report.as_table(race, results) }
   io.with_stdout(add => add(output))
 
   // These come last, so that a long table doesn't scroll them off the screen.
-  for warning in warnings.collect(race, results, loaded.unknown_chips, has_start_reads) {
+  for warning in warnings.collect(race, results, loaded.unknown_chips, is_gun_doubtful) {
     Log.line("reconcile: warning: {system.unquoted_line(warning)}")
   }
 }
@@ -100,6 +104,9 @@ fn main() -> u8 {
   run(options, fastest, gun) catch e {
     return match e {
       BadFile(bad) => io.report(1, "reconcile: {system.unquoted_line(bad.message)}")
+      NoGun(_) => cli.report(
+        cli.invalid("reconcile", "--gun is required, since the course passes its start mat again")
+      )
       io.Error(reason) => io.report(3, "reconcile: the output is incomplete: {reason}")
     }
   }

@@ -487,3 +487,133 @@ test "the flags for laps follow the others, and each kind is in course order" wi
       ].join("; ")
   })
 }
+
+test "with one line for start and finish, milling about at it earns no lap" with scenarios {
+  five_ahead = """
+    mat,mat_time,true_time
+    line,2027-01-03 08:00:05,2027-01-03 08:00:00
+    line,2027-01-03 11:00:05,2027-01-03 11:00:00
+    """
+  with_example(() => {
+    write_race(4, [("line", 0), ("line", 5)])
+    write_file("checks.csv", five_ahead)
+    write_log([
+      "line A 08:50:05",
+      "line A 09:00:06",
+      "line A 09:00:45.5",
+      "line A 09:25:45.6",
+      "line A 09:28:05",
+      "line B 09:00:07",
+      "line C 09:00:05",
+      "line C 09:06:20",
+      "line D 09:00:05",
+      "line D 09:06:19.999",
+      "line D 09:30:05",
+    ])
+    expect run_command("{options} {gun} log.csv") == printed([
+      "bib  name      net  status     review",
+      "103  Cy    0:06:15  finished   too fast: line@0 to line@5, 5 km in 0:06:15",
+      "104  Di    0:23:46  finished",
+      "101  Ann   0:25:01  finished",
+      "102  Bo          -  no finish  last timed at line@0",
+    ])
+  })
+}
+
+test "a second mat on each lap shows a missed lap, and a missed start" with scenarios {
+  with_example(() => {
+    write_race(5, [("line", 5), ("line", 0), ("line", 2.50), ("far", 1.25), ("far", 3.75)])
+    write_log([
+      "line A 09:00:00", "far A 09:06:15", "line A 09:12:30", "line A 09:12:50", "far A 09:18:45",
+      "line A 09:25:00",
+      "line B 09:00:00", "far B 09:06:40", "far B 09:20:00", "line B 09:26:40",
+      "line C 09:00:00", "far C 09:06:15", "line C 09:12:30", "line C 09:14:10", "line C 09:16:40",
+      "line C 09:19:10",
+      "far D 09:06:15", "line D 09:12:30", "far D 09:18:45", "line D 09:25:00",
+      "line E 09:00:00", "far E 09:07:05", "line E 09:14:10", "far E 09:21:15", "line E 09:28:20",
+      "line E 09:40:00",
+    ])
+    expect run_command("{options} {gun} log.csv") == printed([
+      "bib  name  far@1.25  line@2.5  far@3.75      net  status     review",
+      "101  Ann    0:06:15   0:12:30   0:18:45  0:25:00  finished",
+      "102  Bo     0:06:40         -   0:20:00  0:26:40  finished   no read between far@1.25 and far@3.75",
+      "105  Ed     0:07:05   0:14:10   0:21:15  0:28:20  finished   extra crossing of line",
+      "103  Cy     0:06:15   0:12:30         -        -  no finish  last timed at line@2.5",
+      "104  Di           -         -         -        -  no start   not read at line@0",
+    ])
+  })
+}
+
+test "passing over the finish mat on the way to the start earns no lap" with scenarios {
+  with_example(() => {
+    write_race(2, [("start", 0), ("finish", 2.4), ("start", 2.5), ("finish", 4.9)])
+    write_log([
+      "finish A 09:00:05", "start A 09:00:30", "finish A 09:12:30", "start A 09:13:00",
+      "finish A 09:25:00",
+      "start B 09:00:10", "finish B 09:15:10", "start B 09:15:50",
+    ])
+    expect run_command("{options} {gun} log.csv") == printed([
+      "bib  name  finish@2.4  start@2.5      net  status     review",
+      "101  Ann      0:12:00    0:12:30  0:24:30  finished",
+      "102  Bo       0:15:00    0:15:40        -  no finish",
+    ])
+  })
+}
+
+test "laps are corrected by one clock and rounded once, whatever logs they're in" with scenarios {
+  gaining = """
+    mat,mat_time,true_time
+    line,2027-01-03 09:00:00,2027-01-03 09:00:00
+    line,2027-01-03 11:46:41,2027-01-03 11:46:40
+    """
+  with_example(() => {
+    write_race(1, [("line", 0), ("line", 10), ("line", 20)])
+    write_file("checks.csv", gaining)
+    write_log(["line A 09:50:00.3", "line A 10:40:00.600001"])
+    write_file("x", "mat,chip,time\nline,A,2027-01-03 09:00:00\nline,A,2027-01-03 09:50:00.3\n")
+    expect run_command("{options} --csv {gun} log.csv x log.csv") == printed([
+      `"bib","name","line@10","net","status","review"`,
+      "101,Ann,0:50:00,1:40:01,finished,",
+    ])
+  })
+}
+
+test "a course that passes its start mat again needs the gun" with scenarios {
+  with_example(() => {
+    write_race(1, [("line", 0), ("line", 5)])
+    write_log(["line A 09:00:00", "line A 09:25:00"])
+    result = run_command("{options} --csv log.csv")
+    expect result.exit_code == 2 and result.stdout.is_empty() and result.stderr.contains("--gun")
+  })
+}
+
+test "a point that's listed twice is refused" with scenarios {
+  with_example(() => {
+    write_race(1, [("line", 0), ("line", 2.5), ("line", 2.5), ("line", 5)])
+    write_log(["line A 09:00:00", "line A 09:12:30", "line A 09:25:00"])
+    expect run_command("{options} --csv {gun} log.csv")
+      == refusal("course.csv:4: mat line is listed twice at the same distance")
+  })
+}
+
+test "the gun isn't doubted just because the line missed every start" with scenarios {
+  with_example(() => {
+    write_race(1, [("line", 0), ("far", 1), ("line", 2), ("far", 3), ("line", 4)])
+    write_log(["line A 08:45:00", "far A 09:05:00", "line A 09:10:00", "far A 09:15:00"])
+    result = run_command("{options} {gun} log.csv")
+    expect result.stdout.ends_with("no start  not read at line@0\n") and result.stderr.is_empty()
+  })
+}
+
+// Either way two points count: the start and far, or far and line@2.
+test "a first crossing of the line is the start unless more points count without it"
+    with scenarios {
+  with_example(() => {
+    write_race(1, [("line", 0), ("far", 1), ("line", 2)])
+    write_log(["far A 09:00:00", "line A 09:05:00", "far A 09:10:00"])
+    expect run_command("{options} {gun} log.csv") == printed([
+      "bib  name      far  net  status     review",
+      "101  Ann   0:05:00    -  no finish",
+    ])
+  })
+}

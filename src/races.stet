@@ -32,6 +32,12 @@ fn Race.sets_aside(self, time: Instant) -> Bool {
   takes_less_than(Instant { micros: gun }, time, -gun_allowance_micros)
 }
 
+// Whether the start mat read entered runners, and all of those reads are set aside.
+pub fn Race.sets_aside_every_start(self, reads: [Read]) -> Bool {
+  reads.any(item => item.mat == 0)
+    and reads.all(item => item.mat != 0 or @sets_aside(@clocks[0].correct(item.time)))
+}
+
 // Whether this mat read this runner's chip at `time`, once this mat's clock is corrected. A read
 // from more than ten seconds before the gun doesn't count, here or in any rule that builds on this.
 pub spec fn was_read(race: Race, reads: [Read], runner: Int, mat: Int, time: Instant) -> Bool {

@@ -22,7 +22,8 @@ pub spec fn mats_after(start: Instant, crossings: Crossings) -> Int {
   crossings.arrivals[1..].count(at_mat => any crossing in at_mat { excess(start, crossing, 0) > 0 })
 }
 
-// The start is the latest of the start crossings that are followed by the most mats.
+// If the start mat is listed once, the start is the latest of its crossings that are followed by
+// the most mats.
 pub spec fn is_right_start(start: Instant?, crossings: Crossings) -> Bool {
   chosen = start else return crossings.starts.is_empty()
   crossings.starts.has(chosen) and every other in crossings.starts {
@@ -113,8 +114,27 @@ pub spec fn is_right_tally(tally: Tally, arrivals: [List<Instant>], course: Cour
     }
 }
 
+pub spec fn points_counted(times: [Instant?]) -> Int { times.count(time => time is not none) }
+
+// If the start mat is repeated, the start is its first crossing, unless more points would count
+// with no start.
+pub spec fn has_right_lap_start(times: [Instant?], crossings: Crossings, course: Course) -> Bool {
+  any started: List<Instant?>, missed: List<Instant?> {
+    are_counted(started, crossings.arrivals, course)
+      and are_counted(missed, crossings.arrivals, course)
+      and started[0] == crossings.starts.first()
+      and missed[0] is none
+      and times == if points_counted(missed) > points_counted(started) { missed } else { started }
+  }
+}
+
 pub spec fn has_right_times(times: [Instant?], crossings: Crossings, course: Course) -> Bool {
-  are_counted(times, crossings.arrivals, course) and is_right_start(times[0], crossings)
+  are_counted(times, crossings.arrivals, course)
+    and if course.is_repeated(0) {
+      has_right_lap_start(times, crossings, course)
+    } else {
+      is_right_start(times[0], crossings)
+    }
 }
 
 // Whether `seconds` is the exact time from one crossing to the other, rounded up. There's no time
@@ -223,9 +243,14 @@ pub spec fn was_only_before(start: Instant?, mat: Int, crossings: Crossings) -> 
 }
 
 // Each of the other flags is given just when its reason holds.
-pub spec fn has_right_start_flags(flags: [Flag], start: Instant?, crossings: Crossings) -> Bool {
+pub spec fn has_right_start_flags(
+  flags: [Flag],
+  start: Instant?,
+  crossings: Crossings,
+  course: Course,
+) -> Bool {
   flags.has(:no_start) == (start is none and any at_mat in crossings.arrivals { at_mat.size > 0 })
-    and flags.has(:several_starts) == set_off_twice(crossings)
+    and flags.has(:several_starts) == (not course.is_repeated(0) and set_off_twice(crossings))
     and every mat: Size {
       flags.has(:only_before_start(mat)) == was_only_before(start, mat, crossings)
     }
@@ -283,7 +308,7 @@ pub spec fn follows_rules(
   has_right_times(run.times, crossings, course)
     and has_right_splits(run)
     and has_right_pace_flags(run, course.distances, fastest)
-    and has_right_start_flags(run.flags, run.times[0], crossings)
+    and has_right_start_flags(run.flags, run.times[0], crossings, course)
     and has_right_later_read_flags(run.flags, run.times, reads, crossings.arrivals, course, fastest)
     and has_right_lap_flags(run.flags, run.times, crossings.arrivals, course)
 }

@@ -74,17 +74,24 @@ fn choose_times(crossings: Crossings, course: Course) -> Tally {
   claim rules.is_right_tally(result, crossings.arrivals, course)
   claim rules.has_right_times(result.times, crossings, course)
 
-  count_points(choose_start(crossings), crossings.arrivals, course)
+  if not course.is_repeated(0) {
+    return count_points(choose_start(crossings), crossings.arrivals, course)
+  }
+
+  // If the mat missed the start, its first crossing ends a lap, and starting there loses that lap.
+  started = count_points(crossings.starts.first(), crossings.arrivals, course)
+  missed = count_points(none, crossings.arrivals, course)
+  if missed.points_counted() > started.points_counted() { missed } else { started }
 }
 
 fn seconds_for(times: [Instant?], from: Size, to: Size) -> Int? {
   seconds_between(try times[from], try times[to])
 }
 
-fn start_flags(start: Instant?, crossings: Crossings) -> List<Flag> {
+fn start_flags(start: Instant?, crossings: Crossings, course: Course) -> List<Flag> {
   proved require instants.is_in_order(crossings.starts), are_in_order(crossings.arrivals)
-  proved require is_right_start(start, crossings)
-  claim rules.has_right_start_flags(result, start, crossings)
+  proved require course.is_repeated(0) or is_right_start(start, crossings)
+  claim rules.has_right_start_flags(result, start, crossings, course)
   claim every flag in result { flag is :no_start | :several_starts | :only_before_start(_) }
 
   left = start else {
@@ -92,7 +99,7 @@ fn start_flags(start: Instant?, crossings: Crossings) -> List<Flag> {
   }
 
   var flags = List<Flag>()
-  if has_several_starts(crossings) { flags.push(:several_starts) }
+  if not course.is_repeated(0) and has_several_starts(crossings) { flags.push(:several_starts) }
   for mat in 1..crossings.arrivals.size {
     if crossings.arrivals[mat].last() is some(last) and not left.is_before(last) {
       flags.push(:only_before_start(mat))
@@ -230,7 +237,7 @@ pub fn time_run(
   times = tally.times
   splits = List.filled_by(times.size, point => seconds_for(times, 0, point))
   stretches = paces.impossible_stretches(course.distances, times, fastest)
-  flags = start_flags(times[0], crossings)
+  flags = start_flags(times[0], crossings, course)
     + stretches.map(stretch => pace_flag(times, stretch))
     + later_read_flags(reads, crossings.arrivals, times, course, fastest)
     + lap_flags(tally, course)

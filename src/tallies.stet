@@ -7,6 +7,8 @@ import ./rules { are_in_order, can_count, is_waiting }
 // `has_more` says whether a crossing after the start was left over.
 pub data Tally { times: List<Instant?>, has_more: List<Bool> }
 
+pub fn Tally.points_counted(self) -> Int { @times.count(time => time is not none) }
+
 // `arrivals` has the runner's crossings of each mat.
 //
 // The rule takes the crossings in order of time, and gives each the first point that it can have.

@@ -10,16 +10,16 @@ const max_chips_named = 10
 // A quartz clock drifts some twenty times less than this, so more suggests a mistyped check.
 const suspicious_drift_one_in = 1000
 
-// `has_start_reads` says whether the start mat read any entered runner, however early.
+// `is_gun_doubtful` says whether the gun set aside every read at the start mat.
 pub fn collect(
   race: Race,
   results: [Run],
   unknown_chips: Set<Text>,
-  has_start_reads: Bool,
+  is_gun_doubtful: Bool,
 ) -> List<Text> {
   var found = List<Text>()
   if not unknown_chips.is_empty() { found.push(about_unknown_chips(unknown_chips)) }
-  if has_start_reads and about_gun(race, results) is some(warning) { found.push(warning) }
+  if is_gun_doubtful and about_gun(race) is some(warning) { found.push(warning) }
   for at, mat in race.course.mats {
     checks = race.clocks[at].checks
     found += about_drift(mat.name, checks)
@@ -47,10 +47,8 @@ fn about_unknown_chips(chips: Set<Text>) -> Text {
   "ignored {chips.size.with_noun("chip", "chips")} not on the entry list: {names}{more}"
 }
 
-// Any read at the start that isn't set aside gives its runner a start.
-fn about_gun(race: Race, results: [Run]) -> Text? {
+fn about_gun(race: Race) -> Text? {
   gun = try race.gun
-  if results.any(run => run.times[0] is not none) { return none }
   "mat {race.course.mats[0].name} only read runners over 10 s before the gun at {format_time(gun)}; is --gun mistyped?"
 }
 
