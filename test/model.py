@@ -2,7 +2,10 @@
 """Compares the built program with a slow model of the rules, on random messy races.
 
 The model uses exact fractions. There are two kinds of race, and in both of them ties, exact seconds
-and paces right at the limit are common. Some races are timed again, with a gun.
+and paces right at the limit are common. Some races are timed again, with a gun. test/laps.py uses
+the same model for courses that pass a mat more than once.
+
+A course is a list of points, each of which is a mat's number and a distance.
 """
 import csv
 import math
@@ -27,10 +30,10 @@ def correct(checks, reading):
     return nearest[1] + (reading - nearest[0]) * (last[1] - first[1]) / (last[0] - first[0])
 
 
-def bursts(times):
+def bursts(times, gap):
     found = []
     for time in sorted(times):
-        if found and time - found[-1][-1] < 10:
+        if found and time - found[-1][-1] < gap:
             found[-1].append(time)
         else:
             found.append([time])
@@ -49,34 +52,90 @@ def show_km(km):
     return f"{Decimal(km.numerator) / km.denominator:f}"
 
 
-def result(kms, pace, true_reads):
+def points_of(course, mat):
+    return [point for point, (other, _) in enumerate(course) if other == mat]
+
+
+def point_name(course, point):
+    mat, km = course[point]
+    return f"m{mat}@{show_km(km)}" if len(points_of(course, mat)) > 1 else f"m{mat}"
+
+
+def gap_at(course, pace, mat):
+    kms = [course[point][1] for point in points_of(course, mat)]
+    return max(10, min((Fraction(b - a) * pace / 2 for a in kms for b in kms if a < b), default=0))
+
+
+def count_points(course, start, crossings):
+    """Takes the crossings in order of time. Returns each point's time, and the mats with extras."""
+    times, extras, farthest = [start] + [None] * (len(course) - 1), set(), 0
+    left = [(t, mat) for mat, at_mat in enumerate(crossings) for t in at_mat if start is None or t > start]
+
+    def next_point(mat):
+        return min((point for point in points_of(course, mat) if point > farthest), default=math.inf)
+
+    while left:
+        time, mat = min(left, key=lambda crossing: (crossing[0], next_point(crossing[1])))
+        left.remove((time, mat))
+        points = points_of(course, mat)
+        if next_point(mat) < math.inf:
+            farthest = next_point(mat)
+            times[farthest] = time
+        elif len(points) > 1:
+            extras.add(mat)
+        elif times[points[0]] is None:
+            times[points[0]] = time
+    return times, extras
+
+
+def result(course, pace, true_reads):
     """Returns one runner's crossings that count and their cells after the name, from their reads."""
-    starts = [burst[-1] for burst in bursts(true_reads[0])]
-    others = [[burst[0] for burst in bursts(reads)] for reads in true_reads[1:]]
-    start = max(starts, default=None, key=lambda s: (sum(any(t > s for t in m) for m in others), s))
-    times = [start] + [min((t for t in m if start is None or t > start), default=None) for m in others]
-    seen = [mat for mat, time in enumerate(times) if time is not None]
+    mat_at, kms = zip(*course)
+    names = [point_name(course, point) for point in range(len(course))]
+    is_repeated = [mat_at.count(mat) > 1 for mat in range(len(true_reads))]
+    all_bursts = [bursts(reads, gap_at(course, pace, mat)) for mat, reads in enumerate(true_reads)]
+    starts = [burst[-1] for burst in all_bursts[0]]
+    crossings = [[burst[0] for burst in at_mat] for at_mat in all_bursts]
+    others = crossings[1:]
+    if is_repeated[0]:
+        start = min(starts, default=None)
+        started, missed = (count_points(course, s, crossings)[0] for s in (start, None))
+        if missed.count(None) < started.count(None):
+            start = None
+    else:
+        start = max(starts, default=None, key=lambda s: (sum(any(t > s for t in m) for m in others), s))
+    times, extras = count_points(course, start, crossings)
+    seen = [point for point, time in enumerate(times) if time is not None]
 
     flags = []
     if start is None and seen:
-        flags.append("not read at m0")
+        flags.append(f"not read at {names[0]}")
     away = sum(others, [])
-    if any(a < x < b < y for a in starts for x in away for b in starts for y in away):
+    came_back = any(a < x < b < y for a in starts for x in away for b in starts for y in away)
+    if came_back and not is_repeated[0]:
         flags.append("set off more than once")
-    for mat, crossings in enumerate(others, 1):
-        if crossings and mat not in seen:
+    for mat, at_mat in enumerate(others, 1):
+        if at_mat and start is not None and max(at_mat) <= start:
             flags.append(f"crossed m{mat} only before starting")
     for a, b in zip(seen, seen[1:]):
         km = kms[b] - kms[a]
         if times[b] <= times[a]:
-            flags.append(f"out of order: reached m{b} no later than m{a}")
+            flags.append(f"out of order: reached {names[b]} no later than {names[a]}")
         elif times[b] - times[a] < km * pace:
             took = show_seconds(elapsed(times[a], times[b]))
-            flags.append(f"too fast: m{a} to m{b}, {show_km(km)} km in {took}")
+            flags.append(f"too fast: {names[a]} to {names[b]}, {show_km(km)} km in {took}")
     for a in seen:
-        later = [t for t in true_reads[a] if t >= times[a] + 10] if a > 0 else []
+        mat = mat_at[a]
+        own = [t for burst in all_bursts[mat] if times[a] in burst or not is_repeated[mat] for t in burst]
+        later = [t for t in own if t >= times[a] + 10] if a > 0 else []
         if any(0 <= times[b] - t < (kms[b] - kms[a]) * pace for t in later for b in seen if b > a):
-            flags.append(f"too fast from a later read at m{a}")
+            flags.append(f"too fast from a later read at {names[a]}")
+    for a, b in zip(seen, seen[1:]):
+        if mat_at[a] == mat_at[b] and b > a + 1:
+            flags.append(f"no read between {names[a]} and {names[b]}")
+    flags += [f"extra crossing of m{mat}" for mat in sorted(extras)]
+    if seen and mat_at[seen[-1]] == mat_at[-1] and times[-1] is None:
+        flags.append(f"last timed at {names[seen[-1]]}")
 
     if start is None:
         status = "no start" if seen else "not seen"
@@ -113,7 +172,7 @@ def crowded_race(rng):
         return 5 * rng.randint(0, 80) + rng.choice([0, 0, 0, 1, 250_000]) * MILLIONTH
 
     runners = [[[reading() for _ in range(rng.choice([0, 1, 1, 2, 6]))] for _ in kms] for _ in range(40)]
-    return kms, 60, checks, runners
+    return list(enumerate(kms)), 60, checks, runners
 
 
 def road_race(rng):
@@ -161,7 +220,7 @@ def road_race(rng):
         return reads
 
     runners = [runner() for _ in range(20)]
-    return kms, pace, checks, runners + runners[:2]  # The last two tie with the first two.
+    return list(enumerate(kms)), pace, checks, runners + runners[:2]  # The last two tie with the first two.
 
 
 def choose_gun(rng, true_reads):
@@ -181,17 +240,18 @@ def write(name, heading, rows, rng):
         csv.writer(file).writerows([heading.split()] + (rng.sample(rows, len(rows)) if rng else rows))
 
 
-def check_race(make_race, seed, has_gun):
+def check_race(make_race, seed, pick_gun=None):
+    """The mats are numbered in the order of their first points."""
     rng = random.Random(seed)
-    kms, pace, checks, runners = make_race(rng)
-    mats = range(len(kms))
+    course, pace, checks, runners = make_race(rng)
+    mats = range(len(checks))
 
     # Neither bibs nor chips follow the order of the entry list, and a chip may be another's bib.
     bibs, chips = (rng.sample(range(1, 120), len(runners)) for _ in range(2))
     reads = [[f"m{mat}", chip, stamp(time)]
              for chip, runner in zip(chips, runners) for mat in mats for time in runner[mat]]
     write("entries", "bib name chip", [[bib, f"n{bib}", chip] for bib, chip in zip(bibs, chips)], None)
-    write("course", "mat km", [[f"m{mat}", show_km(kms[mat])] for mat in mats], rng)
+    write("course", "mat km", [[f"m{mat}", show_km(km)] for mat, km in course], rng)
     write("checks", "mat mat_time true_time",
           [[f"m{mat}", stamp(a), stamp(b)] for mat in mats for a, b in checks[mat]], rng)
     write("a", "mat chip time", reads[::2], rng)
@@ -199,8 +259,8 @@ def check_race(make_race, seed, has_gun):
 
     true_reads = [[[correct(checks[mat], t) for t in runner[mat]] for mat in mats] for runner in runners]
     gun_option, gun_warnings = [], []
-    if has_gun:
-        gun = choose_gun(rng, true_reads)
+    if pick_gun:
+        gun = pick_gun(rng, true_reads)
         gun_option = ["--gun", str(stamp(gun))]
         starts = [time for runner in true_reads for time in runner[0]]
         if starts and all(gun - time > 10 for time in starts):
@@ -210,12 +270,13 @@ def check_race(make_race, seed, has_gun):
 
     results, all_times = [], []
     for bib, runner in zip(bibs, true_reads):
-        times, cells = result(kms, pace, runner)
+        times, cells = result(course, pace, runner)
         all_times.append(times)
         net = elapsed(times[0], times[-1])
         results.append((math.inf if net is None else net, [str(bib), f"n{bib}"] + cells))
     results.sort(key=lambda pair: pair[0])
-    headings = ["bib", "name"] + [f"m{mat}" for mat in mats[1:-1]] + ["net", "status", "review"]
+    splits = [point_name(course, point) for point in range(1, len(course) - 1)]
+    headings = ["bib", "name"] + splits + ["net", "status", "review"]
     expected = [headings] + [row for _, row in results]
 
     def run(*arguments):
@@ -230,9 +291,12 @@ def check_race(make_race, seed, has_gun):
     for got, wanted in zip(csv.reader(as_csv.splitlines()), expected, strict=True):
         assert got == wanted, f"{race}: {got} should be {wanted}"
 
+    def counted_at(mat):
+        return [times[at] for times in all_times for at in points_of(course, mat) if times[at] is not None]
+
     assert warnings.splitlines() == gun_warnings + [
         f"reconcile: warning: {warning}" for mat in mats for warning in
-        warnings_for(mat, checks[mat], [times[mat] for times in all_times if times[mat] is not None])
+        warnings_for(mat, checks[mat], counted_at(mat))
     ], f"{race}: {warnings}"
 
     for line, row in zip(run("a", "b")[0].splitlines(), expected, strict=True):
@@ -240,7 +304,8 @@ def check_race(make_race, seed, has_gun):
         assert line.split() == wanted.split(), f"{race}: {line} should be {wanted}"
 
 
-for has_gun, seeds in (False, 200), (True, 50):
-    for seed in range(seeds):
-        check_race(crowded_race, seed, has_gun)
-        check_race(road_race, seed, has_gun)
+if __name__ == "__main__":
+    for pick_gun, seeds in (None, 200), (choose_gun, 50):
+        for seed in range(seeds):
+            check_race(crowded_race, seed, pick_gun)
+            check_race(road_race, seed, pick_gun)
