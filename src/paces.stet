@@ -89,26 +89,102 @@ pub spec fn is_too_fast_from(
     and excess(left, arrived, (distances[to].units - distances[from].units) * pace) < 0
 }
 
-// Every point farther on is tried, and one that the runner had already reached doesn't count.
+// Where a runner was at some time.
+pub data Sighting { distance: Distance, time: Instant }
+
+spec fn is_believable(from: Sighting, to: Sighting, pace: Pace) -> Bool {
+  excess(from.time, to.time, (to.distance.units - from.distance.units) * pace) >= 0
+}
+
+fn beats_pace(from: Sighting, to: Sighting, fastest: Pace) -> Bool {
+  claim result == not is_believable(from, to, fastest)
+
+  takes_less_than(from.time, to.time, i128(to.distance.units - from.distance.units) * fastest)
+}
+
+// Whether `best` is at least as far ahead of the pace as each crossing from point `from` on.
+spec fn leads_from(
+  best: Sighting?,
+  from: Int,
+  distances: [Distance],
+  times: [Instant?],
+  pace: Pace,
+) -> Bool {
+  every to in max(from, 0)..min(times.size, distances.size) {
+    if times[to] is some(time) {
+      best is some(lead) and is_believable(lead, Sighting { distance: distances[to], time }, pace)
+    }
+  }
+}
+
+pub spec fn are_leads(
+  leads: [Sighting?],
+  distances: [Distance],
+  times: [Instant?],
+  pace: Pace,
+) -> Bool {
+  leads.size == times.size
+    and every from, lead in leads { leads_from(lead, from, distances, times, pace) }
+}
+
+// For each point, finds the crossing there or beyond that's farthest ahead of the fastest pace.
+// Whoever could have got to that one in time could have got to all of them.
+pub fn find_leads(distances: [Distance], times: [Instant?], fastest: Pace) -> List<Sighting?> {
+  require distances.size == times.size
+  claim are_leads(result, distances, times, fastest)
+
+  var leads: List<Sighting?> = List.filled(times.size, none), lead: Sighting? = none
+  for point in reverse 0..times.size {
+    invariant leads.size == times.size and leads_from(lead, point, distances, times, fastest)
+    invariant every from in point..times.size {
+      leads_from(leads[from], from, distances, times, fastest)
+    }
+
+    if times[point] is some(time) {
+      here = Sighting { distance: distances[point], time }
+      if not (lead is some(best) and beats_pace(here, best, fastest)) { lead = here }
+    }
+
+    leads[point] = lead
+  }
+
+  leads
+}
+
+// Every point farther on is judged, and one that the runner had already reached doesn't count. The
+// leads usually end the search at once, which matters on a course of a thousand points.
 pub fn goes_on_too_fast(
   distances: [Distance],
   times: [Instant?],
+  leads: [Sighting?],
   fastest: Pace,
   from: Size,
   left: Instant,
 ) -> Bool {
   require distances.size == times.size, from < times.size
+  proved require are_leads(leads, distances, times, fastest)
   claim result == any to in from + 1..times.size {
     is_too_fast_from(distances, times, fastest, from, left, to)
   }
 
+  here = Sighting { distance: distances[from], time: left }
   for to in from + 1..times.size {
+    if not (leads[to] is some(lead) and beats_pace(here, lead, fastest)) { return false }
     arrived = times[to] else continue
-    least_micros = i128(distances[to].units - distances[from].units) * fastest
-    if not arrived.is_before(left) and takes_less_than(left, arrived, least_micros) { return true }
+    there = Sighting { distance: distances[to], time: arrived }
+    if not arrived.is_before(left) and beats_pace(here, there, fastest) { return true }
   }
 
   false
+}
+
+proof fn believable_legs_add_up(a: Sighting, b: Sighting, c: Sighting, pace: Pace) {
+  about is_believable(a, b, pace), is_believable(b, c, pace)
+  claim if is_believable(a, b, pace) and is_believable(b, c, pace) { is_believable(a, c, pace) }
+
+  first = (b.distance.units - a.distance.units) * pace
+  second = (c.distance.units - b.distance.units) * pace
+  instants.legs_add_up(a.time, b.time, c.time, first, second)
 }
 
 proof fn some_part_is_too_fast(

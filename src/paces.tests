@@ -20,3 +20,14 @@ test "a stretch is checked across the mats that were missed" {
 test "mats that were crossed in the wrong order are impossible" {
   expect stretches([0, 5_000_000_000, 2_000_000_000, 6_000_000_000]) == [(1, 2)]
 }
+
+test "a later read is judged against points far beyond a believable one" {
+  distances: List<Distance> = [0, 1, 2, 3, 4]
+  (finish, is_flagged) = each((719, true), (720, false))
+  times = [0, 400, 600, none, finish].map(time => time.map(known => Instant {
+    micros: known * 1_000_000,
+  }))
+
+  leads = find_leads(distances, times, 180)
+  expect goes_on_too_fast(distances, times, leads, 180, 0, Instant { micros: 0 }) == is_flagged
+}

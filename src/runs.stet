@@ -152,6 +152,7 @@ fn later_read_flags(
   claim rules.has_right_later_read_flags(result, times, reads, arrivals, course, fastest)
   claim every flag in result { flag is :too_fast_from_later_read(_) }
 
+  leads = paces.find_leads(course.distances, times, fastest)
   var flags = List<Flag>()
   for point in 1..times.size {
     invariant every other: Size {
@@ -163,7 +164,9 @@ fn later_read_flags(
     counted = times[point] else continue
     mat = course.mat_at[point]
     later = later_reads(counted, reads[mat], arrivals[mat], course.is_repeated(mat))
-    if later.any(left => paces.goes_on_too_fast(course.distances, times, fastest, point, left)) {
+    if later.any(
+      left => paces.goes_on_too_fast(course.distances, times, leads, fastest, point, left)
+    ) {
       flags.push(:too_fast_from_later_read(point))
     }
   }
