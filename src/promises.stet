@@ -1,6 +1,7 @@
 // What a runner can count on, in terms of their own reads. These say nothing of bursts or of which
 // crossing counts, so they'd catch a mistake in those rules. `reconcile` claims `is_right_run` of
 // every runner.
+import ./clocks
 import ./instants { Instant, excess }
 import ./paces
 import ./races { Race, Read, is_right_run, reconcile, was_read }
@@ -17,6 +18,82 @@ spec fn is_passed_once(race: Race, point: Int) -> Bool {
   race.course.mat_at.get(point) is some(mat) and not race.course.is_repeated(mat)
 }
 
+// Each of my times is a crossing of that point's mat, and comes after my start.
+proof fn time_is_a_crossing(race: Race, reads: [Read], runner: Int, run: Run, point: Int) {
+  require is_right_run(race, reads, runner, run), 0 <= point < race.course.mat_at.size
+  claim run.times.size == race.course.mat_at.size
+  claim if run.times[point] is some(time) {
+    was_read_at(race, reads, runner, point, time)
+      and if point > 0 {
+        races.is_crossing(race, reads, runner, race.course.mat_at[point], time, :arrival)
+          and rules.can_count(time, run.times[0])
+      }
+  }
+
+  prove every crossings: Crossings {
+    if races.are_crossings(race, reads, runner, crossings)
+        and rules.has_right_times(run.times, crossings, race.course) {
+      if run.times[point] is some(time) {
+        if point == 0 {
+          crossings.starts.has(time)
+        } else {
+          crossings.arrivals[race.course.mat_at[point]].has(time)
+            and rules.can_count(time, run.times[0])
+        }
+      }
+    }
+  } by {
+    prove if point > 0 {
+      rules.is_right_time(run.times[point], run.times[..point], crossings.arrivals, race.course)
+    }
+  }
+}
+
+// At a mat that's listed once, my first crossing after the start counts. If the mat read me and
+// none does, I'm flagged.
+proof fn first_crossing_counts(race: Race, reads: [Read], runner: Int, run: Run, point: Int) {
+  require is_right_run(race, reads, runner, run), 0 < point < race.course.mat_at.size
+  require is_passed_once(race, point)
+
+  spec mat = race.course.mat_at[point]
+  claim every time: Instant {
+    if races.is_crossing(race, reads, runner, mat, time, :arrival)
+        and rules.can_count(time, run.times[0]) {
+      run.times[point] is some(counted) and excess(counted, time, 0) >= 0
+    }
+  } by {
+    prove every crossings: Crossings {
+      if races.are_crossings(race, reads, runner, crossings)
+          and rules.has_right_times(run.times, crossings, race.course) {
+        run.times[point] is some(counted) and excess(counted, time, 0) >= 0
+      }
+    } by {
+      rules.single_mat_takes_first_crossing(run.times, crossings.arrivals, race.course, point)
+      prove crossings.arrivals[mat].has(time)
+    }
+  }
+
+  claim every time: Instant {
+    if was_read(race, reads, runner, mat, time) and run.times[point] is none { run.flags.size > 0 }
+  } by {
+    prove every crossings: Crossings {
+      if races.are_crossings(race, reads, runner, crossings)
+          and rules.has_right_times(run.times, crossings, race.course) {
+        rules.was_only_before(run.times[0], mat, crossings)
+      }
+    } by {
+      rules.single_mat_takes_first_crossing(run.times, crossings.arrivals, race.course, point)
+      prove mat != 0
+      prove crossings.arrivals[mat].has(time)
+        == races.is_crossing(race, reads, runner, mat, time, :arrival)
+      prove crossings.arrivals[mat].size > 0
+      prove rules.is_first_after(none, run.times[0], crossings.arrivals[mat])
+    }
+
+    prove run.flags.has(:only_before_start(mat))
+  }
+}
+
 // A time runs from a moment when the start mat read me to one when the other mat did.
 pub proof fn no_time_is_made_up(race: Race, reads: [Read], runner: Int, run: Run, point: Int) {
   require is_right_run(race, reads, runner, run), 0 <= point < race.course.mat_at.size
@@ -27,6 +104,10 @@ pub proof fn no_time_is_made_up(race: Race, reads: [Read], runner: Int, run: Run
         and is_time_between(seconds, left, arrived)
     }
   }
+
+  time_is_a_crossing(race, reads, runner, run, 0)
+  time_is_a_crossing(race, reads, runner, run, point)
+  prove is_time_between(run.splits[point], run.times[0], run.times[point])
 }
 
 // If I left the start for good before any other mat read me, my time at a mat runs from my last
@@ -67,13 +148,21 @@ pub proof fn plain_run_is_timed(
     }
   } by {
     prove crossings.starts.has(left) and crossings.arrivals[race.course.mat_at[point]].has(arrived)
+    prove every mat in 1..race.course.mats.size, time in crossings.arrivals[mat] {
+      excess(left, time, 0) > 0
+    } by {
+      prove was_read_at(race, reads, runner, race.course.mats[mat].last_point, time)
+    }
+
     prove every at_mat in crossings.arrivals[1..], time in at_mat { excess(left, time, 0) > 0 }
     prove every start in crossings.starts { excess(start, left, 0) >= 0 }
     prove every start in crossings.starts {
       rules.mats_after(start, crossings) <= rules.mats_after(left, crossings)
     }
 
+    prove rules.is_right_start(run.times[0], crossings)
     prove run.times[0] == left
+    rules.single_mat_takes_first_crossing(run.times, crossings.arrivals, race.course, point)
   }
 }
 
@@ -116,6 +205,12 @@ pub proof fn shortcut_is_flagged(
   // If either mat has no time, it was only crossed before the start, and that has its own flag.
   prove 0 <= from < to < race.course.mat_at.size
 
+  time_is_a_crossing(race, reads, runner, run, from)
+  time_is_a_crossing(race, reads, runner, run, to)
+  first_crossing_counts(race, reads, runner, run, to)
+  if from > 0 { first_crossing_counts(race, reads, runner, run, from) }
+  prove from > 0 or run.times[0] is not none
+
   distances = race.course.distances
   if run.times[from] is some(left) and run.times[to] is some(arrived) {
     prove was_read_at(race, reads, runner, from, left)
@@ -145,17 +240,28 @@ pub proof fn waiting_hides_no_shortcut(
   claim run.flags.size > 0
 
   // Any crossing but the one that counts comes at least ten seconds after it.
-  if run.times[from] != left {
-    prove every crossings: Crossings {
-      if races.are_crossings(race, reads, runner, crossings)
-          and rules.has_right_times(run.times, crossings, race.course) {
-        run.times[from] is some(counted) and excess(counted, left, 10_000_000) >= 0
-      }
-    } by {
-      prove crossings.arrivals[race.course.mat_at[from]].has(left)
-    }
-
+  first_crossing_counts(race, reads, runner, run, from)
+  time_is_a_crossing(race, reads, runner, run, from)
+  if run.times[from] == left {
+    prove paces.is_too_fast(race.course.distances, run.times, race.fastest, from, to)
+  } else if run.times[from] is some(counted) {
+    reads_differ(race, reads, runner, race.course.mat_at[from], counted, left)
+    prove excess(counted, left, 0) > 0
+    prove excess(counted, left, 10_000_000) >= 0
     later_read_is_judged(race, reads, runner, run, from, left, to)
+  }
+}
+
+// Two different reads at a mat are at different times.
+proof fn reads_differ(race: Race, reads: [Read], runner: Int, mat: Int, a: Instant, b: Instant) {
+  require was_read(race, reads, runner, mat, a), was_read(race, reads, runner, mat, b), a != b
+  claim excess(a, b, 0) != 0
+
+  clock = race.clocks[mat]
+  prove every x in reads, y in reads {
+    if x.time < y.time { excess(clock.correct(x.time), clock.correct(y.time), 0) > 0 }
+  } by {
+    clocks.correction_keeps_order(clock, x.time, y.time)
   }
 }
 
@@ -179,6 +285,7 @@ pub proof fn standing_hides_no_shortcut(
 
   // If `from` has no time, it was only crossed before the start, and that has its own flag. If this
   // read is less than ten seconds after the crossing that counts, the stretch itself is too fast.
+  first_crossing_counts(race, reads, runner, run, from)
   distances = race.course.distances
   if run.times[from] is some(counted) and run.times[to] is some(arrived) {
     if excess(counted, left, 10_000_000) >= 0 {
@@ -212,6 +319,18 @@ proof fn later_read_is_judged(
     and excess(left, arrived, 0) >= 0
     and beats_pace(race, from, left, to, arrived)
   claim run.flags.has(:too_fast_from_later_read(from))
+
+  prove every own: List<List<Instant>>, crossings: Crossings {
+    if races.are_own_reads(race, reads, runner, own)
+        and races.are_crossings(race, reads, runner, crossings) {
+      rules.was_too_fast_from_later_read(
+        from, run.times, own, crossings.arrivals, race.course, race.fastest,
+      )
+    }
+  } by {
+    prove own[race.course.mat_at[from]].has(left)
+    prove paces.is_too_fast_from(race.course.distances, run.times, race.fastest, from, left, to)
+  }
 }
 
 // I'm only called too fast if two of my own reads beat the pace, from the mat that the flag names.
@@ -240,6 +359,8 @@ pub proof fn nobody_is_wrongly_accused(race: Race, reads: [Read], runner: Int, r
   distances = race.course.distances
   prove every point in 0..race.course.mat_at.size {
     if run.times[point] is some(time) { was_read_at(race, reads, runner, point, time) }
+  } by {
+    time_is_a_crossing(race, reads, runner, run, point)
   }
 
   prove every from: Size {

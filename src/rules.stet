@@ -40,6 +40,14 @@ pub spec fn can_count(crossing: Instant, start: Instant?) -> Bool {
   if start is some(left) { excess(left, crossing, 0) > 0 } else { true }
 }
 
+// Whether `time` is the earliest crossing that can count, or none if there isn't one.
+pub spec fn is_first_after(time: Instant?, start: Instant?, at_mat: [Instant]) -> Bool {
+  chosen = time else return every other in at_mat { not can_count(other, start) }
+  at_mat.has(chosen) and can_count(chosen, start) and every other in at_mat {
+    if can_count(other, start) { excess(chosen, other, 0) >= 0 }
+  }
+}
+
 // Whether this crossing of `mat` can count, and isn't one of the times at the points so far.
 pub spec fn is_waiting(crossing: Instant, mat: Int, so_far: [Instant?], course: Course) -> Bool {
   so_far.size > 0
@@ -152,23 +160,28 @@ pub spec fn has_right_splits(run: Run) -> Bool {
 }
 
 // Whether some part of the course from one point to the other is flagged as too fast.
-pub spec fn is_flagged_within(run: Run, from: Int, to: Int) -> Bool {
-  any flag in run.flags {
+pub spec fn is_flagged_within(flags: [Flag], from: Int, to: Int) -> Bool {
+  any flag in flags {
     flag is :too_fast(stretch, _) and from <= stretch.from and stretch.to <= to
   }
 }
 
 // A runner is flagged as too fast if, and only if, they were too fast between two points. The flag
 // has the time that they took.
-pub spec fn has_right_pace_flags(run: Run, distances: [Distance], fastest: Pace) -> Bool {
-  misses_none = every from in 0..run.times.size, to in from + 1..run.times.size {
-    if is_too_fast(distances, run.times, fastest, from, to) { is_flagged_within(run, from, to) }
+pub spec fn has_right_pace_flags(
+  flags: [Flag],
+  times: [Instant?],
+  distances: [Distance],
+  fastest: Pace,
+) -> Bool {
+  misses_none = every from in 0..times.size, to in from + 1..times.size {
+    if is_too_fast(distances, times, fastest, from, to) { is_flagged_within(flags, from, to) }
   }
 
-  misses_none and every flag in run.flags {
+  misses_none and every flag in flags {
     if flag is :too_fast(stretch, seconds) {
-      is_too_fast(distances, run.times, fastest, stretch.from, stretch.to)
-        and is_time_between(seconds, run.times[stretch.from], run.times[stretch.to])
+      is_too_fast(distances, times, fastest, stretch.from, stretch.to)
+        and is_time_between(seconds, times[stretch.from], times[stretch.to])
     }
   }
 }
@@ -307,10 +320,26 @@ pub spec fn follows_rules(
 ) -> Bool {
   has_right_times(run.times, crossings, course)
     and has_right_splits(run)
-    and has_right_pace_flags(run, course.distances, fastest)
+    and has_right_pace_flags(run.flags, run.times, course.distances, fastest)
     and has_right_start_flags(run.flags, run.times[0], crossings, course)
     and has_right_later_read_flags(run.flags, run.times, reads, crossings.arrivals, course, fastest)
     and has_right_lap_flags(run.flags, run.times, crossings.arrivals, course)
+}
+
+// At a mat that's listed once, the time is the first crossing after the start, whatever other mats
+// are repeated.
+pub proof fn single_mat_takes_first_crossing(
+  times: [Instant?],
+  arrivals: [List<Instant>],
+  course: Course,
+  point: Int,
+) {
+  require are_counted(times, arrivals, course), arrivals.size == course.mats.size
+  require 0 < point < times.size, not course.is_repeated(course.mat_at[point])
+  claim is_first_after(times[point], times[0], arrivals[course.mat_at[point]])
+
+  prove every nearer in 0..point { course.mat_at[nearer] != course.mat_at[point] }
+  prove is_right_time(times[point], times[..point], arrivals, course)
 }
 
 // Walking back over the start loses a runner no time: a mat that they crossed after any crossing of
@@ -328,6 +357,8 @@ pub proof fn walking_home_loses_nothing(
   require crossings.starts.has(start), crossings.arrivals[course.mat_at[point]].has(crossing)
   require excess(start, crossing, 0) > 0
   claim times[0] is not none and times[point] is not none
+
+  single_mat_takes_first_crossing(times, crossings.arrivals, course, point)
 }
 
 // A warm-up isn't counted in a runner's time: they don't cross the start again until they've
@@ -349,6 +380,13 @@ pub proof fn warm_up_is_left_out(
   prove any at_mat in crossings.arrivals[1..] {
     (any crossing in at_mat { excess(start, crossing, 0) > 0 })
       and not any crossing in at_mat { excess(later, crossing, 0) > 0 }
+  }
+
+  prove every mat in 1..course.mats.size {
+    0 < course.mats[mat].last_point < times.size
+      and is_first_after(times[course.mats[mat].last_point], start, crossings.arrivals[mat])
+  } by {
+    single_mat_takes_first_crossing(times, crossings.arrivals, course, course.mats[mat].last_point)
   }
 }
 

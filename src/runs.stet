@@ -2,7 +2,7 @@
 import ./bursts { quiet_micros }
 import ./courses { Course }
 import ./instants { Instant, seconds_between, takes_less_than }
-import ./paces { Pace, Stretch }
+import ./paces { Distance, Pace, Stretch }
 import ./rules { are_in_order, fit, is_right_start, mats_after }
 import ./tallies { Tally, count_points, count_until }
 
@@ -33,6 +33,7 @@ pub fn Run.net_time(self) -> Int? {
 
 fn first_after(start: Instant, crossings: [Instant]) -> Instant? {
   proved require instants.is_in_order(crossings)
+  claim rules.is_first_after(result, start, crossings)
 
   crossings.get(count_until(start, crossings))
 }
@@ -63,6 +64,32 @@ fn has_several_starts(crossings: Crossings) -> Bool {
 
   first_start = crossings.starts.first() else return false
   reached = crossings.arrivals[1..].filter_map(at_mat => first_after(first_start, at_mat))
+  prove every time in reached {
+    any mat in 1..crossings.arrivals.size {
+      crossings.arrivals[mat].has(time) and rules.can_count(time, first_start)
+    }
+  }
+
+  prove every mat in 1..crossings.arrivals.size, crossing in crossings.arrivals[mat] {
+    if rules.can_count(crossing, first_start) {
+      any time in reached { instants.excess(time, crossing, 0) >= 0 }
+    }
+  } by {
+    prove first_after(first_start, crossings.arrivals[1..][mat - 1]) is some(time)
+      and reached.has(time)
+  }
+
+  prove every back in crossings.starts {
+    reached.any(time => time.is_before(back))
+      == rules.was_away_between(first_start, back, crossings)
+  }
+
+  prove every left in crossings.starts, back in crossings.starts {
+    if rules.was_away_between(left, back, crossings) {
+      rules.was_away_between(first_start, back, crossings)
+    }
+  }
+
   crossings.starts.any(
     start => reached.any(time => time.is_before(start)) and count_mats_after(start, crossings) > 0
   )
@@ -109,11 +136,32 @@ fn start_flags(start: Instant?, crossings: Crossings, course: Course) -> List<Fl
   flags
 }
 
-fn pace_flag(times: [Instant?], stretch: Stretch) -> Flag {
-  :too_fast(
-    stretch,
-    seconds_for(times, stretch.from, stretch.to) else panic("both points were crossed"),
+fn pace_flags(times: [Instant?], distances: [Distance], fastest: Pace) -> List<Flag> {
+  require times.size == distances.size
+  claim rules.has_right_pace_flags(result, times, distances, fastest)
+  claim every flag in result { flag is :too_fast(_, _) }
+
+  paces.impossible_stretches(distances, times, fastest).map(
+    stretch => Flag.too_fast(
+      stretch,
+      seconds_for(times, stretch.from, stretch.to) else panic("both points were crossed"),
+    )
   )
+}
+
+// How many of `times` come less than `micros` after `from`.
+fn count_sooner(from: Instant, micros: Int, times: [Instant]) -> Size {
+  proved require instants.is_in_order(times)
+  claim result <= times.size
+  claim every at, time in times { (at < result) == (instants.excess(from, time, micros) < 0) }
+
+  prove every i in 0..times.size, j in i + 1..times.size {
+    if instants.excess(from, times[i], micros) >= 0 { instants.excess(from, times[j], micros) >= 0 }
+  } by {
+    instants.legs_add_up(from, times[i], times[j], micros, 0)
+  }
+
+  times.partition_point(time => takes_less_than(from, time, micros))
 }
 
 // Anyone is read a few times as they pass, so those first seconds aren't held against them. At a
@@ -130,10 +178,9 @@ fn later_reads(
       == (reads.has(later) and rules.is_later_read(later, counted, arrivals, is_repeated))
   }
 
-  later = reads[reads.partition_point(time => takes_less_than(counted, time, quiet_micros))..]
-  if not is_repeated { return later }
-  next = first_after(counted, arrivals) else return later
-  later[..later.partition_point(time => time.is_before(next))]
+  next = if is_repeated { first_after(counted, arrivals) } else { none }
+  to = if next is some(arrived) { count_sooner(arrived, 0, reads) } else { reads.size }
+  reads[count_sooner(counted, quiet_micros, reads[..to])..to]
 }
 
 // A runner who drops out at a mat and is later driven on from it has believable splits. Only their
@@ -187,18 +234,40 @@ fn lap_flags(tally: Tally, course: Course) -> List<Flag> {
     flag is :no_read_between(_) | :extra_crossing(_) | :last_timed_at(_)
   }
 
-  var flags = unread_stretches(tally.times, course).map(stretch => Flag.no_read_between(stretch))
+  unread = unread_stretches(tally.times, course).map(stretch => Flag.no_read_between(stretch))
+  extra = mats_with_extras(tally, course).map(mat => Flag.extra_crossing(mat))
+  point = last_lap_timed(tally.times, course) else return unread + extra
+  unread + extra + [Flag.last_timed_at(point)]
+}
+
+fn mats_with_extras(tally: Tally, course: Course) -> List<Size> {
+  require tally.has_more.size == course.mats.size
+  claim every mat: Size {
+    result.has(mat) == (mat < course.mats.size and course.is_repeated(mat) and tally.has_more[mat])
+  }
+
+  var mats = List<Size>()
   for mat, has_more in tally.has_more {
-    if has_more and course.is_repeated(mat) { flags.push(:extra_crossing(mat)) }
+    if has_more and course.is_repeated(mat) { mats.push(mat) }
   }
 
-  finish = course.mat_at.size - 1
-  farthest = tally.times.find_last_where(time => time is not none) else return flags
+  mats
+}
+
+// The farthest point that counts, if it's at the finish mat but isn't the finish.
+fn last_lap_timed(times: [Instant?], course: Course) -> Size? {
+  require times.size == course.mat_at.size
+  claim every point: Size {
+    (result == point) == rules.was_last_timed_at(point, times, course)
+  }
+
+  finish = times.size - 1
+  farthest = try times.find_last_where(time => time is not none)
   if farthest < finish and course.mat_at[farthest] == course.mat_at[finish] {
-    flags.push(:last_timed_at(farthest))
+    farthest
+  } else {
+    none
   }
-
-  flags
 }
 
 // The stretches on which a runner came back to a mat, unseen by the mats along the way.
@@ -234,15 +303,35 @@ pub fn time_run(
 ) -> Run {
   require reads.size == course.mats.size
   proved require fit(crossings, course), are_in_order(reads)
-  claim rules.follows_rules(result, crossings, reads, course, fastest)
+  claim rules.has_right_times(result.times, crossings, course)
+  claim rules.has_right_splits(result)
+  claim rules.has_right_pace_flags(result.flags, result.times, course.distances, fastest)
+  claim rules.has_right_start_flags(result.flags, result.times[0], crossings, course)
+  claim rules.has_right_later_read_flags(
+    result.flags, result.times, reads, crossings.arrivals, course, fastest,
+  )
+  claim rules.has_right_lap_flags(result.flags, result.times, crossings.arrivals, course)
 
   tally = choose_times(crossings, course)
   times = tally.times
   splits = List.filled_by(times.size, point => seconds_for(times, 0, point))
-  stretches = paces.impossible_stretches(course.distances, times, fastest)
-  flags = start_flags(times[0], crossings, course)
-    + stretches.map(stretch => pace_flag(times, stretch))
-    + later_read_flags(reads, crossings.arrivals, times, course, fastest)
-    + lap_flags(tally, course)
-  Run { times, splits, flags }
+  at_start = start_flags(times[0], crossings, course)
+  of_pace = pace_flags(times, course.distances, fastest)
+  of_later_reads = later_read_flags(reads, crossings.arrivals, times, course, fastest)
+  of_laps = lap_flags(tally, course)
+  spec joined = at_start + of_pace + of_later_reads + of_laps
+
+  // Each kind of flag comes from one of the four lists.
+  prove every flag: Flag {
+    joined.has(flag) == match flag {
+      :no_start | :several_starts | :only_before_start(_) => at_start.has(flag)
+      :too_fast(_, _) => of_pace.has(flag)
+      :too_fast_from_later_read(_) => of_later_reads.has(flag)
+      :no_read_between(_) | :extra_crossing(_) | :last_timed_at(_) => of_laps.has(flag)
+    }
+  }
+
+  prove rules.has_right_lap_flags(of_laps, times, crossings.arrivals, course)
+  prove rules.has_right_pace_flags(joined, times, course.distances, fastest)
+  Run { times, splits, flags: at_start + of_pace + of_later_reads + of_laps }
 }
