@@ -9,7 +9,7 @@ import ./rules { is_time_between }
 import ./runs { Crossings, Run }
 
 // Whether the mat at this point read me at `time`, on any lap.
-spec fn was_read_at(race: Race, reads: [Read], runner: Int, point: Int, time: Instant) -> Bool {
+pub spec fn was_read_at(race: Race, reads: [Read], runner: Int, point: Int, time: Instant) -> Bool {
   race.course.mat_at.get(point) is some(mat) and was_read(race, reads, runner, mat, time)
 }
 
@@ -19,7 +19,7 @@ spec fn is_passed_once(race: Race, point: Int) -> Bool {
 }
 
 // Each of my times is a crossing of that point's mat, and comes after my start.
-proof fn time_is_a_crossing(race: Race, reads: [Read], runner: Int, run: Run, point: Int) {
+pub proof fn time_is_a_crossing(race: Race, reads: [Read], runner: Int, run: Run, point: Int) {
   require is_right_run(race, reads, runner, run), 0 <= point < race.course.mat_at.size
   claim run.times.size == race.course.mat_at.size
   claim if run.times[point] is some(time) {
@@ -51,7 +51,7 @@ proof fn time_is_a_crossing(race: Race, reads: [Read], runner: Int, run: Run, po
 
 // At a mat that's listed once, my first crossing after the start counts. If the mat read me and
 // none does, I'm flagged.
-proof fn first_crossing_counts(race: Race, reads: [Read], runner: Int, run: Run, point: Int) {
+pub proof fn first_crossing_counts(race: Race, reads: [Read], runner: Int, run: Run, point: Int) {
   require is_right_run(race, reads, runner, run), 0 < point < race.course.mat_at.size
   require is_passed_once(race, point)
 
@@ -167,7 +167,7 @@ pub proof fn plain_run_is_timed(
 }
 
 // The time from one mat to another at the fastest believable pace.
-spec fn least_micros(race: Race, from: Int, to: Int) -> Int {
+pub spec fn least_micros(race: Race, from: Int, to: Int) -> Int {
   require 0 <= from < to < race.course.mat_at.size
 
   (race.course.distances[to].units - race.course.distances[from].units) * race.fastest
@@ -253,7 +253,14 @@ pub proof fn waiting_hides_no_shortcut(
 }
 
 // Two different reads at a mat are at different times.
-proof fn reads_differ(race: Race, reads: [Read], runner: Int, mat: Int, a: Instant, b: Instant) {
+pub proof fn reads_differ(
+  race: Race,
+  reads: [Read],
+  runner: Int,
+  mat: Int,
+  a: Instant,
+  b: Instant,
+) {
   require was_read(race, reads, runner, mat, a), was_read(race, reads, runner, mat, b), a != b
   claim excess(a, b, 0) != 0
 

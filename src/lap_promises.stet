@@ -1,0 +1,183 @@
+// What a runner can count on when the course passes a mat more than once. As in promises.stet,
+// these are worded from the runner's side, so they'd catch a mistake in the rule for counting laps.
+import ./instants { Instant, excess }
+import ./paces
+import ./promises { least_micros, time_is_a_crossing, was_read_at }
+import ./races { Race, Read, are_crossings, is_crossing, is_right_run }
+import ./rules { can_count, is_waiting }
+import ./runs { Crossings, Run }
+
+// No crossing of mine counts at two points, and at any one mat my earlier crossings count for
+// nearer points. The farther one begins a new burst, so milling about earns no lap.
+pub proof fn laps_are_in_order(
+  race: Race,
+  reads: [Read],
+  runner: Int,
+  run: Run,
+  near: Int,
+  far: Int,
+) {
+  require is_right_run(race, reads, runner, run), 0 <= near < far < race.course.mat_at.size
+  require race.course.mat_at[near] == race.course.mat_at[far]
+  claim if run.times[near] is some(first) and run.times[far] is some(second) {
+    excess(first, second, 10_000_000) >= 0
+      and is_crossing(race, reads, runner, race.course.mat_at[far], second, :arrival)
+  }
+
+  time_is_a_crossing(race, reads, runner, run, near)
+  time_is_a_crossing(race, reads, runner, run, far)
+  mat = race.course.mat_at[far]
+  if run.times[near] is some(first) and run.times[far] is some(second) {
+    prove every crossings: Crossings {
+      if are_crossings(race, reads, runner, crossings)
+          and rules.has_right_times(run.times, crossings, race.course) {
+        first != second and excess(first, second, 0) >= 0
+      }
+    } by {
+      prove rules.is_right_time(second, run.times[..far], crossings.arrivals, race.course)
+      if near > 0 {
+        prove run.times[..far][near] == first
+        prove rules.is_right_time(first, run.times[..near], crossings.arrivals, race.course)
+        prove is_waiting(second, mat, run.times[..near], race.course)
+      }
+    }
+
+    promises.reads_differ(race, reads, runner, mat, first, second)
+    prove excess(first, second, 0) > 0
+    prove not instants.is_within_half(first, second, 20_000_000)
+  }
+}
+
+// No lap of mine is dropped silently. Each of my crossings of a repeated mat after my start counts
+// at one of its points, or I'm flagged for it.
+pub proof fn no_crossing_is_lost(
+  race: Race,
+  reads: [Read],
+  runner: Int,
+  run: Run,
+  mat: Size,
+  time: Instant,
+) {
+  require is_right_run(race, reads, runner, run),
+    mat < race.course.mats.size,
+    race.course.is_repeated(mat)
+  require is_crossing(race, reads, runner, mat, time, :arrival), can_count(time, run.times[0])
+  claim run.flags.has(:extra_crossing(mat)) or any point in 1..run.times.size {
+    race.course.mat_at[point] == mat and run.times[point] == time
+  }
+
+  prove every crossings: Crossings {
+    if are_crossings(race, reads, runner, crossings) { crossings.arrivals[mat].has(time) }
+  }
+}
+
+// Waiting at a repeated mat hides no shortcut. If I get from any read in the burst that counts to
+// my time at a point farther on, and beat the pace by ten seconds or more, I'm flagged for review.
+pub proof fn milling_hides_no_shortcut(
+  race: Race,
+  reads: [Read],
+  runner: Int,
+  run: Run,
+  from: Int,
+  left: Instant,
+  to: Int,
+) {
+  require is_right_run(race, reads, runner, run), 0 < from < to < race.course.mat_at.size
+  require was_read_at(race, reads, runner, from, left)
+  require run.times[from] is some(counted) and every next: Instant {
+    if is_crossing(race, reads, runner, race.course.mat_at[from], next, :arrival)
+        and excess(counted, next, 0) > 0 {
+      excess(left, next, 0) > 0
+    }
+  }
+
+  require run.times[to] is some(arrived)
+    and excess(left, arrived, 0) >= 0
+    and excess(left, arrived, least_micros(race, from, to) - 10_000_000) <= 0
+  claim run.flags.size > 0
+
+  course = race.course
+  mat = course.mat_at[from]
+  if run.times[from] is some(counted) and run.times[to] is some(arrived) {
+    if excess(counted, left, 10_000_000) >= 0 {
+      prove every own: List<List<Instant>>, crossings: Crossings {
+        if races.are_own_reads(race, reads, runner, own)
+            and are_crossings(race, reads, runner, crossings) {
+          rules.was_too_fast_from_later_read(
+            from, run.times, own, crossings.arrivals, course, race.fastest,
+          )
+        }
+      } by {
+        prove own[mat].has(left)
+        prove every next in crossings.arrivals[mat] {
+          is_crossing(race, reads, runner, mat, next, :arrival)
+        }
+
+        prove rules.is_later_read(left, counted, crossings.arrivals[mat], course.is_repeated(mat))
+        prove paces.is_too_fast_from(course.distances, run.times, race.fastest, from, left, to)
+      }
+
+      prove run.flags.has(:too_fast_from_later_read(from))
+    } else {
+      instants.quick_legs_add_up(
+        counted,
+        left,
+        arrived,
+        10_000_000,
+        least_micros(race, from, to) - 10_000_000,
+      )
+      prove paces.is_too_fast(course.distances, run.times, race.fastest, from, to)
+    }
+  }
+}
+
+// On a course that lists each mat once, my time at each is my first crossing after the start, and I
+// get none of the flags for laps.
+pub proof fn plain_course_has_no_laps(race: Race, reads: [Read], runner: Int, run: Run) {
+  require is_right_run(race, reads, runner, run)
+  require every mat in 0..race.course.mats.size { not race.course.is_repeated(mat) }
+  claim every flag in run.flags {
+    flag is not :no_read_between(_) | :extra_crossing(_) | :last_timed_at(_)
+  }
+
+  claim any crossings: Crossings {
+    are_crossings(race, reads, runner, crossings)
+      and rules.is_right_start(run.times[0], crossings)
+      and every point in 1..run.times.size {
+        rules.is_first_after(
+          run.times[point],
+          run.times[0],
+          crossings.arrivals[race.course.mat_at[point]],
+        )
+      }
+  }
+
+  prove every point in 1..run.times.size, crossings: Crossings {
+    if are_crossings(race, reads, runner, crossings)
+        and rules.has_right_times(run.times, crossings, race.course) {
+      rules.is_first_after(
+        run.times[point],
+        run.times[0],
+        crossings.arrivals[race.course.mat_at[point]],
+      )
+    }
+  } by {
+    rules.single_mat_takes_first_crossing(run.times, crossings.arrivals, race.course, point)
+  }
+
+  prove every i in 0..race.course.mat_at.size, j in i + 1..race.course.mat_at.size {
+    race.course.mat_at[i] != race.course.mat_at[j]
+  } by {
+    prove not race.course.is_repeated(race.course.mat_at[i])
+  }
+
+  prove every from: Size, to: Size {
+    not rules.has_no_read_between(from, to, run.times, race.course)
+  }
+
+  prove every point: Size { not rules.was_last_timed_at(point, run.times, race.course) }
+  prove every stretch: paces.Stretch { not run.flags.has(:no_read_between(stretch)) }
+  prove every mat: Size { not run.flags.has(:extra_crossing(mat)) }
+  prove every point: Size { not run.flags.has(:last_timed_at(point)) }
+  prove every flag in run.flags { run.flags.has(flag) }
+}
