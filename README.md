@@ -22,8 +22,9 @@ The pace is minutes and seconds for a kilometer. Add `--csv` for a spreadsheet. 
 for a log that seems to be missing, go to standard error. The exit code is 0 if there are results,
 flagged or not, 1 for a bad file, 2 for a bad command line, and 3 if the output can't be written.
 
-`--gun` is optional. It's the true time of the gun, or of the first gun in a race with waves, and
-it sets aside the reads of warm-ups. Without it, a warm-up may still be taken for the start.
+`--gun` is the true time of the gun, or of the first gun in a race with waves, and it sets aside the
+reads of warm-ups. It's required if the course passes its start mat again. Otherwise it's optional,
+but without it a warm-up may be taken for the start.
 
 ## The files
 Each is CSV in UTF-8, with a row of headings. Rows and columns may come in any order. Files of one
@@ -32,7 +33,7 @@ kind may be joined end to end, byte-order marks and all, if each ends in a line 
 | File | Columns | |
 |-|-|-|
 | `--entries` | `bib,name,chip` | One row for each runner. |
-| `--course` | `mat,km` | The mat at 0 km is the start, and the farthest is the finish. |
+| `--course` | `mat,km` | Each row is a point, at a distance of its own. The one at 0 km is the start, and the farthest is the finish. |
 | `--checks` | `mat,mat_time,true_time` | At least one for each mat. Take one before the race and one after. |
 | logs | `mat,chip,time` | The time is by the mat's own clock. A log may cover several mats. |
 
@@ -48,33 +49,108 @@ to six decimal places.
   mat. It counts toward no crossing, time, status or flag, so a runner who only warmed up is "not
   seen". Nobody is timed from the gun. There's a warning if the start mat read entered runners, and
   all of those reads are set aside.
-- **Crossings.** Reads less than 10 s apart are one burst. At the start its last read counts, as
-  the runner leaves, and at any other mat its first.
+- **Crossings.** Reads less than 10 s apart are one burst. For the start its last read counts, as
+  the runner leaves, and otherwise its first.
 - **The start.** If a runner crossed the start several times, the one that counts is the latest of
   those that are followed by the most mats. At each other mat it's the first crossing after that.
 - **Review.** A runner is flagged for a stretch faster than the pace, for going on too fast from a
-  later read at a mat (10 s or more after the crossing that counts), for mats out of order, for no
+  later read at a mat (10 s or more after the crossing that counts), for points out of order, for no
   start read, for crossing a mat only before starting, and for setting off more than once. A flag
   changes no time.
+
+## Laps, out and back, and one line for start and finish
+List a mat at each distance where the runners pass it. Such a mat is *repeated*, and its points have
+names like `line@2.5`. It still has one clock. This race is two laps of 2.5 km:
+
+```
+mat,km
+line,0
+far,1.25
+line,2.5
+far,3.75
+line,5
+```
+
+    cd example-laps
+    ../tmp/main --entries entries.csv --course course.csv --checks checks.csv \
+      --fastest-pace 2:30 --gun "2027-01-10 09:00:00" line.csv far.csv
+
+```
+bib  name         far@1.25  line@2.5  far@3.75      net  status     review
+201  Gus Adeyemi   0:05:00   0:10:00   0:15:20  0:20:30  finished
+202  Hana Sato     0:06:00         -   0:18:00  0:24:00  finished   no read between far@1.25 and far@3.75
+203  Ivo Petrov    0:06:30   0:13:00   0:19:35  0:26:10  finished   extra crossing of line
+204  Jo Brandt     0:07:20   0:15:00         -        -  no finish  last timed at line@2.5
+205  Kit Moreau          -         -         -        -  no start   not read at line@0
+```
+
+The rules above change in these ways:
+- **Crossings.** At a repeated mat, reads less than a gap apart are one burst, so that milling about
+  earns no lap. The gap is half the time that the pace allows between the mat's two closest points,
+  or 10 s if that's more. Here it's 3:07.5.
+- **Points.** The crossings after the start are taken in order of time. Each counts for its mat's
+  first point beyond the farthest so far, and at one instant the nearer point goes first. If there's
+  no such point, a repeated mat's crossing is extra. A mat that's listed once still takes its first
+  crossing, out of order. With no start, all the crossings are taken this way.
+- **The start.** If the start mat is repeated, the start is the runner's first crossing of it. But
+  if more points would count with no start, the mat missed them, and they're "no start". Nobody has
+  "set off more than once" on such a course.
+- **Review.** At a repeated mat, a point's later reads are only those of its own burst. Three more
+  flags follow the others:
+
+| Flag | When | What it may mean |
+|-|-|-|
+| `no read between a@2 and a@8` | Two points of one mat count, and none of those between them does. | They turned early. |
+| `extra crossing of line` | A crossing after the start counts for no point. | Something else was taken for a lap. |
+| `last timed at line@7.5` | The farthest point that counts is at the finish mat, but isn't the finish. | They stopped, or a read was missed. |
+
+**Put a second mat on each lap,** well away from the line. A read doesn't say which lap it's from,
+so missed and stray reads can leave the lap in doubt, and then the rules stand as they are:
+- With one mat, a missed read moves each later time to the point before its own, and the runner has
+  no finish. If it's the start that was missed, the end of their first lap is taken for it. With a
+  second mat, the other times stay in place, and a missed start shows as "no start".
+- If every mat misses a runner for a whole lap, that lap is lost, however many mats there are.
+- A stray crossing, a gap or more from the mat's other reads, is taken for a lap, and the runner
+  finishes a lap early. Their real finish is then flagged as extra. A second mat doesn't prevent
+  that, but shows where it happened, with "no read between".
+- A missed read and a stray one can cancel out. If the line is the only mat, and it misses a
+  runner's start or a lap but reads them again well after they finish, their time is wrong and may
+  not be flagged.
+- At a repeated start mat, a warm-up after the first gun is taken for the start, unless it's in the
+  same burst as the real one. Keep later waves off that mat until they go.
+- A lap that's quicker than the gap joins the burst before it, and isn't counted. Anyone who's read
+  at a repeated start mat less than a gap after leaving it is timed from that later read.
 
 ## What's proved, and what's tested
 **Proved, for every race and every list of parsed reads.** These are claims about `reconcile` in
 src/races.stet. Its rules are spelled out in src/rules.stet, and what a runner can count on is in
-src/promises.stet. After the first two points, a "read" is one that isn't set aside.
+src/promises.stet, src/lap_promises.stet and src/clean_runs.stet. After the first two items, a
+"read" is one that isn't set aside.
 - If the gun is given, no read from more than 10 s before it changes a runner's times or flags.
 - If none of a runner's reads is that early, their times and flags are the same with the gun as
   without it.
 - A runner's crossings of a mat come from their own reads at that mat, corrected by that mat's
-  clock. Each burst gives one, and the start and the crossings that count are those described above.
+  clock. Each burst gives one, and the start is the one described above.
+- Each point gets its mat's earliest crossing after the start that hasn't counted at a nearer point.
+  A repeated mat's point gets none if a mat with a point farther on has an earlier such crossing.
+  That this comes to the same as taking the crossings in order of time is only tested.
+- No crossing counts at two points, and at one mat earlier crossings count for nearer points. Each
+  crossing of a repeated mat after the start counts, or else the runner is flagged.
+- A runner who's read just once at every point, in order, at a believable pace and at least 10 s
+  apart, gets every one of those times and no flag.
+- On a course that lists each mat once, each mat's first crossing after the start counts, and nobody
+  gets one of the three flags for laps.
 - A split or net time is the exact time from that start, rounded up to a second. An exact second
   stays put, and there's no time without both crossings.
 - If all of a runner's start reads come before their other reads, their time at each mat that read
-  them runs from their last read at the start to their first read there.
-- If the crossings that count at any two mats are too close for this course's distances and the
-  pace, a stretch between them is flagged, however many mats were missed. Nobody is called too fast
-  unless two of their own reads beat the pace. Each other flag is given just when its reason holds.
-- A runner is flagged if they beat the pace by 10 s or more from any of their reads at a mat past
-  the start, to a later time of theirs at a mat farther on. It doesn't matter how long they waited.
+  them runs from their last read at the start to their first read there, if neither mat is repeated.
+- If the crossings that count at any two points are too close for this course's distances and the
+  pace, a stretch between them is flagged, however many points were missed. Nobody is called too
+  fast unless two of their own reads, at the mats of two points, beat the pace for that stretch.
+  Each other flag is given just when its reason holds.
+- A runner is flagged if they beat the pace by 10 s or more from any of their reads at a point past
+  the start, to a later time of theirs at a point farther on. It doesn't matter how long they
+  waited. At a repeated mat, this is about the reads in the burst that counts for that point.
 - The order and repeats of the reads change no time and no flag.
 
 **Proved of the clocks.**
@@ -84,7 +160,8 @@ src/promises.stet. After the first two points, a "read" is one that isn't set as
 - A mat's checks are refused just if it has none, or no running clock could give some two of them.
 
 **Proved of the input and the output.**
-- Bibs, chips, mat names and distances are unique, and the mats are in order from the one at 0 km.
+- Bibs, chips and distances are unique, and the points are in order from the one at 0 km. The points
+  that share a name are one mat, and its gap comes from the two that are closest.
 - Once a log's row is split into cells, it gives one read, for the runner with that chip and the mat
   with that name. It gives none only if the chip isn't entered, or the row is refused.
 - The rows that go to the table or the CSV list each entrant once, finishers first and from the
@@ -94,22 +171,28 @@ src/promises.stet. After the first two points, a "read" is one that isn't set as
 - Without `--gun`, if the start mat reads a warm-up and misses the real start, the time runs from
   the warm-up, and may not be flagged. With it, that can still happen to a runner in a later wave
   who warms up after the first gun.
-- A lap that returns to the start before reaching another mat looks like a warm-up. It's left out
-  of the time, and isn't flagged.
-- A mat has one distance. If a course passes a mat twice, most runners are flagged. If they pass
-  over the finish mat as they set off, that's their finish, and it's flagged.
+- List every pass over a mat. If the start mat is listed once, a lap that returns to it before
+  reaching another mat looks like a warm-up. It's left out of the time, and isn't flagged. If the
+  finish mat is listed once and runners pass over it as they set off, that's their finish, and it's
+  flagged.
+- Nothing proves that a crossing is counted for the lap that the runner was really on, if reads are
+  missing or stray. Those limits are listed under laps, above.
 - A wait only shows if the mat reads it. Up to 10 s on a mat, and any time spent out of its range,
   count toward the next stretch.
 - A clock whose rate changes between two checks is only corrected approximately.
 
 **Only tested:** splitting the files into cells and finding their columns, that joined files give
 the same rows as they do apart, reading times, distances, the pace and the gun, that each row of the
-entry list and the course gives its runner or mat, giving each mat its own rows of checks, that
-every row of every log reaches `reconcile`, the wording of statuses and flags, the order of a
-runner's flags, the table's layout and the CSV's quoting, the warnings and the exit codes.
+entry list and the course gives its runner or point, giving each mat its own rows of checks, that
+every row of every log reaches `reconcile`, the wording of statuses, flags and points' names,
+the order of a runner's flags, the table's layout and the CSV's quoting, the warnings, that a
+repeated start mat needs `--gun`, and the exit codes.
 test/model.py compares the built program's table, CSV and warnings about mats and the gun with a
 model in exact fractions, on 400 random races of up to 300 km, and on 100 of them again with a gun.
+test/laps.py does so on 360 races with laps, out and back, or mats in a random order.
 test/marathon.sh runs it on 60,000 runners and 2.4 million reads, which takes it about a second and
 about 160 MB. From one joined log with byte-order marks and quoted cells, it takes about 320 MB.
+test/all_day.sh runs 500 runners over 500 laps with two mats and 2.5 million reads, which takes about
+a second and 140 MB.
 
 **Checked at run time:** overflow and indexes, wherever the compiler couldn't rule out a fault.

@@ -3,6 +3,7 @@ import server/scenarios { CommandResult, run_command, start_command, write_file 
 import ./paces { Km }
 
 const example = embed "../example/"
+const example_laps = embed "../example-laps/"
 const options = "--entries entries.csv --course course.csv --checks checks.csv --fastest-pace 2:30"
 const all_logs = "start.csv road.csv finish.csv"
 const gun = `--gun "2027-01-03 09:00:00"`
@@ -615,5 +616,22 @@ test "a first crossing of the line is the start unless more points count without
       "bib  name      far  net  status     review",
       "101  Ann   0:05:00    -  no finish",
     ])
+  })
+}
+
+test "the example with laps" with scenarios {
+  expected = """
+    bib  name         far@1.25  line@2.5  far@3.75      net  status     review
+    201  Gus Adeyemi   0:05:00   0:10:00   0:15:20  0:20:30  finished
+    202  Hana Sato     0:06:00         -   0:18:00  0:24:00  finished   no read between far@1.25 and far@3.75
+    203  Ivo Petrov    0:06:30   0:13:00   0:19:35  0:26:10  finished   extra crossing of line
+    204  Jo Brandt     0:07:20   0:15:00         -        -  no finish  last timed at line@2.5
+    205  Kit Moreau          -         -         -        -  no start   not read at line@0
+
+    """
+  with_example(() => {
+    for (name, contents) in example_laps { write_file(name, contents) }
+    expect run_command("{options} --gun \"2027-01-10 09:00:00\" line.csv far.csv")
+      == CommandResult { stdout: expected }
   })
 }
