@@ -98,6 +98,7 @@ proof fn neighbors_decide(reads: [Instant], edge: Edge, gap: Int) {
       instants.legs_are_within_half(reads[other], reads[at - 1], reads[at], gap)
     }
 
+    // A departure is the mirror image of an arrival.
     if at + 1 < other {
       instants.legs_are_within_half(reads[at], reads[at + 1], reads[other], gap)
     }

@@ -67,7 +67,6 @@ pub proof fn clean_run_is_timed(
       each_pass_is_a_burst(time, mat, edge, passes, course, race.fastest)
     }
 
-    prove has_just_passes(own, passes, course)
     prove are_just_passes(crossings, passes, course)
     start_is_first_pass(run.times, crossings, passes, course, race.fastest)
     passes_count(run.times, crossings.arrivals, passes, course, passes.size)
@@ -109,7 +108,6 @@ proof fn all_are_apart(from: Int, to: Int, passes: [Instant], course: Course, fa
   if from + 1 < to {
     via = to - 1
     all_are_apart(from, via, passes, course, fastest)
-    prove are_apart(via, to, passes, course, fastest)
     first = (course.distances[via].units - course.distances[from].units) * fastest
     second = (course.distances[to].units - course.distances[via].units) * fastest
     instants.legs_add_up(passes[from], passes[via], passes[to], first, second)
@@ -141,9 +139,6 @@ proof fn each_pass_is_a_burst(
     }
   } by {
     length = course.distances[to].units - course.distances[from].units
-    prove are_apart(from, to, passes, course, fastest)
-    prove course.mats[mat].shortest_lap is some(lap) and lap.units <= length
-    prove gap <= max(length * fastest, 20_000_000)
     lap_outlasts_gap(passes[from], passes[to], length * fastest, gap)
   }
 }
@@ -173,15 +168,10 @@ proof fn passes_count(
     point = count - 1
     passes_count(times, arrivals, passes, course, point)
     so_far = times[..point]
-    mat = course.mat_at[point]
     prove every other in 0..passes.size {
       is_waiting(passes[other], course.mat_at[other], so_far, course) == (other >= point)
-    } by {
-      prove if other < point { so_far[other] == passes[other] }
     }
 
-    prove is_pass(passes[point], mat, passes, course)
-    prove arrivals[mat].has(passes[point])
     prove every other in 0..arrivals.size, crossing in arrivals[other] {
       if is_waiting(crossing, other, so_far, course) {
         crossing == passes[point] or excess(passes[point], crossing, 0) > 0
@@ -192,7 +182,6 @@ proof fn passes_count(
 
     prove not rules.was_past(passes[point], so_far, arrivals, course)
     prove rules.is_right_time(times[point], so_far, arrivals, course)
-    prove times[point] == passes[point]
   }
 }
 
@@ -207,7 +196,6 @@ proof fn start_is_first_pass(
   require rules.has_right_times(times, crossings, course)
   claim times[0] == passes[0]
 
-  prove is_pass(passes[0], 0, passes, course)
   prove crossings.starts.has(passes[0])
   prove is_pass(crossings.starts[0], 0, passes, course)
   prove crossings.starts.first() == passes[0]
@@ -219,13 +207,6 @@ proof fn start_is_first_pass(
     }
   } by {
     passes_count(started, crossings.arrivals, passes, course, passes.size)
-    prove every time in started { time is not none }
-  }
-
-  if not course.is_repeated(0) {
-    prove every start in crossings.starts { start == passes[0] } by {
-      prove is_pass(start, 0, passes, course)
-    }
   }
 }
 
@@ -246,8 +227,6 @@ proof fn passes_raise_no_flag(
   arrivals = crossings.arrivals
   prove every from in 0..times.size, to in from + 1..times.size {
     not paces.is_too_fast(course.distances, times, fastest, from, to)
-  } by {
-    prove are_apart(from, to, passes, course, fastest)
   }
 
   prove every point in 1..times.size, later in own[course.mat_at[point]] {
@@ -267,15 +246,11 @@ proof fn passes_raise_no_flag(
   }
 
   if not course.is_repeated(0) {
-    prove every start in crossings.starts { start == passes[0] } by {
-      prove is_pass(start, 0, passes, course)
-    }
-
+    prove every start in crossings.starts { start == passes[0] }
     prove not rules.set_off_twice(crossings)
   }
 
   prove every mat in 1..arrivals.size { not rules.was_only_before(times[0], mat, crossings) } by {
-    prove is_pass(passes[course.mats[mat].last_point], mat, passes, course)
     prove arrivals[mat].has(passes[course.mats[mat].last_point])
   }
 

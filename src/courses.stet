@@ -62,7 +62,6 @@ pub fn Course.new(markers: [Marker]) -> Course {
   for point, marker in markers {
     invariant mat_at.size == point and if point > 0 { mat_at[0] == 0 } else { names.is_empty() }
     invariant every i in 0..point { names.get(mat_at[i]) == markers[i].name }
-    invariant every i in 0..names.size { mat_at.has(i) }
     invariant every i in 0..names.size, j in i + 1..names.size { names[i] != names[j] }
 
     mat = names.find(marker.name) else names.size
@@ -90,8 +89,6 @@ fn shortest_lap(mat: Size, mat_at: [Size], distances: [Distance]) -> Km? {
 
   var shortest: Km? = none
   for to in 0..mat_at.size {
-    invariant is_shortest_lap(shortest, mat, mat_at[..to], distances)
-
     if mat_at[to] != mat { continue }
     from = mat_at[..to].find_last_where(other => other == mat) else continue
     lap: Km = distances[to] - distances[from]

@@ -117,8 +117,6 @@ pub proof fn legs_are_within_half(a: Instant, b: Instant, c: Instant, micros: In
   over = 2 * excess(a, c, 0) - micros * a.parts * c.parts
   prove over * b.parts
     == (2 * excess(a, b, 0) - micros * a.parts * b.parts) * c.parts + 2 * excess(b, c, 0) * a.parts
-  prove over * b.parts
-    == (2 * excess(b, c, 0) - micros * b.parts * c.parts) * a.parts + 2 * excess(a, b, 0) * c.parts
 }
 
 // There's only one way to put some times in order.

@@ -36,15 +36,11 @@ pub proof fn laps_are_in_order(
     } by {
       prove rules.is_right_time(second, run.times[..far], crossings.arrivals, race.course)
       if near > 0 {
-        prove run.times[..far][near] == first
-        prove rules.is_right_time(first, run.times[..near], crossings.arrivals, race.course)
         prove is_waiting(second, mat, run.times[..near], race.course)
       }
     }
 
     promises.reads_differ(race, reads, runner, mat, first, second)
-    prove excess(first, second, 0) > 0
-    prove not instants.is_within_half(first, second, 20_000_000)
   }
 }
 
@@ -165,17 +161,6 @@ pub proof fn plain_course_has_no_laps(race: Race, reads: [Read], runner: Int, ru
     rules.single_mat_takes_first_crossing(run.times, crossings.arrivals, race.course, point)
   }
 
-  prove every i in 0..race.course.mat_at.size, j in i + 1..race.course.mat_at.size {
-    race.course.mat_at[i] != race.course.mat_at[j]
-  } by {
-    prove not race.course.is_repeated(race.course.mat_at[i])
-  }
-
-  prove every from: Size, to: Size {
-    not rules.has_no_read_between(from, to, run.times, race.course)
-  }
-
-  prove every point: Size { not rules.was_last_timed_at(point, run.times, race.course) }
   prove every stretch: paces.Stretch { not run.flags.has(:no_read_between(stretch)) }
   prove every mat: Size { not run.flags.has(:extra_crossing(mat)) }
   prove every point: Size { not run.flags.has(:last_timed_at(point)) }

@@ -29,24 +29,6 @@ pub proof fn time_is_a_crossing(race: Race, reads: [Read], runner: Int, run: Run
           and rules.can_count(time, run.times[0])
       }
   }
-
-  prove every crossings: Crossings {
-    if races.are_crossings(race, reads, runner, crossings)
-        and rules.has_right_times(run.times, crossings, race.course) {
-      if run.times[point] is some(time) {
-        if point == 0 {
-          crossings.starts.has(time)
-        } else {
-          crossings.arrivals[race.course.mat_at[point]].has(time)
-            and rules.can_count(time, run.times[0])
-        }
-      }
-    }
-  } by {
-    prove if point > 0 {
-      rules.is_right_time(run.times[point], run.times[..point], crossings.arrivals, race.course)
-    }
-  }
 }
 
 // At a mat that's listed once, my first crossing after the start counts. If the mat read me and
@@ -247,7 +229,6 @@ pub proof fn waiting_hides_no_shortcut(
   } else if run.times[from] is some(counted) {
     reads_differ(race, reads, runner, race.course.mat_at[from], counted, left)
     prove excess(counted, left, 0) > 0
-    prove excess(counted, left, 10_000_000) >= 0
     later_read_is_judged(race, reads, runner, run, from, left, to)
   }
 }

@@ -156,6 +156,7 @@ pub proof fn same_reads_give_same_run(
       own[mat].has(time) == was_read(race, reads, runner, mat, time)
     }
 
+    // The same goes for the other race, so the two lists have the same times.
     prove every time: Instant {
       other_own[mat].has(time) == was_read(other_race, other_reads, runner, mat, time)
     }

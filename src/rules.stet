@@ -337,9 +337,6 @@ pub proof fn single_mat_takes_first_crossing(
   require are_counted(times, arrivals, course), arrivals.size == course.mats.size
   require 0 < point < times.size, not course.is_repeated(course.mat_at[point])
   claim is_first_after(times[point], times[0], arrivals[course.mat_at[point]])
-
-  prove every nearer in 0..point { course.mat_at[nearer] != course.mat_at[point] }
-  prove is_right_time(times[point], times[..point], arrivals, course)
 }
 
 // Walking back over the start loses a runner no time: a mat that they crossed after any crossing of

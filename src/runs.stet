@@ -279,11 +279,6 @@ fn unread_stretches(times: [Instant?], course: Course) -> List<Stretch> {
 
   var stretches = List<Stretch>()
   for to, time in times {
-    invariant every stretch: Stretch {
-      stretches.has(stretch)
-        == (stretch.to < to and rules.has_no_read_between(stretch.from, stretch.to, times, course))
-    }
-
     if time is none { continue }
     from = times[..to].find_last_where(earlier => earlier is not none) else continue
     if from + 1 < to and course.mat_at[from] == course.mat_at[to] {
@@ -331,7 +326,5 @@ pub fn time_run(
     }
   }
 
-  prove rules.has_right_lap_flags(of_laps, times, crossings.arrivals, course)
-  prove rules.has_right_pace_flags(joined, times, course.distances, fastest)
   Run { times, splits, flags: at_start + of_pace + of_later_reads + of_laps }
 }
