@@ -101,7 +101,7 @@ The rules above change in these ways:
 | Flag | When | What it may mean |
 |-|-|-|
 | `no read between a@2 and a@8` | Two points of one mat count, and none of those between them does. | They turned early. |
-| `extra crossing of line` | A crossing after the start counts for no point. | Something else was taken for a lap. |
+| `extra crossing of line` | A repeated mat's crossing after the start counts for no point. | Something else was taken for a lap. |
 | `last timed at line@7.5` | The farthest point that counts is at the finish mat, but isn't the finish. | They stopped, or a read was missed. |
 
 **Put a second mat on each lap,** well away from the line. A read doesn't say which lap it's from,
@@ -116,8 +116,8 @@ so missed and stray reads can leave the lap in doubt, and then the rules stand a
 - A missed read and a stray one can cancel out. If the line is the only mat, and it misses a
   runner's start or a lap but reads them again well after they finish, their time is wrong and may
   not be flagged.
-- At a repeated start mat, a warm-up after the first gun is taken for the start, unless it's in the
-  same burst as the real one. Keep later waves off that mat until they go.
+- At a repeated start mat, a warm-up that the gun doesn't set aside is taken for the start, unless
+  it's in the same burst as the real one. Keep later waves off that mat until they go.
 - A lap that's quicker than the gap joins the burst before it, and isn't counted. Anyone who's read
   at a repeated start mat less than a gap after leaving it is timed from that later read.
 
@@ -192,7 +192,7 @@ model in exact fractions, on 400 random races of up to 300 km, and on 100 of the
 test/laps.py does so on 360 races with laps, out and back, or mats in a random order.
 test/marathon.sh runs it on 60,000 runners and 2.4 million reads, which takes it about a second and
 about 160 MB. From one joined log with byte-order marks and quoted cells, it takes about 320 MB.
-test/all_day.sh runs 500 runners over 500 laps with two mats and 2.5 million reads, which takes about
-a second and 140 MB.
+test/all_day.sh runs 500 runners over 500 laps with two mats and 2.5 million reads, which takes
+about a second and 140 MB.
 
 **Checked at run time:** overflow and indexes, wherever the compiler couldn't rule out a fault.

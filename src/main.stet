@@ -15,6 +15,7 @@ import ./warnings
 
 // Turns the chip reads from a road race's timing mats into split and net times.
 // The files are CSV with headings, and a time looks like 2027-01-06 09:00:01.25.
+// A course that passes its start mat again needs --gun.
 data Options {
   entries: cli.File,   // the runners, with columns bib, name and chip
   course: cli.File,    // each pass over a mat, with columns mat and km
