@@ -11,10 +11,12 @@ None. The owner has settled these:
 - A mat may have any name, even that of another column.
 
 ## Rules that must always hold
-Each row of the course is a point, and a mat that's listed at several is repeated.
+Each row of the course is a point, and a mat that's listed at several is repeated. A leg is the
+stretch from one point to the next.
 
 1. My time is rounded once, up to a whole second, after the clocks are corrected and my start is
-   subtracted. It's never faster than I ran, and an exact second stays put.
+   subtracted, or for a leg, my crossing of its near point. It's never faster than I ran, and an
+   exact second stays put.
 2. A mat's fast or slow clock doesn't change my time. At a clock check the corrected time is the
    true time, and correction never swaps two reads.
 3. However long I linger on a mat, that's one crossing, at a moment when the mat really read me.
@@ -32,6 +34,10 @@ Each row of the course is a point, and a mat that's listed at several is repeate
 11. If I'm read just once at every point, in order, at a believable pace and at least 10 s apart, I
     get every one of those times and no flag.
 12. The rules for repeated mats change no answer on a course that lists each mat once.
+13. My time for a leg runs between the crossings that count for my splits at its two points. I have
+    none if either is missing, if I reached the far one no later than the near one, or if I have no
+    start.
+14. Asking for legs changes nobody's net time, status, flags or place in the list.
 
 ## Other rules
 - Finishers are listed by net time, flagged or not, and then everyone else. Ties keep the order of
