@@ -159,6 +159,17 @@ pub spec fn has_right_splits(run: Run) -> Bool {
     and every point, split in run.splits { is_time_between(split, run.times[0], run.times[point]) }
 }
 
+// Whether `seconds` is the time for the leg from point `from` to the next. There's none unless the
+// runner has a start and both crossings, and reached the far point later than the near one.
+pub spec fn is_right_leg(seconds: Int?, times: [Instant?], from: Int) -> Bool {
+  if not (0 <= from < times.size - 1) { return false }
+  is_timed = times[0] is not none
+    and times[from] is some(left)
+    and times[from + 1] is some(arrived)
+    and excess(left, arrived, 0) > 0
+  if is_timed { is_time_between(seconds, times[from], times[from + 1]) } else { seconds is none }
+}
+
 // Whether some part of the course from one point to the other is flagged as too fast.
 pub spec fn is_flagged_within(flags: [Flag], from: Int, to: Int) -> Bool {
   any flag in flags {

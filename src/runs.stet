@@ -31,6 +31,17 @@ pub fn Run.net_time(self) -> Int? {
   try @splits.last()
 }
 
+// The seconds from point `from` to the next. This goes by the exact crossings, since taking one
+// rounded split from another could give a faster time than was run.
+pub fn Run.leg_time(self, from: Size) -> Int? {
+  require from + 1 < @times.size
+  claim rules.is_right_leg(result, @times, from)
+
+  if @times[0] is none { return none }
+  seconds = try seconds_for(@times, from, from + 1)
+  if seconds > 0 { seconds } else { none }
+}
+
 fn first_after(start: Instant, crossings: [Instant]) -> Instant? {
   proved require instants.is_in_order(crossings)
   claim rules.is_first_after(result, start, crossings)

@@ -78,3 +78,28 @@ test "mats that were crossed out of order are flagged" {
     == ([0, none, none], [:only_before_start(1), :only_before_start(2)])
   expect run([100], [], [100]) == ([0, none, none], [:only_before_start(2)])
 }
+
+// The time for each leg, from the crossings that count, in microseconds.
+fn legs(crossings: List<Int?>) -> List<Int?> {
+  times = crossings.map(crossing => crossing.map(micros => Instant { micros }))
+  timed = Run { times, splits: [], flags: [] }
+  List.filled_by(times.size - 1, from => timed.leg_time(from))
+}
+
+test "each leg is rounded up by itself, and an exact second stays put" {
+  // The splits are 2, 3 and 5 s, so taking each from the next would give 1 s for the middle leg.
+  expect legs([0, 1_100_000, 2_900_000, 4_900_000]) == [2, 2, 2]
+}
+
+test "a missed point blanks the leg on each side of it" {
+  expect legs([0, 1_000_000, none, 3_000_000, 5_000_000]) == [1, none, none, 2]
+}
+
+test "a leg has a time only if its far point was reached later, however slightly" {
+  expect legs([0, 5_000_000, each(4_000_000, 4_999_999, 5_000_000)]) == [5, none]
+  expect legs([0, 5_000_000, 5_000_001]) == [5, 1]
+}
+
+test "without a start no leg has a time" {
+  expect legs([none, 1_000_000, 2_000_000]) == [none, none]
+}
