@@ -61,7 +61,8 @@ stretch from one point to the next.
   under half or over double the true speed. A check that's listed twice counts once.
 - If the start mat is repeated, a missing `--gun` is reported once the entry list and the course
   have been read, ahead of any fault in the checks or the logs.
-- An option that's given twice is refused. Several files of checks or entries have to be joined.
+- An option with a value is refused if it's given twice, so several files of checks or entries have
+  to be joined. Repeating `--csv` or `--legs` changes nothing.
 - Reads of chips that aren't entered are ignored, with a warning that names the first ten.
 - There's a warning for a mat that timed nobody, has only one check, has crossings outside its
   checks, or drifts over 0.1% between two checks. These go by the crossings that count, at all of

@@ -22,6 +22,7 @@ data Options {
   checks: cli.File,    // the clock checks, with columns mat, mat_time and true_time
   fastest_pace: Text,  // the fastest believable time for a kilometer, such as 2:30
   gun: Text?,          // the true time of the first gun; reads over 10 s before it are set aside
+  legs: Bool,          // show the time from each point to the next, in place of the splits
   csv: Bool,           // print CSV in place of a table
   logs: LogFiles,      // the reads, with columns mat, chip and time
 }
@@ -66,10 +67,11 @@ fn run(options: Options, fastest: Pace, gun: Reading?) {
 
   claim if succeeds {
     any races.reconcile(timed, _) returned runs {
+      asked_for: report.Columns = if options.legs { :legs } else { :splits }
       if options.csv {
-        io.printed() == report.as_csv(timed, runs).bytes
+        io.printed() == report.as_csv(timed, runs, asked_for).bytes
       } else {
-        io.printed() == report.as_table(timed, runs).bytes
+        io.printed() == report.as_table(timed, runs, asked_for).bytes
       }
     }
   }
@@ -80,7 +82,13 @@ fn run(options: Options, fastest: Pace, gun: Reading?) {
 
   is_gun_doubtful = race.sets_aside_every_start(loaded.reads)
   results = races.reconcile(race, loaded.reads)
-  output = if options.csv { report.as_csv(race, results) } else { report.as_table(race, results) }
+  columns: report.Columns = if options.legs { :legs } else { :splits }
+  output = if options.csv {
+    report.as_csv(race, results, columns)
+  } else {
+    report.as_table(race, results, columns)
+  }
+
   io.with_stdout(add => add(output))
 
   // These come last, so that a long table doesn't scroll them off the screen.

@@ -173,6 +173,14 @@ test "an option that's given twice is refused, so that no file is passed over" w
   })
 }
 
+test "an option with no value means the same if it's given twice" with scenarios {
+  option = each("--csv", "--legs")
+  with_example(() => {
+    once = run_command("{options} {option} {all_logs}")
+    expect once.exit_code == 0 and run_command("{options} {option} {option} {all_logs}") == once
+  })
+}
+
 test "a reader that goes away ends the tool with 141" with scenarios {
   with_example(() => {
     process = start_command("{options} {all_logs}")
@@ -633,5 +641,149 @@ test "the example with laps" with scenarios {
     for (name, contents) in example_laps { write_file(name, contents) }
     expect run_command("{options} --gun \"2027-01-10 09:00:00\" line.csv far.csv")
       == CommandResult { stdout: expected }
+  })
+}
+
+const ten_k: [(Str, Km)] = [("start", 0), ("5k", 5), ("8k", 8), ("finish", 10)]
+
+test "--legs shows legs in place of splits, each by its two mats' corrected clocks" with scenarios {
+  checks = """
+    mat,mat_time,true_time
+    start,2027-01-03 08:00:00,2027-01-03 08:00:00
+    start,2027-01-03 11:00:00,2027-01-03 11:00:00
+    5k,2027-01-03 08:00:06.64,2027-01-03 08:00:00
+    5k,2027-01-03 11:00:07.72,2027-01-03 11:00:00
+    8k,2027-01-03 08:00:00,2027-01-03 08:00:00
+    8k,2027-01-03 11:00:00,2027-01-03 11:00:00
+    finish,2027-01-03 07:59:57.36,2027-01-03 08:00:00
+    finish,2027-01-03 10:59:56.28,2027-01-03 11:00:00
+    """
+  with_example(() => {
+    write_race(2, ten_k)
+    write_file("checks.csv", checks)
+    write_log([
+      "start A 09:00:08",
+      "start A 09:00:10",
+      "5k A 09:25:17.151",
+      "5k A 09:25:19.1512",
+      "8k A 09:40:40",
+      "finish A 09:51:11.6925",
+      "start B 09:00:02",
+      "5k B 09:20:09.1202",
+      "8k B 09:32:02",
+      "finish B 09:39:46.761",
+      "finish B 09:39:49.7607",
+    ])
+    expect run_command("{options} --legs log.csv") == printed([
+      "bib  name  start to 5k  5k to 8k  8k to finish      net  status    review",
+      "102  Bo        0:20:00   0:12:00       0:07:48  0:39:48  finished",
+      "101  Ann       0:25:00   0:15:30       0:10:35  0:51:05  finished",
+    ])
+    expect run_command("{options} log.csv") == printed([
+      "bib  name       5k       8k      net  status    review",
+      "102  Bo    0:20:00  0:32:00  0:39:48  finished",
+      "101  Ann   0:25:00  0:40:30  0:51:05  finished",
+    ])
+  })
+}
+
+test "a missed mat blanks the leg on each side of it" with scenarios {
+  with_example(() => {
+    write_race(3, ten_k)
+    write_log([
+      "start A 09:00:00", "8k A 09:40:00", "finish A 09:50:30",
+      "start B 09:00:05", "5k B 09:24:05", "finish B 09:49:05",
+      "start C 09:00:10", "5k C 09:30:10", "8k C 09:49:10",
+    ])
+    expect run_command("{options} --csv --legs log.csv") == printed([
+      "bib,name,start to 5k,5k to 8k,8k to finish,net,status,review",
+      "102,Bo,0:24:00,,,0:49:00,finished,",
+      "101,Ann,,,0:10:30,0:50:30,finished,",
+      "103,Cy,0:30:00,0:19:00,,,no finish,",
+    ])
+  })
+}
+
+test "a leg that's too fast has a time, but not one out of order or with no start" with scenarios {
+  with_example(() => {
+    write_race(5, ten_k)
+    write_log([
+      "5k A 09:25:00", "8k A 09:40:00", "finish A 09:50:00",
+      "start C 09:00:00", "5k C 09:30:00", "8k C 09:20:00", "finish C 09:55:00",
+      "start D 09:00:00", "5k D 09:29:00", "8k D 09:33:00", "finish D 09:45:00",
+      "start E 09:00:00", "5k E 09:30:00", "8k E 09:30:00", "finish E 09:56:00",
+    ])
+    expect run_command("{options} --legs log.csv") == printed([
+      "bib  name  start to 5k  5k to 8k  8k to finish      net  status    review",
+      "104  Di        0:29:00   0:04:00       0:12:00  0:45:00  finished  too fast: 5k to 8k, 3 km in 0:04:00",
+      "103  Cy        0:30:00         -       0:35:00  0:55:00  finished  out of order: reached 8k no later than 5k",
+      "105  Ed        0:30:00         -       0:26:00  0:56:00  finished  out of order: reached 8k no later than 5k",
+      "101  Ann             -         -             -        -  no start  not read at start",
+      "102  Bo              -         -             -        -  not seen",
+    ])
+  })
+}
+
+// Ann's splits are 0:25:01 and 0:29:01, so taking one from the other would give 0:04:00.
+test "a leg is rounded once, so it shows the same time as its flag" with scenarios {
+  with_example(() => {
+    write_race(1, ten_k)
+    write_log(["start A 09:00:00", "5k A 09:25:00.1", "8k A 09:29:00.9", "finish A 09:40:00"])
+    expect run_command("{options} --legs log.csv") == printed([
+      "bib  name  start to 5k  5k to 8k  8k to finish      net  status    review",
+      "101  Ann       0:25:01   0:04:01       0:11:00  0:40:00  finished  too fast: 5k to 8k, 3 km in 0:04:01",
+    ])
+  })
+}
+
+test "a course of two points has one leg" with scenarios {
+  with_example(() => {
+    write_race(2, [("start", 0), ("finish", 21.0975)])
+    write_log(["start A 09:00:20", "finish A 10:45:50", "start B 09:00:30"])
+    expect run_command("{options} --legs log.csv") == printed([
+      "bib  name  start to finish      net  status     review",
+      "101  Ann           1:45:30  1:45:30  finished",
+      "102  Bo                  -        -  no finish",
+    ])
+  })
+}
+
+test "a leg's heading names a repeated mat's points as flags do" with scenarios {
+  with_example(() => {
+    write_race(3, [("line", 0), ("far", 1.25), ("line", 2.5), ("far", 3.75), ("line", 5)])
+    write_log([
+      "line A 09:00:03", "far A 09:05:03", "line A 09:10:13", "far A 09:15:33", "line A 09:21:03",
+      "line B 09:00:06", "far B 09:06:06", "far B 09:18:06", "line B 09:24:16",
+      "line C 09:00:10", "far C 09:07:30", "line C 09:15:10",
+    ])
+    expect run_command("{options} {gun} --legs log.csv") == printed([
+      "bib  name  line@0 to far@1.25  far@1.25 to line@2.5  line@2.5 to far@3.75  far@3.75 to line@5      net  status     review",
+      "101  Ann              0:05:00               0:05:10               0:05:20             0:05:30  0:21:00  finished",
+      "102  Bo               0:06:00                     -                     -             0:06:10  0:24:10  finished   no read between far@1.25 and far@3.75",
+      "103  Cy               0:07:20               0:07:40                     -                   -        -  no finish  last timed at line@2.5",
+    ])
+  })
+}
+
+test "with the line as the only mat, each leg is a lap" with scenarios {
+  with_example(() => {
+    write_race(2, [("line", 0), ("line", 0.4), ("line", 0.8), ("line", 1.2)])
+    write_log([
+      "line A 09:00:01", "line A 09:01:31", "line A 09:01:45", "line A 09:03:06", "line A 09:04:34",
+      "line B 09:00:02", "line B 09:01:42", "line B 09:03:32",
+    ])
+    expect run_command("{options} {gun} --legs log.csv") == printed([
+      "bib  name  line@0 to line@0.4  line@0.4 to line@0.8  line@0.8 to line@1.2      net  status     review",
+      "101  Ann              0:01:30               0:01:35               0:01:28  0:04:33  finished",
+      "102  Bo               0:01:40               0:01:50                     -        -  no finish  last timed at line@0.8",
+    ])
+  })
+}
+
+test "--legs is in the help, and takes no value" with scenarios {
+  with_example(() => {
+    expect run_command("--help").stdout.contains("--legs")
+    result = run_command("{options} --legs=5k {all_logs}")
+    expect result.exit_code == 2 and result.stdout.is_empty() and result.stderr.contains("--legs")
   })
 }

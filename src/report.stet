@@ -5,29 +5,33 @@ import ./courses { Course }
 import ./notation { format_km, format_seconds }
 import ./paces { Km, Stretch }
 import ./races { Race, Runner }
+import ./rules
 import ./runs { Flag, Run }
 
-pub fn as_table(race: Race, results: [Run]) -> Text {
+// The times that are shown between a runner's name and their net time.
+pub type Columns = splits | legs
+
+pub fn as_table(race: Race, results: [Run], columns: Columns) -> Text {
   proved require results.size == race.runners.size
   claim before unicode.format_table(table_rows, _) {
-    lists_everyone(table_rows, race, results, "-")
+    lists_everyone(table_rows, race, results, columns, "-")
   }
 
   claim any unicode.format_table(_, _) returned text { text == result }
 
   var alignments: List<unicode.Align> = [:right, :left]
-  alignments.grow_by(race.course.mat_at.size - 1, :right)
-  unicode.format_table(rows(race, results, missing: "-"), alignments)
+  alignments.grow_by(time_headings(race.course, columns).size, :right)
+  unicode.format_table(rows(race, results, columns, missing: "-"), alignments)
 }
 
 // Names come from the runners, so this keeps a spreadsheet from running one as a formula.
-pub fn as_csv(race: Race, results: [Run]) -> Text {
+pub fn as_csv(race: Race, results: [Run], columns: Columns) -> Text {
   proved require results.size == race.runners.size
 
   // Each row is written once, in order.
   claim before csv.Writer.write_row(_, cells) {
-    any rows(_, _, _) returned listed {
-      lists_everyone(listed, race, results, "")
+    any rows(_, _, _, _) returned listed {
+      lists_everyone(listed, race, results, columns, "")
         and listed.get(csv.Writer.write_row.calls.size) == cells
     }
   }
@@ -36,7 +40,7 @@ pub fn as_csv(race: Race, results: [Run]) -> Text {
   claim any csv.Writer.take_text(_) returned text { text == result }
 
   var writer = csv.Writer.for_people(',', line_ending: :lf)
-  for cells in rows(race, results, missing: "") { writer.write_row(cells) }
+  for cells in rows(race, results, columns, missing: "") { writer.write_row(cells) }
   writer.take_text()
 }
 
@@ -61,53 +65,112 @@ spec fn is_right_order(order: [Int], results: [Run]) -> Bool {
     }
 }
 
-// Whether `cells` has this runner's bib and name, their split at each point, their status and their
-// flags.
-spec fn is_row_of(cells: [Text], runner: Runner, run: Run, course: Course, missing: Str) -> Bool {
-  if run.splits.size == 0 or cells.size != run.splits.size + 3 { return false }
-  shows_splits = every point in 1..run.splits.size {
-    if run.splits[point] is some(seconds) {
-      seconds >= 0 and cells[point + 1] == format_seconds(seconds)
-    } else {
-      cells[point + 1] == missing
+spec fn shows_time(cell: Text, time: Int?, missing: Str) -> Bool {
+  seconds = time else return cell == missing
+  seconds >= 0 and cell == format_seconds(seconds)
+}
+
+// Whether the row has a cell for the split at each point, of which the last is the net time.
+spec fn shows_splits(cells: [Text], run: Run, missing: Str) -> Bool {
+  run.splits.size > 0 and cells.size == run.splits.size + 3 and every point in 1..run.splits.size {
+    shows_time(cells[point + 1], run.splits[point], missing)
+  }
+}
+
+// Whether the row has a cell for each leg, and then the net time.
+spec fn shows_legs(cells: [Text], run: Run, missing: Str) -> Bool {
+  run.times.size > 0
+    and cells.size == run.times.size + 4
+    and shows_time(cells[cells.size - 3], run.net_time(), missing)
+    and every from in 0..run.times.size - 1 {
+      any leg: Int? {
+        rules.is_right_leg(leg, run.times, from) and shows_time(cells[from + 2], leg, missing)
+      }
     }
+}
+
+// Whether `cells` has this runner's bib and name, their times, their status and their flags.
+spec fn is_row_of(
+  cells: [Text],
+  runner: Runner,
+  run: Run,
+  course: Course,
+  columns: Columns,
+  missing: Str,
+) -> Bool {
+  shows_times = match columns {
+    :splits => shows_splits(cells, run, missing)
+    :legs => shows_legs(cells, run, missing)
   }
 
-  cells[0] == runner.bib
+  shows_times
+    and cells[0] == runner.bib
     and cells[1] == runner.name
-    and shows_splits
     and (if status(run) returns word { cells[cells.size - 2] == word })
     and (if review(run.flags, course) returns text { cells[cells.size - 1] == text })
 }
 
 // Whether the headings are followed by one row for each entrant, made from their own run.
-spec fn lists_everyone(listed: [List<Text>], race: Race, results: [Run], missing: Str) -> Bool {
+spec fn lists_everyone(
+  listed: [List<Text>],
+  race: Race,
+  results: [Run],
+  columns: Columns,
+  missing: Str,
+) -> Bool {
   listed.size == race.runners.size + 1 and any order: List<Int> {
     is_right_order(order, results) and every line, at in order {
       0 <= at < min(race.runners.size, results.size)
         and line + 1 < listed.size
-        and is_row_of(listed[line + 1], race.runners[at], results[at], race.course, missing)
+        and is_row_of(
+          listed[line + 1],
+          race.runners[at],
+          results[at],
+          race.course,
+          columns,
+          missing,
+        )
     }
   }
 }
 
-fn rows(race: Race, results: [Run], missing: Str) -> List<List<Text>> {
+fn rows(race: Race, results: [Run], columns: Columns, missing: Str) -> List<List<Text>> {
   proved require results.size == race.runners.size
-  claim lists_everyone(result, race, results, missing)
+  claim lists_everyone(result, race, results, columns, missing)
 
-  // Each split is under its point's name.
-  claim result[0].size == race.course.mat_at.size + 3
-    and result[0][race.course.mat_at.size] == "net"
-  claim every point in 1..race.course.mat_at.size - 1 {
-    result[0][point + 1] == race.course.point_name(point)
+  // Each split is under its point's name, and each leg is under the names of both of its points.
+  spec points = race.course.mat_at.size
+  claim result[0].size == points + if columns is :legs { 4 } else { 3 }
+  claim result[0][result[0].size - 3] == "net"
+  claim if columns is :splits {
+    every point in 1..points - 1 { result[0][point + 1] == race.course.point_name(point) }
+  }
+
+  claim if columns is :legs {
+    every from in 0..points - 1 {
+      result[0][from + 2] == "{race.course.point_name(from)} to {race.course.point_name(from + 1)}"
+    }
   }
 
   var headings: List<Text> = ["bib", "name"]
-  headings += List.filled_by(race.course.mat_at.size - 2, at => race.course.point_name(at + 1))
-  headings += ["net", "status", "review"]
+  headings += time_headings(race.course, columns)
+  headings += ["status", "review"]
 
   order = listing_order(results)
-  [headings] + order.map(at => row(race.runners[at], results[at], race.course, missing))
+  [headings] + order.map(at => row(race.runners[at], results[at], race.course, columns, missing))
+}
+
+fn time_headings(course: Course, columns: Columns) -> List<Text> {
+  points = course.mat_at.size
+  on_the_way = match columns {
+    :splits => List.filled_by(points - 2, at => course.point_name(at + 1))
+    :legs => List.filled_by(
+      points - 1,
+      from => "{course.point_name(from)} to {course.point_name(from + 1)}",
+    )
+  }
+
+  on_the_way + ["net"]
 }
 
 fn listing_order(results: [Run]) -> List<Int> {
@@ -118,13 +181,21 @@ fn listing_order(results: [Run]) -> List<Int> {
   order
 }
 
-fn row(runner: Runner, run: Run, course: Course, missing: Str) -> List<Text> {
-  claim is_row_of(result, runner, run, course, missing)
+fn row(runner: Runner, run: Run, course: Course, columns: Columns, missing: Str) -> List<Text> {
+  claim is_row_of(result, runner, run, course, columns, missing)
 
   var cells: List<Text> = [runner.bib, runner.name]
-  cells += run.splits[1..].map(split => split.map(format_seconds) else Text(missing))
+  cells += times_shown(run, columns).map(time => time.map(format_seconds) else Text(missing))
   cells += [status(run), review(run.flags, course)]
   cells
+}
+
+// Either way, the last of these is the net time.
+fn times_shown(run: Run, columns: Columns) -> List<Int?> {
+  match columns {
+    :splits => copy run.splits[1..]
+    :legs => List.filled_by(run.times.size - 1, from => run.leg_time(from)) + [run.net_time()]
+  }
 }
 
 fn status(run: Run) -> Text {
