@@ -27,18 +27,26 @@ awk '
       print bib ",Runner,c" bib > "entries"
       time = start = 9 * 3600 + 30 + bib % 60
       printf "%d,Runner", bib > "expected"
+      printf "%d,Runner", bib > "expected_legs"
       for (point = 0; point <= 1000; point++) {
         mat = point % 2
         for (n = 0; n <= 24; n += 6) {
           print name[mat] ",c" bib "," stamp(time + 7 * mat + (point ? n : -n)) > "log"
         }
         if (point) printf ",%s", elapsed(time - start) > "expected"
+        if (point) printf ",%s", elapsed(time - previous) > "expected_legs"
+        previous = time
         time += 60 + (bib * 7 + point * 13) % 50
       }
       print ",finished," > "expected"
+      print "," elapsed(previous - start) ",finished," > "expected_legs"
     }
   }'
 
 timeout 60 "$PROGRAM" --entries entries --course course --checks checks --fastest-pace 2:30 --csv \
   --gun "2027-01-03 09:00:00" log > out
 tail -n +2 out | sort -n | cmp - expected
+
+timeout 60 "$PROGRAM" --entries entries --course course --checks checks --fastest-pace 2:30 --csv \
+  --gun "2027-01-03 09:00:00" --legs log > out
+tail -n +2 out | sort -n | cmp - expected_legs

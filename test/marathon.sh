@@ -29,19 +29,24 @@ awk '
       print bib ",Runner,c" bib > "entries"
       start = 9 * 36000 + bib % 9973
       leg = 9000 + bib * 7919 % 20011
-      row = bib ",Runner"
+      row = legs = bib ",Runner"
       for (mat = 0; mat < 10; mat++) {
         for (n = 0; n < 4; n++) {
           print "m" mat ",c" bib "," shown(mat, start + mat * leg + (mat ? n : -n)) > "log"
         }
         if (mat) row = row "," elapsed(mat * leg)
+        if (mat) legs = legs "," elapsed(leg)
       }
       print row ",finished," > "expected"
+      print legs "," elapsed(9 * leg) ",finished," > "expected_legs"
     }
   }'
 
 "$PROGRAM" --entries entries --course course --checks checks --fastest-pace 2:30 --csv log > out
 tail -n +2 out | sort -n | cmp - expected
+
+"$PROGRAM" --entries entries --course course --checks checks --fastest-pace 2:30 --csv --legs log > out
+tail -n +2 out | sort -n | cmp - expected_legs
 
 # The same race with its gun. The log is joined from many files, which have byte-order marks and
 # quoted cells, and two mats have read each runner's warm-up too. Runner 1's real start is lost.

@@ -2,8 +2,9 @@
 """Compares the built program with a slow model of the rules, on random messy races.
 
 The model uses exact fractions. There are two kinds of race, and in both of them ties, exact seconds
-and paces right at the limit are common. Some races are timed again, with a gun. test/laps.py uses
-the same model for courses that pass a mat more than once.
+and paces right at the limit are common. Some races are timed again, with a gun. Each is shown with
+its splits and with its legs. test/laps.py uses the same model for courses that pass a mat more than
+once.
 
 A course is a list of points, each of which is a mat's number and a distance.
 """
@@ -144,6 +145,15 @@ def result(course, pace, true_reads):
     return times, [show_seconds(elapsed(start, time)) for time in times[1:]] + [status, "; ".join(flags)]
 
 
+def leg_cells(times):
+    """One runner's cell for each leg, from their crossings that count."""
+    return [
+        "" if times[0] is None or near is None or far is None or far <= near
+        else show_seconds(elapsed(near, far))
+        for near, far in zip(times, times[1:])
+    ]
+
+
 def warnings_for(mat, checks, crossings):
     for (mat_a, true_a), (mat_b, true_b) in zip(checks, checks[1:]):
         if abs((mat_b - mat_a) / (true_b - true_a) - 1) > Fraction(1, 1000):
@@ -273,11 +283,15 @@ def check_race(make_race, seed, pick_gun=None):
         times, cells = result(course, pace, runner)
         all_times.append(times)
         net = elapsed(times[0], times[-1])
-        results.append((math.inf if net is None else net, [str(bib), f"n{bib}"] + cells))
-    results.sort(key=lambda pair: pair[0])
-    splits = [point_name(course, point) for point in range(1, len(course) - 1)]
-    headings = ["bib", "name"] + splits + ["net", "status", "review"]
-    expected = [headings] + [row for _, row in results]
+        results.append((math.inf if net is None else net, [str(bib), f"n{bib}"] + cells, leg_cells(times)))
+    results.sort(key=lambda listed: listed[0])
+    names = [point_name(course, point) for point in range(len(course))]
+    headings = ["bib", "name"] + names[1:-1] + ["net", "status", "review"]
+    with_splits = [headings] + [row for _, row, _ in results]
+
+    # Legs take the place of the splits, and the rest of each row stays as it is.
+    legs = [[f"{near} to {far}" for near, far in zip(names, names[1:])]] + [cells for _, _, cells in results]
+    with_legs = [row[:2] + cells + row[-3:] for row, cells in zip(with_splits, legs, strict=True)]
 
     def run(*arguments):
         command = [os.environ["PROGRAM"], "--fastest-pace", f"{pace // 60}:{pace % 60:02}"]
@@ -285,23 +299,26 @@ def check_race(make_race, seed, pick_gun=None):
         done = subprocess.run(command + list(arguments), capture_output=True, text=True, check=True)
         return done.stdout, done.stderr
 
-    race = f"{make_race.__name__}, seed {seed}, {gun_option}"
-    as_csv, warnings = run("--csv", "a", "b")
-    assert run("--csv", "b", "a", "b") == (as_csv, warnings), race
-    for got, wanted in zip(csv.reader(as_csv.splitlines()), expected, strict=True):
-        assert got == wanted, f"{race}: {got} should be {wanted}"
-
     def counted_at(mat):
         return [times[at] for times in all_times for at in points_of(course, mat) if times[at] is not None]
 
-    assert warnings.splitlines() == gun_warnings + [
+    expected_warnings = gun_warnings + [
         f"reconcile: warning: {warning}" for mat in mats for warning in
         warnings_for(mat, checks[mat], counted_at(mat))
-    ], f"{race}: {warnings}"
+    ]
 
-    for line, row in zip(run("a", "b")[0].splitlines(), expected, strict=True):
-        wanted = " ".join([cell or "-" for cell in row[:-1]] + row[-1:])
-        assert line.split() == wanted.split(), f"{race}: {line} should be {wanted}"
+    for legs_option, expected in ([], with_splits), (["--legs"], with_legs):
+        race = f"{make_race.__name__}, seed {seed}, {gun_option + legs_option}"
+        as_csv, warnings = run(*legs_option, "--csv", "a", "b")
+        assert run(*legs_option, "--csv", "b", "a", "b") == (as_csv, warnings), race
+        for got, wanted in zip(csv.reader(as_csv.splitlines()), expected, strict=True):
+            assert got == wanted, f"{race}: {got} should be {wanted}"
+
+        assert warnings.splitlines() == expected_warnings, f"{race}: {warnings}"
+
+        for line, row in zip(run(*legs_option, "a", "b")[0].splitlines(), expected, strict=True):
+            wanted = " ".join([cell or "-" for cell in row[:-1]] + row[-1:])
+            assert line.split() == wanted.split(), f"{race}: {line} should be {wanted}"
 
 
 if __name__ == "__main__":
