@@ -112,7 +112,8 @@ def result(course, pace, true_reads):
     if start is None and seen:
         flags.append(f"not read at {names[0]}")
     away = sum(others, [])
-    came_back = any(a < x < b < y for a in starts for x in away for b in starts for y in away)
+    first_start, last_away = min(starts, default=None), max(away, default=None)
+    came_back = any(first_start < x < back < last_away for x in away for back in starts)
     if came_back and not is_repeated[0]:
         flags.append("set off more than once")
     for mat, at_mat in enumerate(others, 1):
