@@ -4,7 +4,7 @@ import unicode
 import ./courses { Course }
 import ./notation { format_km, format_seconds }
 import ./paces { Km, Stretch }
-import ./races { Race, Runner }
+import ./races { Race, Read, Runner }
 import ./rules
 import ./runs { Flag, Run }
 
@@ -106,8 +106,8 @@ spec fn is_row_of(
   shows_times
     and cells[0] == runner.bib
     and cells[1] == runner.name
-    and (if status(run) returns word { cells[cells.size - 2] == word })
-    and (if review(run.flags, course) returns text { cells[cells.size - 1] == text })
+    and (status(run) returns _ and cells[cells.size - 2] == status(run))
+    and (review(run.flags, course) returns _ and cells[cells.size - 1] == review(run.flags, course))
 }
 
 // Whether the headings are followed by one row for each entrant, made from their own run.
@@ -235,4 +235,35 @@ fn describe_too_fast(stretch: Stretch, seconds: Int, course: Course) -> Text {
 
   length: Km = course.distances[stretch.to] - course.distances[stretch.from]
   "too fast: {from} to {to}, {format_km(length)} km in {format_seconds(seconds)}"
+}
+
+// Asking for legs changes nobody's net time, status, flags or place in the list.
+pub proof fn legs_change_nothing_else(race: Race, reads: List<Read>, missing: Str) {
+  claim if races.reconcile(race, reads) returns results
+      and rows(race, results, :splits, missing) returns with_splits
+      and rows(race, results, :legs, missing) returns with_legs {
+    with_legs.size == with_splits.size
+      and every line in 1..with_legs.size { have_same_ends(with_splits[line], with_legs[line]) }
+  }
+
+  prove every results: List<Run>, a: List<Int>, b: List<Int> {
+    if is_right_order(a, results) and is_right_order(b, results) { identical(a, b) }
+  } by {
+    only_one_order_is_right(a, b, results)
+  }
+}
+
+// Whether two rows have the same bib and name, and the same net time, status and flags.
+spec fn have_same_ends(a: [Text], b: [Text]) -> Bool {
+  min(a.size, b.size) >= 5
+    and a[0] == b[0]
+    and a[1] == b[1]
+    and every back in 1..=3 { a[a.size - back] == b[b.size - back] }
+}
+
+proof fn only_one_order_is_right(a: [Int], b: [Int], results: [Run]) {
+  require is_right_order(a, results), is_right_order(b, results)
+  claim identical(a, b)
+
+  same_members_sorted(a, b, (upper, lower) => is_listed_above(results, upper, lower))
 }
