@@ -64,7 +64,6 @@ proof fn leg_is_near_difference(
   prove excess(start, arrived, (far - 1) * 1_000_000) * left.parts
     == excess(start, left, near * 1_000_000) * arrived.parts
       + excess(left, arrived, least) * start.parts
-  instants.legs_add_up(start, left, arrived, (near - 1) * 1_000_000, most)
   prove excess(start, arrived, far * 1_000_000) * left.parts
     == excess(start, left, (near - 1) * 1_000_000) * arrived.parts
       + excess(left, arrived, most) * start.parts
