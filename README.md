@@ -26,6 +26,31 @@ flagged or not, 1 for a bad file, 2 for a bad command line, and 3 if the output 
 reads of warm-ups. It's required if the course passes its start mat again. Otherwise it's optional,
 but without it a warm-up may be taken for the start.
 
+## How long each leg took
+A *leg* is the stretch from one point of the course to the next. Add `--legs` to show a column for
+each leg in place of the splits, in the table or with `--csv`. Net times, statuses, flags, warnings
+and the order of the list stay the same.
+
+```
+bib  name          start to 5k  5k to 8k  8k to finish      net  status     review
+103  Cy Marsh          0:29:43         -             -  0:37:49  finished   too fast: 5k to finish, 5 km in 0:08:07
+101  Ann Okafor        0:20:00   0:12:00       0:08:00  0:40:00  finished
+102  Bo Lindqvist      0:24:20         -             -  0:48:51  finished
+104  Di Tanaka         0:32:36         -             -        -  no finish
+105  Ed Novak                -         -             -        -  no start   not read at start
+106  Flo Reyes               -         -             -        -  not seen
+```
+
+- A leg runs between the crossings that count for the splits at its two points. One that's too fast
+  still shows its time, and is flagged.
+- It has no time if either point has no crossing that counts, if the runner reached the far point no
+  later than the near one, or if they have no start. So a missed mat blanks the leg on each side.
+- Each leg is worked out from the exact crossings, and then rounded up. So it may be a second more
+  than you'd get by taking one split from the next, and the legs may add up to more than the net
+  time, by less than a second for each.
+- On a course with laps, a heading looks like `far@1.25 to line@2.5`. A lap with a second mat on it
+  is two legs.
+
 ## The files
 Each is CSV in UTF-8, with a row of headings. Rows and columns may come in any order. Files of one
 kind may be joined end to end, byte-order marks and all, if each ends in a line break.
@@ -124,8 +149,8 @@ so missed and stray reads can leave the lap in doubt, and then the rules stand a
 ## What's proved, and what's tested
 **Proved, for every race and every list of parsed reads.** These are claims about `reconcile` in
 src/races.stet. Its rules are spelled out in src/rules.stet, and what a runner can count on is in
-src/promises.stet, src/lap_promises.stet and src/clean_runs.stet. After the first two items, a
-"read" is one that isn't set aside.
+src/promises.stet, src/lap_promises.stet, src/leg_promises.stet and src/clean_runs.stet. After the
+first two items, a "read" is one that isn't set aside.
 - If the gun is given, no read from more than 10 s before it changes a runner's times or flags.
 - If none of a runner's reads is that early, their times and flags are the same with the gun as
   without it.
@@ -142,6 +167,9 @@ src/promises.stet, src/lap_promises.stet and src/clean_runs.stet. After the firs
   gets one of the three flags for laps.
 - A split or net time is the exact time from that start, rounded up to a second. An exact second
   stays put, and there's no time without both crossings.
+- A leg's time is the exact time between the crossings that count at its two points, rounded up to a
+  second, and it's missing in just the three cases above. It runs from one of the runner's own reads
+  to another, and equals the difference of the two splits or is a second more.
 - If all of a runner's start reads come before their other reads, their time at each mat that read
   them runs from their last read at the start to their first read there, if neither mat is repeated.
 - If the crossings that count at any two points are too close for this course's distances and the
@@ -165,7 +193,10 @@ src/promises.stet, src/lap_promises.stet and src/clean_runs.stet. After the firs
 - Once a log's row is split into cells, it gives one read, for the runner with that chip and the mat
   with that name. It gives none only if the chip isn't entered, or the row is refused.
 - The rows that go to the table or the CSV list each entrant once, finishers first and from the
-  fastest, with their own bib, name, splits and every flag. The command prints just that report.
+  fastest, with their own bib, name, splits or legs, net time and every flag. The command prints
+  just that report, with legs just if `--legs` is given.
+- Given the same race and reads, the rows with legs and those with splits have the same runners in
+  the same order, with the same net time, status and flags.
 
 **Where the proofs stop.** They're about calls that return, and about the reads that exist:
 - Without `--gun`, if the start mat reads a warm-up and misses the real start, the time runs from
@@ -186,13 +217,15 @@ the same rows as they do apart, reading times, distances, the pace and the gun, 
 entry list and the course gives its runner or point, giving each mat its own rows of checks, that
 every row of every log reaches `reconcile`, the wording of statuses, flags and points' names,
 the order of a runner's flags, the table's layout and the CSV's quoting, the warnings, that a
-repeated start mat needs `--gun`, and the exit codes.
+repeated start mat needs `--gun`, that `--legs` has no effect on how the files are read, and the
+exit codes.
 test/model.py compares the built program's table, CSV and warnings about mats and the gun with a
 model in exact fractions, on 400 random races of up to 300 km, and on 100 of them again with a gun.
-test/laps.py does so on 360 races with laps, out and back, or mats in a random order.
+test/laps.py does so on 360 races with laps, out and back, or mats in a random order. Both compare
+each race with and without `--legs`.
 test/marathon.sh runs it on 60,000 runners and 2.4 million reads, which takes it about a second and
 about 160 MB. From one joined log with byte-order marks and quoted cells, it takes about 320 MB.
 test/all_day.sh runs 500 runners over 500 laps with two mats and 2.5 million reads, which takes
-about a second and 140 MB.
+about a second and 140 MB. Both large races take about the same with `--legs`.
 
 **Checked at run time:** overflow and indexes, wherever the compiler couldn't rule out a fault.

@@ -644,6 +644,22 @@ test "the example with laps" with scenarios {
   })
 }
 
+test "the example with legs" with scenarios {
+  expected = """
+    bib  name          start to 5k  5k to 8k  8k to finish      net  status     review
+    103  Cy Marsh          0:29:43         -             -  0:37:49  finished   too fast: 5k to finish, 5 km in 0:08:07
+    101  Ann Okafor        0:20:00   0:12:00       0:08:00  0:40:00  finished
+    102  Bo Lindqvist      0:24:20         -             -  0:48:51  finished
+    104  Di Tanaka         0:32:36         -             -        -  no finish
+    105  Ed Novak                -         -             -        -  no start   not read at start
+    106  Flo Reyes               -         -             -        -  not seen
+
+    """
+  with_example(() => {
+    expect run_command("{options} {gun} --legs {all_logs}") == CommandResult { stdout: expected }
+  })
+}
+
 const ten_k: [(Str, Km)] = [("start", 0), ("5k", 5), ("8k", 8), ("finish", 10)]
 
 test "--legs shows legs in place of splits, each by its two mats' corrected clocks" with scenarios {
