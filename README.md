@@ -131,16 +131,20 @@ The rules above change in these ways:
 
 **Put a second mat on each lap,** well away from the line. A read doesn't say which lap it's from,
 so missed and stray reads can leave the lap in doubt, and then the rules stand as they are:
-- With one mat, a missed read moves each later time to the point before its own, and the runner has
-  no finish. If it's the start that was missed, the end of their first lap is taken for it. With a
-  second mat, the other times stay in place, and a missed start shows as "no start".
+- With one mat on a lap, a missed read moves each later time at that mat to the point before its
+  own. If that mat is also the finish, the runner has no finish. If it's the start that was missed,
+  the end of their first lap is taken for it. With a second mat, the other times stay in place, and
+  a missed start shows as "no start".
 - If every mat misses a runner for a whole lap, that lap is lost, however many mats there are.
+- **If the finish has a mat of its own, check each finisher who has a blank split.** A runner who
+  leaves out a lap, or whose first lap is lost to a missed start, still finishes. Their time is a
+  lap short, and may not be flagged.
 - A stray crossing, a gap or more from the mat's other reads, is taken for a lap, and the runner
   finishes a lap early. Their real finish is then flagged as extra. A second mat doesn't prevent
   that, but shows where it happened, with "no read between".
 - A missed read and a stray one can cancel out. If the line is the only mat, and it misses a
   runner's start or a lap but reads them again well after they finish, their time is wrong and may
-  not be flagged.
+  not be flagged. With a second mat, a cool-down lap can do the same.
 - At a repeated start mat, a warm-up that the gun doesn't set aside is taken for the start, unless
   it's in the same burst as the real one. Keep later waves off that mat until they go.
 - A lap that's quicker than the gap joins the burst before it, and isn't counted. Anyone who's read
@@ -156,9 +160,10 @@ first two items, a "read" is one that isn't set aside.
   without it.
 - A runner's crossings of a mat come from their own reads at that mat, corrected by that mat's
   clock. Each burst gives one, and the start is the one described above.
-- Each point gets its mat's earliest crossing after the start that hasn't counted at a nearer point.
-  A repeated mat's point gets none if a mat with a point farther on has an earlier such crossing.
-  That this comes to the same as taking the crossings in order of time is only tested.
+- Going along the course, each point takes its mat's next unused crossing after the start. A
+  repeated mat's point is skipped if the runner was already past it: they have an earlier unused
+  crossing, of a mat with a point farther on. It's only tested that this is the same as taking the
+  crossings in order of time.
 - No crossing counts at two points, and at one mat earlier crossings count for nearer points. Each
   crossing of a repeated mat after the start counts, or else the runner is flagged.
 - A runner who's read just once at every point, in order, at a believable pace and at least 10 s
@@ -168,33 +173,37 @@ first two items, a "read" is one that isn't set aside.
 - A split or net time is the exact time from that start, rounded up to a second. An exact second
   stays put, and there's no time without both crossings.
 - A leg's time is the exact time between the crossings that count at its two points, rounded up to a
-  second, and it's missing in just the three cases above. It runs from one of the runner's own reads
-  to another, and equals the difference of the two splits or is a second more.
-- If all of a runner's start reads come before their other reads, their time at each mat that read
-  them runs from their last read at the start to their first read there, if neither mat is repeated.
-- If the crossings that count at any two points are too close for this course's distances and the
-  pace, a stretch between them is flagged, however many points were missed. Nobody is called too
-  fast unless two of their own reads, at the mats of two points, beat the pace for that stretch.
-  Each other flag is given just when its reason holds.
-- A runner is flagged if they beat the pace by 10 s or more from any of their reads at a point past
-  the start, to a later time of theirs at a point farther on. It doesn't matter how long they
-  waited. At a repeated mat, this is about the reads in the burst that counts for that point.
+  second. It equals the difference of the two splits, or is a second more. It's blank when a split
+  is missing or the far point wasn't reached later than the near one, and never otherwise.
+- A runner who leaves the start for good before any other mat reads them is timed from their last
+  read at the start to their first read at each mat. This is for mats that are listed once, the
+  start included.
+- If a runner's times at any two points beat the pace, a stretch between them is flagged, however
+  many points were missed. Nobody is called too fast unless two of their own reads, at the mats of
+  two points, beat the pace for that stretch.
+- Waiting on a mat past the start hides no shortcut. A runner is flagged if they beat the pace by
+  10 s or more from any read there to a later time of theirs at a point farther on. At a repeated
+  mat, this covers only the reads in the burst that counts.
+- Each other flag is given when its reason holds, and never otherwise.
 - The order and repeats of the reads change no time and no flag.
 
 **Proved of the clocks.**
 - Drift is corrected exactly as described above: between the checks, outside them, and with only
   one. At a check the corrected time is the true time, and correction never swaps two reads.
 - If a clock runs at a steady rate and has two or more exact checks, every read gets its true time.
-- A mat's checks are refused just if it has none, or no running clock could give some two of them.
+- A mat's checks are refused if it has none, or if between two of them its clock stopped, went
+  backward, or ran at under half or over double the true speed. Any others are accepted, even if a
+  time in one is wrong.
 
 **Proved of the input and the output.**
 - Bibs, chips and distances are unique, and the points are in order from the one at 0 km. The points
   that share a name are one mat, and its gap comes from the two that are closest.
-- Once a log's row is split into cells, it gives one read, for the runner with that chip and the mat
-  with that name. It gives none only if the chip isn't entered, or the row is refused.
+- Once a row's mat, chip and time have been picked out of a log, they give one read, for the runner
+  with that chip and the mat with that name, unless the chip isn't entered or the row is refused.
 - The rows that go to the table or the CSV list each entrant once, finishers first and from the
-  fastest, with their own bib, name, splits or legs, net time and every flag. The command prints
-  just that report, with legs just if `--legs` is given.
+  fastest, with their own bib, name, splits or legs, net time and every flag. Those with a net time,
+  and no others, are "finished". The command prints that report and nothing else, with legs in place
+  of splits when `--legs` is given.
 - Given the same race and reads, the rows with legs and those with splits have the same runners in
   the same order, with the same net time, status and flags.
 
@@ -207,7 +216,10 @@ first two items, a "read" is one that isn't set aside.
   finish mat is listed once and runners pass over it as they set off, that's their finish, and it's
   flagged.
 - Nothing proves that a crossing is counted for the lap that the runner was really on, if reads are
-  missing or stray. Those limits are listed under laps, above.
+  missing or stray. So a time can be a lap short, or a runner wrongly called too fast. Those limits
+  are listed under laps, above.
+- A lap that's quicker than the gap looks like a wait at the mat. It gets no time, so it may not be
+  flagged, though it's impossibly fast.
 - A wait only shows if the mat reads it. Up to 10 s on a mat, and any time spent out of its range,
   count toward the next stretch.
 - A clock whose rate changes between two checks is only corrected approximately.
@@ -215,10 +227,11 @@ first two items, a "read" is one that isn't set aside.
 **Only tested:** splitting the files into cells and finding their columns, that joined files give
 the same rows as they do apart, reading times, distances, the pace and the gun, that each row of the
 entry list and the course gives its runner or point, giving each mat its own rows of checks, that
-every row of every log reaches `reconcile`, the wording of statuses, flags and points' names,
-the order of a runner's flags, the table's layout and the CSV's quoting, the warnings, that a
-repeated start mat needs `--gun`, that `--legs` has no effect on how the files are read, and the
-exit codes.
+every row of every log reaches `reconcile`, the choice among "no finish", "no start" and "not seen",
+the words and figures printed in a flag, points' names, the order of a runner's flags, the table's
+layout and the CSV's quoting, the warnings, that a repeated start mat needs `--gun`, that `--legs`
+has no effect on how the files are read, and the exit codes.
+
 test/model.py compares the built program's table, CSV and warnings about mats and the gun with a
 model in exact fractions, on 400 random races of up to 300 km, and on 100 of them again with a gun.
 test/laps.py does so on 360 races with laps, out and back, or mats in a random order. Both compare
