@@ -56,3 +56,70 @@ Worst first. The pace is 2:30, the gun is at 9:00 and the clocks are right. A co
    last row for chip 123 that's cut to `12` becomes chip 12's finish. Likewise, if a log with an extra
    last column lacks its last line break, and one with only headings is joined on, its last read is
    dropped. Neither is reported as a fault in the file.
+
+## 2027-01-06, second review, at ddfa835
+**One bug found,** in reading files. It takes unusual extra columns. I found none in the timing.
+
+### What I tried, on the built program
+- Every course of two to six points on up to three mats (184), with every set of up to six reads at
+  five chosen moments, and a different drift at each mat. That's 1.26 million runners, with many
+  ties. Every split, leg, status and flag matched a model that takes crossings in order of time.
+- Files: 1,059 random sets of logs, joined and apart; a log cut at every byte and loaded beside the
+  whole one; a log replaced while it's read; links, pipes, and the output fed back in; ordinary cells
+  that look like headings; closed output streams; misused options.
+- The timer's slips: a gun that's early or late, a clock that restarts, and a read on the wrong day.
+- Size: 1,000 mats, 2,000 laps with a pause on each, 3,000 absent runners on 2,500 points, a million
+  unknown chips, and 500,000 joined logs. None took over 2 s.
+
+### The bug
+**A row is taken for headings if its extra columns happen to hold the headings' words.** NOTES.md
+says that extra columns are ignored, so each file below should give what it does without them. The
+other files are those in example/, and the pace is 2:30.
+
+With this entry list, Ann, Bo and Cy should all finish, in 0:40:00, 0:48:51 and 0:37:49:
+
+    bib,name,chip,timing,worn,print
+    101,Ann Okafor,A1,chip,shoe,name
+    102,Bo Lindqvist,B2,chip,bib,name
+    103,Cy Marsh,C3,chip,shoe,name
+
+Bo and Cy are left out, and a runner with the bib `shoe` and the name `name` is listed as "not
+seen". The exit code is 0, and the only warning says that B2 and C3 are among the chips that aren't
+on the entry list.
+
+This course should give the example's results. It's refused with exit code 1, and "the course needs
+a start mat at 0 km, and a finish mat beyond it":
+
+    mat,km,kind,unit
+    start,0,mat,km
+    5k,5,mat,km
+    8k,8,mat,km
+    finish,10,mat,km
+
+### For the owner to decide
+These follow the rules, and are in addition to the first review's. They're written the same way,
+worst first. None gives a flag or a warning.
+
+1. **A gun that's typed late can make the whole field a lap short.** Course `line,0 line,2.5 line,5
+   line,7.5 finish,10`, with line 9:00, 9:15, 9:30 and 9:45, and finish 10:00. With the gun given as
+   9:01, 1:00:00 becomes `0:45:00 finished`. "Is --gun mistyped?" is asked only if every read at the
+   start mat is set aside, and on a repeated start mat the laps are still there. Should it be asked
+   when most runners have a read there set aside?
+2. **A stray read shortly before the finish becomes the finish.** Course `line,0 far,10.5 line,21`,
+   with line 9:00, far 10:00, a stray read at the line at 10:40, and the real finish at 11:00, gives
+   1:40:00 for a run of 2:00:00. README.md says that the real finish is flagged as extra, but only if
+   it's a gap later, which here is 26:15. At a finish mat that's listed once, a second crossing isn't
+   flagged however much later it is.
+3. **On an out and back with no mat at the turn, a missed read gives a wrong split.** Course
+   `start,0 a,4 a,6 finish,10`, with start 9:00, a missed at 9:20 and read at 9:30, and finish 9:50,
+   shows 0:30:00 at 4 km. The same happens within a lap that passes its second mat twice, though
+   README.md says that with a second mat "the other times stay in place".
+4. **The gun hides a clock that restarted.** If the finish mat logs a runner at `2000-01-01 00:01:00`
+   and is put right before its last check, that read is set aside, and they're just "no finish".
+   Without `--gun` they're flagged. A read typed with the next day's date gives `24:45:00 finished`.
+5. **The winner can be listed second.** Exact times of 39:59.95 and 39:59.05 both show as 0:40:00,
+   and keep the order of the entry list, as NOTES.md says. Nothing shows who was faster.
+6. **Ditto marks lose a row.** If two rows of a hand-typed log each have just `"` in a last column of
+   notes, CSV makes the second row part of the first one's note. That read is lost.
+7. **A log that's cut within a time can take a second off.** If a last row's `09:41:40.9` is cut to
+   `09:41:40`, then 0:41:41 becomes 0:41:40, even when the whole log is loaded too.
