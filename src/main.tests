@@ -803,3 +803,53 @@ test "--legs is in the help, and takes no value" with scenarios {
     expect result.exit_code == 2 and result.stdout.is_empty() and result.stderr.contains("--legs")
   })
 }
+
+// The line misses Ann's start, so the end of her first lap is taken for it.
+test "a finisher whose time may be a lap short is flagged" with scenarios {
+  with_example(() => {
+    write_race(5, [("line", 0), ("line", 2.5), ("line", 5), ("line", 7.5), ("finish", 10)])
+    write_log([
+      "line A 09:15:00", "line A 09:30:00", "line A 09:45:00", "finish A 10:00:00",
+      "line B 09:00:00", "line B 09:12:00", "line B 09:24:00", "line B 09:36:00",
+      "finish B 09:48:00",
+      "line C 09:00:00", "line C 09:16:00", "finish C 09:50:00",
+      "line D 09:00:00", "line D 09:20:00",
+      "line E 09:00:00", "line E 09:13:00", "line E 09:15:00", "line E 09:39:00",
+      "finish E 09:52:00",
+    ])
+    expect run_command("{options} {gun} log.csv") == printed([
+      "bib  name  line@2.5   line@5  line@7.5      net  status     review",
+      "101  Ann    0:15:00  0:30:00         -  0:45:00  finished   no time at line@7.5",
+      "102  Bo     0:12:00  0:24:00   0:36:00  0:48:00  finished",
+      "103  Cy     0:16:00        -         -  0:50:00  finished   no time at line@5",
+      "105  Ed     0:13:00  0:39:00         -  0:52:00  finished   no time at line@7.5",
+      "104  Di     0:20:00        -         -        -  no finish",
+    ])
+  })
+}
+
+test "the flag for no time passes over single mats, and stretches with no read" with scenarios {
+  with_example(() => {
+    write_race(4, [
+      ("line", 0),
+      ("far", 2.5),
+      ("line", 5),
+      ("far", 7.5),
+      ("mid", 9),
+      ("finish", 10),
+    ])
+    write_log([
+      "line A 09:00:00", "far A 09:20:00", "mid A 09:38:00", "finish A 09:42:00",
+      "line B 09:00:00", "far B 09:11:00", "far B 09:33:00", "mid B 09:40:00", "finish B 09:44:00",
+      "line C 09:00:00", "far C 09:12:00", "line C 09:24:00", "far C 09:36:00", "finish C 09:48:00",
+      "line D 09:00:00", "line D 09:25:00", "mid D 09:45:00", "finish D 09:50:00",
+    ])
+    expect run_command("{options} {gun} log.csv") == printed([
+      "bib  name  far@2.5   line@5  far@7.5      mid      net  status    review",
+      "101  Ann   0:20:00        -        -  0:38:00  0:42:00  finished  no time at line@5",
+      "102  Bo    0:11:00        -  0:33:00  0:40:00  0:44:00  finished  no read between far@2.5 and far@7.5",
+      "103  Cy    0:12:00  0:24:00  0:36:00        -  0:48:00  finished",
+      "104  Di          -  0:25:00        -  0:45:00  0:50:00  finished  no read between line@0 and line@5; no time at far@7.5",
+    ])
+  })
+}
