@@ -67,6 +67,20 @@ pub proof fn no_crossing_is_lost(
   }
 }
 
+// If I finish with no flag, I have a time at every point of every repeated mat.
+pub proof fn unflagged_finisher_has_every_lap(
+  race: Race,
+  reads: [Read],
+  runner: Int,
+  run: Run,
+  point: Int,
+) {
+  require is_right_run(race, reads, runner, run), 0 <= point < race.course.mat_at.size
+  require race.course.is_repeated(race.course.mat_at[point])
+  require run.net_time() is not none, run.flags.is_empty()
+  claim run.splits[point] is not none
+}
+
 // Waiting at a repeated mat hides no shortcut. If I get from any read in the burst that counts to
 // my time at a point farther on, and beat the pace by ten seconds or more, I'm flagged for review.
 pub proof fn milling_hides_no_shortcut(
