@@ -22,7 +22,8 @@ stretch from one point to the next.
 3. However long I linger on a mat, that's one crossing, at a moment when the mat really read me.
 4. My splits and net time run from my own start crossing. If a mat missed me, no time is made up.
 5. Nobody covers a stretch impossibly fast without being flagged, even across a missed point or
-   after waiting at one. A stretch at the fastest believable pace, or slower, isn't called too fast.
+   after waiting at one. The exception is a lap that's quicker than its mat's gap, which looks like
+   waiting. A stretch at the fastest believable pace, or slower, isn't called too fast.
 6. Loading a log twice, or the logs in another order, never changes a result.
 7. If the gun is given, nothing that I did more than 10 s before it changes my times, my status or
    my flags. The rules above are about the reads that are left.
@@ -38,12 +39,13 @@ stretch from one point to the next.
     none if either is missing, if I reached the far one no later than the near one, or if I have no
     start.
 14. Asking for legs changes nobody's net time, status, flags or place in the list.
+15. If I finish with no flag, I have a time at every point of every repeated mat.
 
 ## Other rules
 - Finishers are listed by net time, flagged or not, and then everyone else. Ties keep the order of
   the entry list. No places are given.
-- A missed point between the start and the finish isn't flagged by itself, unless the points that
-  count on either side of it are at one mat.
+- A missed point of a mat that's listed once isn't flagged by itself, unless the points that count
+  on either side of it are at one mat.
 - The pace is judged on exact times. A flag shows the stretch's time rounded up, like any other.
 - A runner with no start read still has their pace checked, between the points that count.
 - A mat that's listed once and crossed out of order still counts as a point, when a repeated start

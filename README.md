@@ -120,7 +120,7 @@ The rules above change in these ways:
 - **The start.** If the start mat is repeated, the start is the runner's first crossing of it. But
   if more points would count with no start, the mat missed them, and they're "no start". Nobody has
   "set off more than once" on such a course.
-- **Review.** At a repeated mat, a point's later reads are only those of its own burst. Three more
+- **Review.** At a repeated mat, a point's later reads are only those of its own burst. Four more
   flags follow the others:
 
 | Flag | When | What it may mean |
@@ -128,6 +128,7 @@ The rules above change in these ways:
 | `no read between a@2 and a@8` | Two points of one mat count, and none of those between them does. | They turned early. |
 | `extra crossing of line` | A repeated mat's crossing after the start counts for no point. | Something else was taken for a lap. |
 | `last timed at line@7.5` | The farthest point that counts is at the finish mat, but isn't the finish. | They stopped, or a read was missed. |
+| `no time at line@7.5` | A finisher has no time at a point of a repeated mat, outside any stretch with "no read between". Only the first such point is named. | Their time is a lap short, or they ran it all and a read was missed. |
 
 **Put a second mat on each lap,** well away from the line. A read doesn't say which lap it's from,
 so missed and stray reads can leave the lap in doubt, and then the rules stand as they are:
@@ -136,9 +137,9 @@ so missed and stray reads can leave the lap in doubt, and then the rules stand a
   the end of their first lap is taken for it. With a second mat, the other times stay in place, and
   a missed start shows as "no start".
 - If every mat misses a runner for a whole lap, that lap is lost, however many mats there are.
-- **If the finish has a mat of its own, check each finisher who has a blank split.** A runner who
-  leaves out a lap, or whose first lap is lost to a missed start, still finishes. Their time is a
-  lap short, and may not be flagged.
+- If the finish has a mat of its own, a runner who leaves out a lap, or whose first lap is lost to a
+  missed start, still finishes. Their time is a lap short. They're flagged, but so is an honest
+  runner whom a repeated mat missed, and the point that's named may not be the one that was missed.
 - A stray crossing, a gap or more from the mat's other reads, is taken for a lap, and the runner
   finishes a lap early. Their real finish is then flagged as extra. A second mat doesn't prevent
   that, but shows where it happened, with "no read between".
@@ -166,10 +167,11 @@ first two items, a "read" is one that isn't set aside.
   crossings in order of time.
 - No crossing counts at two points, and at one mat earlier crossings count for nearer points. Each
   crossing of a repeated mat after the start counts, or else the runner is flagged.
+- A finisher with no flag has a time at every point of every repeated mat.
 - A runner who's read just once at every point, in order, at a believable pace and at least 10 s
   apart, gets every one of those times and no flag.
 - On a course that lists each mat once, each mat's first crossing after the start counts, and nobody
-  gets one of the three flags for laps.
+  gets one of the four flags for laps.
 - A split or net time is the exact time from that start, rounded up to a second. An exact second
   stays put, and there's no time without both crossings.
 - A leg's time is the exact time between the crossings that count at its two points, rounded up to a
@@ -219,7 +221,7 @@ first two items, a "read" is one that isn't set aside.
   missing or stray. So a time can be a lap short, or a runner wrongly called too fast. Those limits
   are listed under laps, above.
 - A lap that's quicker than the gap looks like a wait at the mat. It gets no time, so it may not be
-  flagged, though it's impossibly fast.
+  flagged as too fast, though it's impossibly fast. A finisher is flagged for the missing time.
 - A wait only shows if the mat reads it. Up to 10 s on a mat, and any time spent out of its range,
   count toward the next stretch.
 - A clock whose rate changes between two checks is only corrected approximately.

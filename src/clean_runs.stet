@@ -269,6 +269,7 @@ proof fn passes_raise_no_flag(
     prove times[times.size - 1] is not none
   }
 
+  prove every point: Size { not rules.is_first_missed_lap(point, times, course) }
   prove every flag in run.flags { flag is not :too_fast(_, _) }
   if run.flags.first() is some(flag) { prove run.flags.has(flag) }
 }

@@ -1,11 +1,12 @@
 // What a runner can count on when the course passes a mat more than once. As in promises.stet,
 // these are worded from the runner's side, so they'd catch a mistake in the rule for counting laps.
+import ./courses { Course }
 import ./instants { Instant, excess }
 import ./paces
 import ./promises { least_micros, time_is_a_crossing, was_read_at }
 import ./races { Race, Read, are_crossings, is_crossing, is_right_run }
 import ./rules { can_count, is_waiting }
-import ./runs { Crossings, Run }
+import ./runs { Crossings, Flag, Run }
 
 // No crossing of mine counts at two points, and at any one mat my earlier crossings count for
 // nearer points. The farther one begins a new burst, so milling about earns no lap.
@@ -79,6 +80,25 @@ pub proof fn unflagged_finisher_has_every_lap(
   require race.course.is_repeated(race.course.mat_at[point])
   require run.net_time() is not none, run.flags.is_empty()
   claim run.splits[point] is not none
+
+  prove every flag: Flag { not run.flags.has(flag) }
+  prove every from: Size, to: Size {
+    not rules.has_no_read_between(from, to, run.times, race.course)
+  } by {
+    prove not run.flags.has(:no_read_between(paces.Stretch { from, to }))
+  }
+
+  prove every at: Size { not rules.is_first_missed_lap(at, run.times, race.course) }
+
+  no_lap_is_missed(run.times, race.course, point + 1)
+}
+
+// If no missed lap is the first, there's none among the first `count` points.
+proof fn no_lap_is_missed(times: [Instant?], course: Course, count: Size) {
+  require every point: Size { not rules.is_first_missed_lap(point, times, course) }
+  claim every point in 0..count { not rules.is_missed_lap(point, times, course) }
+
+  if count > 0 { no_lap_is_missed(times, course, count - 1) }
 }
 
 // Waiting at a repeated mat hides no shortcut. If I get from any read in the burst that counts to
@@ -147,7 +167,7 @@ pub proof fn plain_course_has_no_laps(race: Race, reads: [Read], runner: Int, ru
   require is_right_run(race, reads, runner, run)
   require every mat in 0..race.course.mats.size { not race.course.is_repeated(mat) }
   claim every flag in run.flags {
-    flag is not :no_read_between(_) | :extra_crossing(_) | :last_timed_at(_)
+    flag is not :no_read_between(_) | :extra_crossing(_) | :last_timed_at(_) | :no_time_at(_)
   }
 
   claim any crossings: Crossings {
@@ -178,5 +198,6 @@ pub proof fn plain_course_has_no_laps(race: Race, reads: [Read], runner: Int, ru
   prove every stretch: paces.Stretch { not run.flags.has(:no_read_between(stretch)) }
   prove every mat: Size { not run.flags.has(:extra_crossing(mat)) }
   prove every point: Size { not run.flags.has(:last_timed_at(point)) }
+  prove every point: Size { not run.flags.has(:no_time_at(point)) }
   prove every flag in run.flags { run.flags.has(flag) }
 }

@@ -434,10 +434,10 @@ test "out and back, a runner who may have turned early is flagged" with scenario
     ])
     expect run_command("{options} log.csv") == printed([
       "bib  name      a@2     turn      a@8      net  status    review",
-      "104  Di    0:10:00        -        -  0:31:40  finished  too fast from a later read at a@2",
+      "104  Di    0:10:00        -        -  0:31:40  finished  too fast from a later read at a@2; no time at a@8",
       "103  Cy    0:10:00        -  0:26:00  0:36:00  finished  no read between a@2 and a@8",
       "101  Ann   0:10:00  0:25:00  0:40:00  0:50:00  finished",
-      "102  Bo          -  0:26:40  0:42:40  0:53:20  finished",
+      "102  Bo          -  0:26:40  0:42:40  0:53:20  finished  no time at a@2",
     ])
   })
 }

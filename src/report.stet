@@ -225,6 +225,7 @@ fn describe(flag: Flag, course: Course) -> Text {
       "no read between {course.point_name(stretch.from)} and {course.point_name(stretch.to)}"
     :extra_crossing(mat) => "extra crossing of {course.mats[mat].name}"
     :last_timed_at(point) => "last timed at {course.point_name(point)}"
+    :no_time_at(point) => "no time at {course.point_name(point)}"
   }
 }
 

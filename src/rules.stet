@@ -299,6 +299,24 @@ pub spec fn was_last_timed_at(point: Int, times: [Instant?], course: Course) -> 
     and every farther in point + 1..times.size { times[farther] is none }
 }
 
+// Whether the runner finished with no time at this point of a repeated mat, and the point isn't
+// inside a stretch with no read.
+pub spec fn is_missed_lap(point: Int, times: [Instant?], course: Course) -> Bool {
+  0 <= point < min(times.size, course.mat_at.size)
+    and times[0] is not none
+    and times[times.size - 1] is not none
+    and times[point] is none
+    and course.is_repeated(course.mat_at[point])
+    and every from in 0..point, to in point + 1..times.size {
+      not has_no_read_between(from, to, times, course)
+    }
+}
+
+pub spec fn is_first_missed_lap(point: Int, times: [Instant?], course: Course) -> Bool {
+  is_missed_lap(point, times, course)
+    and every nearer in 0..point { not is_missed_lap(nearer, times, course) }
+}
+
 // Each flag that doubts a lap is given just when its reason holds.
 pub spec fn has_right_lap_flags(
   flags: [Flag],
@@ -318,6 +336,7 @@ pub spec fn has_right_lap_flags(
     })
     and every point: Size {
       flags.has(:last_timed_at(point)) == was_last_timed_at(point, times, course)
+        and flags.has(:no_time_at(point)) == is_first_missed_lap(point, times, course)
     }
 }
 

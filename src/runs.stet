@@ -19,6 +19,7 @@ pub type Flag =
   | no_read_between(Stretch)
   | extra_crossing(mat: Size)
   | last_timed_at(point: Size)
+  | no_time_at(point: Size)
 
 // `times` has the crossing that counts for each point, and `splits` the seconds from the start to
 // it.
@@ -242,13 +243,15 @@ fn lap_flags(tally: Tally, course: Course) -> List<Flag> {
   }
 
   claim every flag in result {
-    flag is :no_read_between(_) | :extra_crossing(_) | :last_timed_at(_)
+    flag is :no_read_between(_) | :extra_crossing(_) | :last_timed_at(_) | :no_time_at(_)
   }
 
   unread = unread_stretches(tally.times, course).map(stretch => Flag.no_read_between(stretch))
   extra = mats_with_extras(tally, course).map(mat => Flag.extra_crossing(mat))
-  point = last_lap_timed(tally.times, course) else return unread + extra
-  unread + extra + [Flag.last_timed_at(point)]
+  var flags = unread + extra
+  if last_lap_timed(tally.times, course) is some(point) { flags.push(:last_timed_at(point)) }
+  if first_missed_lap(tally.times, course) is some(point) { flags.push(:no_time_at(point)) }
+  flags
 }
 
 fn mats_with_extras(tally: Tally, course: Course) -> List<Size> {
@@ -300,6 +303,33 @@ fn unread_stretches(times: [Instant?], course: Course) -> List<Stretch> {
   stretches
 }
 
+// The first point of a repeated mat at which a finisher has no time. A stretch that begins and ends
+// at one mat is passed over, since it has a flag of its own.
+fn first_missed_lap(times: [Instant?], course: Course) -> Size? {
+  require times.size == course.mat_at.size
+  claim every point: Size {
+    (result == point) == rules.is_first_missed_lap(point, times, course)
+  }
+
+  if times[0] is none or times[times.size - 1] is none { return none }
+  var from: Size = 0
+  for to in 1..times.size {
+    invariant from < to and times[from] is not none
+    invariant every point in from + 1..to { times[point] is none }
+    invariant every point in 0..from { not rules.is_missed_lap(point, times, course) }
+
+    if times[to] is none { continue }
+    if course.mat_at[from] != course.mat_at[to]
+        and course.mat_at[from + 1..to].find_where(mat => course.is_repeated(mat)) is some(at) {
+      return from + 1 + at
+    }
+
+    from = to
+  }
+
+  none
+}
+
 // `reads` has the true time of each of the runner's reads, mat by mat.
 pub fn time_run(
   crossings: Crossings,
@@ -333,7 +363,8 @@ pub fn time_run(
       :no_start | :several_starts | :only_before_start(_) => at_start.has(flag)
       :too_fast(_, _) => of_pace.has(flag)
       :too_fast_from_later_read(_) => of_later_reads.has(flag)
-      :no_read_between(_) | :extra_crossing(_) | :last_timed_at(_) => of_laps.has(flag)
+      :no_read_between(_) | :extra_crossing(_) | :last_timed_at(_) | :no_time_at(_) =>
+        of_laps.has(flag)
     }
   }
 

@@ -132,12 +132,15 @@ def result(course, pace, true_reads):
         later = [t for t in own if t >= times[a] + 10] if a > 0 else []
         if any(0 <= times[b] - t < (kms[b] - kms[a]) * pace for t in later for b in seen if b > a):
             flags.append(f"too fast from a later read at {names[a]}")
-    for a, b in zip(seen, seen[1:]):
-        if mat_at[a] == mat_at[b] and b > a + 1:
-            flags.append(f"no read between {names[a]} and {names[b]}")
+    unread = [(a, b) for a, b in zip(seen, seen[1:]) if mat_at[a] == mat_at[b] and b > a + 1]
+    flags += [f"no read between {names[a]} and {names[b]}" for a, b in unread]
     flags += [f"extra crossing of m{mat}" for mat in sorted(extras)]
     if seen and mat_at[seen[-1]] == mat_at[-1] and times[-1] is None:
         flags.append(f"last timed at {names[seen[-1]]}")
+    missed_laps = [point for point, time in enumerate(times)
+                   if time is None and is_repeated[mat_at[point]] and not any(a < point < b for a, b in unread)]
+    if start is not None and times[-1] is not None and missed_laps:
+        flags.append(f"no time at {names[missed_laps[0]]}")
 
     if start is None:
         status = "no start" if seen else "not seen"
