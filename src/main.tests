@@ -853,3 +853,59 @@ test "the flag for no time passes over single mats, and stretches with no read" 
     ])
   })
 }
+
+test "a well-formed row isn't taken for headings, whatever its extra columns hold" with scenarios {
+  var checks = "mat,mat_time,true_time,a,b,c\n"
+  for mat in ["start", "5k", "finish"] {
+    for time in ["08:00:00", "11:00:00"] {
+      checks.add("{mat},2027-01-03 {time},2027-01-03 {time},mat,mat_time,true_time\n")
+    }
+  }
+
+  entries = """
+    bib,name,chip,wave,club,age
+    101,Ann,A1,1,North,34
+    wave,club,age,bib,name,chip
+    1,South,41,102,Bo,B2
+
+    """
+  course = "mat,km,kind,unit\nstart,0,mat,km\n5k,5,mat,km\nfinish,10,mat,km\n"
+  log = """
+    mat,chip,time,source,method,kind
+    start,A1,2027-01-03 09:00:00,mat,chip,time
+    start,B2,2027-01-03 09:00:00,mat,chip,time
+    5k,A1,2027-01-03 09:20:00,mat,chip,time
+    5k,B2,2027-01-03 09:24:00,mat,chip,time
+    finish,A1,2027-01-03 09:40:00,mat,chip,time
+    finish,B2,2027-01-03 09:49:00,mat,chip,time
+
+    """
+  with_example(() => {
+    write_file("entries.csv", entries)
+    write_file("course.csv", course)
+    write_file("checks.csv", checks)
+    write_file("log.csv", log)
+    expect run_command("{options} {gun} log.csv") == printed([
+      "bib  name       5k      net  status    review",
+      "101  Ann   0:20:00  0:40:00  finished",
+      "102  Bo    0:24:00  0:49:00  finished",
+    ])
+  })
+}
+
+const runner_or_headings =
+  "can't tell this row from headings: its extra columns hold bib, name, chip"
+
+test "an entry that could be a runner or headings is refused" with scenarios {
+  entries = """
+    bib,name,chip,timing,worn,print
+    101,Ann,A1,chip,shoe,name
+    102,Bo,B2,chip,bib,name
+
+    """
+  with_example(() => {
+    write_file("entries.csv", entries)
+    expect run_command("{options} {gun} {all_logs}")
+      == refusal("entries.csv:3: {runner_or_headings}")
+  })
+}
