@@ -909,3 +909,58 @@ test "an entry that could be a runner or headings is refused" with scenarios {
       == refusal("entries.csv:3: {runner_or_headings}")
   })
 }
+
+type Few = Int where 0 <= it <= 3
+
+// Four columns to add to a file. `places` says where each goes, and `words` what they hold in each
+// row, as positions among the file's own headings. A position past those gives a plain note.
+data Extras { places: [Few; 4], words: [[Few; 4]; 8] }
+
+fn Extras.cells(self, row: Size, headings: [Text]) -> List<Text> {
+  @words[row].map(word => headings.get(word) else "note")
+}
+
+fn Extras.added_to(self, text: Str) -> Text {
+  lines = text.lines().map(line => line.split(',').map(cell => Text(cell)))
+  var widened = ""
+  for at, line in lines {
+    var cells = copy line
+    extras: List<Text> = if at == 0 { ["a", "b", "c", "d"] } else { @cells(at - 1, lines[0]) }
+    for n, cell in extras { cells.insert(min(@places[n], cells.size), cell) }
+    widened.add("{cells.join(",")}\n")
+  }
+
+  widened
+}
+
+fn example_file(name: Str) -> Text {
+  (_, contents) = example.first_where(file => file.0 == name) else panic("the example has it")
+  contents.utf8_lossy()
+}
+
+test "nothing in the extra columns of a course, checks or a log changes a result" (extras: Extras)
+    with scenarios {
+  with_example(() => {
+    for name in ["course.csv", "checks.csv", "start.csv", "road.csv", "finish.csv"] {
+      write_file(name, extras.added_to(example_file(name)))
+    }
+
+    expect run_command("{options} {all_logs}") == CommandResult { stdout: results }
+  })
+}
+
+test "extra columns lose no entrant: all are listed, or the first row in doubt is refused" (
+  extras: Extras,
+) with scenarios {
+  headings: List<Text> = ["bib", "name", "chip"]
+  in_doubt = List.filled_by(6, row => headings.all(word => extras.cells(row, headings).has(word)))
+  with_example(() => {
+    write_file("entries.csv", extras.added_to(example_file("entries.csv")))
+    expect run_command("{options} {all_logs}")
+      == if in_doubt.find(true) is some(row) {
+        refusal("entries.csv:{row + 2}: {runner_or_headings}")
+      } else {
+        CommandResult { stdout: results }
+      }
+  })
+}
