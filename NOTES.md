@@ -1,7 +1,12 @@
 # Notes
 
 ## Open questions
-None. The owner has settled these:
+- Should a joined log's headings be read as a row, if one of them is a time that falls in the time
+  column of the log above? The ticket on extra columns says so, but rule 9 says not, and outranks it.
+  So they're headings if `mat`, `chip` or `time` falls in the mat or chip column, and the cell in
+  the mat column names no mat. Otherwise nothing tells them from a read, and they're taken for one.
+
+The owner has settled these:
 - Nobody is timed from the gun. A runner with no start read has no times, and is flagged. If they
   walk home over the start mat, "no finish" with its flags will do.
 - Where missed or stray reads leave a lap in doubt, the rules stand, with the limits that README.md
@@ -59,6 +64,8 @@ stretch from one point to the next.
 - Extra columns and blank rows are ignored. Files can be joined, since each row of headings gives
   the columns of the rows below it. A byte-order mark that begins a row is ignored in any kind of
   file, and one in the middle of a cell is kept.
+- When a row of an entry list is compared with the headings above it, case and spaces around a cell
+  are ignored in the extra columns too.
 - Two checks of a mat are refused if, between them, its clock stopped, went backward, or ran at
   under half or over double the true speed. A check that's listed twice counts once.
 - If the start mat is repeated, a missing `--gun` is reported once the entry list and the course

@@ -65,6 +65,17 @@ kind may be joined end to end, byte-order marks and all, if each ends in a line 
 A time is written `2027-01-03 09:00:01.25`, with no time zone. Seconds and kilometers may have up
 to six decimal places.
 
+Extra columns are ignored. A row that holds all of the headings' words is taken for the headings of
+a joined file, with two exceptions if it has as many cells as the headings above it:
+- In a course, checks or a log, it's an ordinary row if it has a well-formed distance, or
+  well-formed times, in the proper columns.
+- In an entry list, it's refused if its extra columns hold `bib`, `name` and `chip`, since it could
+  be a runner or headings. But if it's just the headings above in another order, it's headings.
+
+So a row can still be mistaken for headings, and it and the rows below it lost or misread. That takes
+extra columns that hold those words, along with a malformed time or distance, a wrong number of
+cells, or a runner whose bib, name or chip is itself one of the words.
+
 ## How times are worked out
 - **Drift.** A clock is taken to run steadily from each check to the next. Before the first and
   after the last, it runs at its average rate. With one check, only its offset is corrected.

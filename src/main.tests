@@ -964,3 +964,30 @@ test "extra columns lose no entrant: all are listed, or the first row in doubt i
       }
   })
 }
+
+test "a row with a well-formed time is a read, even of a mat that's named mat" with scenarios {
+  with_example(() => {
+    write_race(1, [("start", 0), ("mat", 5)])
+    write_file("course.csv", "mat,km,unit\nstart,0,km\nmat,5,km\n")
+    log = "mat,chip,time,a,b,c\nstart,A,2027-01-03 09:00:00,,,\n"
+    write_file("log.csv", "{log}mat,A,2027-01-03 09:25:00,chip,time,\n")
+    expect run_command("{options} --csv log.csv")
+      == printed(["bib,name,net,status,review", "101,Ann,0:25:00,finished,"])
+    write_file("log.csv", "{log}5K,A,2027-01-03 09:25:00,mat,chip,time\n")
+    expect run_command("{options} log.csv") == refusal(`log.csv:3: mat "5K" isn't on the course`)
+  })
+}
+
+test "a joined log may have other columns, even one that's headed by a time" with scenarios {
+  start = "a,b,c,mat,chip,time\n,,,start,A,2027-01-03 09:00:00\n"
+  finish = each(
+    "mat,chip,time,x,y,z\nfinish,A,2027-01-03 09:25:00,,,\n",
+    "x,y,mat,chip,time,2027-01-03 10:00:00\n,,finish,A,2027-01-03 09:25:00,\n",
+  )
+  with_example(() => {
+    write_race(1, [("start", 0), ("finish", 5)])
+    write_file("log.csv", start + finish)
+    expect run_command("{options} --csv log.csv")
+      == printed(["bib,name,net,status,review", "101,Ann,0:25:00,finished,"])
+  })
+}

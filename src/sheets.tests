@@ -1,9 +1,14 @@
 fn rows(text: Str) -> List<Text> {
   var found = List<Text>()
-  each_row(text, ["bib", "name"], cells => {
-    if cells[0] == "bad" { fail BadInput { message: "no good" } }
-    found.push(cells.join("|"))
-  })
+  each_row(
+    text,
+    ["bib", "name"],
+    _ => none,
+    cells => {
+      if cells[0] == "bad" { fail BadInput { message: "no good" } }
+      found.push(cells.join("|"))
+    },
+  )
 
   found
 }
@@ -30,6 +35,19 @@ test "a missing column is refused, even with no rows" {
 
 test "a joined file's rows are read by its own headings" {
   expect rows("bib,name\n1,Ann\n{each("name,bib\nBo,2", "bib,club,name\n2,x,Bo")}")
+    == ["1|Ann", "2|Bo"]
+}
+
+test "the headings above in another order are headings, even in the extra columns" {
+  expect rows(
+    "bib,name,club,âge\n1,Ann,x,9\n{each("club,âge,bib,name", " ÂGE,Club ,Bib,name")}\nx,9,2,Bo"
+  ) == ["1|Ann", "2|Bo"]
+}
+
+test "other headings are refused only if they're as wide, and all in the extra columns" {
+  above = "bib,name,club,club\n1,Ann,x,y\n"
+  expect rows(above + each("club,age,bib,name", "club,,bib,name")) fails BadInput { line: 3, .. }
+  expect rows(above + each("age,bib,name,club\n9,2,Bo,x", "club,age,bib,name,wave\nx,9,2,Bo,1"))
     == ["1|Ann", "2|Bo"]
 }
 
