@@ -991,3 +991,30 @@ test "a joined log may have other columns, even one that's headed by a time" wit
       == printed(["bib,name,net,status,review", "101,Ann,0:25:00,finished,"])
   })
 }
+
+fn cut_warning(log: Str) -> Text {
+  "reconcile: warning: log {log} may be cut short: its last row has no line break after it\n"
+}
+
+// The last row was Ann's, and her chip has lost its last digit.
+test "a log that may be cut short gets a warning, and its last row still counts" with scenarios {
+  log = """
+    time,mat,chip
+    2027-01-03 09:00:00,start,123
+    2027-01-03 09:00:00,start,12
+    2027-01-03 09:40:00,finish,12
+    """
+  expected = """
+    bib  name      net  status     review
+    102  Bo    0:40:00  finished
+    101  Ann         -  no finish
+
+    """
+  with_example(() => {
+    write_race(0, [("start", 0), ("finish", 10)])
+    write_file("entries.csv", "bib,name,chip\n101,Ann,123\n102,Bo,12\n")
+    write_file("log.csv", log)
+    expect run_command("{options} {gun} log.csv")
+      == CommandResult { stdout: expected, stderr: cut_warning("log.csv") }
+  })
+}
