@@ -1018,3 +1018,24 @@ test "a log that may be cut short gets a warning, and its last row still counts"
       == CommandResult { stdout: expected, stderr: cut_warning("log.csv") }
   })
 }
+
+test "a log that's cut within a row is refused or warned of, and one cut between rows isn't"
+    with scenarios {
+  log = each(
+    "time,mat,chip\n2027-01-03 09:55:00,8k,D4\n",
+    "mat,chip,time\r\n8k,D4,2027-01-03 09:55:00.25\r\n",
+    "mat,chip,time,note,by\n\"8k\",D4,2027-01-03 09:55:00,\"a\n\",Jo\n",
+  )
+  cut = log[..each(0..=log.size)]
+  with_example(() => {
+    write_file("x", cut)
+    result = run_command("{options} {all_logs} x")
+    if cut.ends_with("\n") and cut.count(`"`) % 2 == 0 {
+      expect result.exit_code == 0 and result.stderr.is_empty()
+    } else if result.exit_code == 0 {
+      expect result.stderr.starts_with(cut_warning("x"))
+    } else {
+      expect result.exit_code == 1 and result.stdout.is_empty()
+    }
+  })
+}
