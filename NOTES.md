@@ -73,6 +73,9 @@ stretch from one point to the next.
 - An option with a value is refused if it's given twice, so several files of checks or entries have
   to be joined. Repeating `--csv` or `--legs` changes nothing.
 - Reads of chips that aren't entered are ignored, with a warning that names the first ten.
+- The warnings for logs that may be cut short come first, once for each name, in order of name. A
+  row of headings counts as a last row, and a blank one doesn't. Other files get no such warning.
+  Like all warnings, it's left out if the run is refused.
 - There's a warning for a mat that timed nobody, has only one check, has crossings outside its
   checks, or drifts over 0.1% between two checks. These go by the crossings that count, at all of
   the mat's points together.

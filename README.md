@@ -65,6 +65,11 @@ kind may be joined end to end, byte-order marks and all, if each ends in a line 
 A time is written `2027-01-03 09:00:01.25`, with no time zone. Seconds and kilometers may have up
 to six decimal places.
 
+There's a warning for each log whose last row has no line break after it, since it may be cut short.
+The row still counts, as typed logs often end that way. So check it: a chip `123` that's cut to `12`
+gives the read to another runner, and a time can lose its fraction. A log that's cut between two
+rows gets no warning, and nor does one that has had another joined on after the cut.
+
 Extra columns are ignored. A row that holds all of the headings' words is taken for the headings of
 a joined file, with two exceptions if it has as many cells as the headings above it:
 - In a course, checks or a log, it's an ordinary row if it has a well-formed distance, or

@@ -77,8 +77,13 @@ fn run(options: Options, fastest: Pace, gun: Reading?) {
   }
 
   race = load_race(options, fastest, gun)
-  var loaded = Logs(race)
-  for file in options.logs { load(file, text => loaded.add(text)) }
+  var loaded = Logs(race), cut_logs = Set<Text>()
+  for file in options.logs {
+    load(file, text => {
+      loaded.add(text)
+      if sheets.may_be_cut_short(text) { _ = cut_logs.add(file.text()) }
+    })
+  }
 
   is_gun_doubtful = race.sets_aside_every_start(loaded.reads)
   results = races.reconcile(race, loaded.reads)
@@ -92,7 +97,7 @@ fn run(options: Options, fastest: Pace, gun: Reading?) {
   io.with_stdout(add => add(output))
 
   // These come last, so that a long table doesn't scroll them off the screen.
-  for warning in warnings.collect(race, results, loaded.unknown_chips, is_gun_doubtful) {
+  for warning in warnings.collect(race, results, cut_logs, loaded.unknown_chips, is_gun_doubtful) {
     Log.line("reconcile: warning: {system.unquoted_line(warning)}")
   }
 }

@@ -1039,3 +1039,17 @@ test "a log that's cut within a row is refused or warned of, and one cut between
     }
   })
 }
+
+test "each cut log is named once, however the logs are given, and no other file is" with scenarios {
+  order = each("y {all_logs} x", "x y x {all_logs}")
+  with_example(() => {
+    for name in ["entries.csv", "course.csv", "checks.csv"] {
+      write_file(name, example_file(name).trim_end())
+    }
+
+    write_file("x", example_file("road.csv").trim_end())
+    write_file("y", "mat,chip,time")
+    expect run_command("{options} {order}")
+      == CommandResult { stdout: results, stderr: cut_warning("x") + cut_warning("y") }
+  })
+}

@@ -27,6 +27,13 @@ pub fn each_row(
   }
 }
 
+// Whether the last row has no line break after it, as in a file that was copied mid-write. A blank
+// row is ignored here too.
+pub fn may_be_cut_short(text: Str) -> Bool {
+  last_line = text.cut_last('\n').1 else text
+  last_line.replace(byte_order_mark, "").split(',').any(cell => not trimmed(cell).is_empty())
+}
+
 // Each file that's joined on may bring a byte-order mark, which would hide a quote that follows it.
 // So this drops the marks that begin a row, and keeps those that are part of a cell.
 fn without_file_marks(text: Str) -> Text {

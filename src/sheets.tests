@@ -138,3 +138,8 @@ test "a fault in a joined file has its line in the whole" {
   joined = "bib,name\n1,\"Ann\nLee\"\n\u{feff}\"bib\",name\n"
   expect rows(joined + each("bad,Bo", "2", `2,B"o`)) fails BadInput { line: 5, .. }
 }
+
+test "a blank row after the last line break isn't a sign of a cut" {
+  expect not may_be_cut_short("bib,name\n1,Ann\n{each("", " ", ", ,", "\u{feff}\u{feff}")}")
+  expect may_be_cut_short("bib,name\n{each("1,", ",Ann ", "1,\"Ann\n\"")}")
+}

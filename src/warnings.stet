@@ -14,10 +14,11 @@ const suspicious_drift_one_in = 1000
 pub fn collect(
   race: Race,
   results: [Run],
+  cut_logs: Set<Text>,
   unknown_chips: Set<Text>,
   is_gun_doubtful: Bool,
 ) -> List<Text> {
-  var found = List<Text>()
+  var found = cut_logs.keys().sorted().map(name => about_cut_log(name))
   if not unknown_chips.is_empty() { found.push(about_unknown_chips(unknown_chips)) }
   if is_gun_doubtful and about_gun(race) is some(warning) { found.push(warning) }
   for at, mat in race.course.mats {
@@ -39,6 +40,10 @@ fn counted_at(mat: Size, race: Race, results: [Run]) -> List<Instant> {
   }
 
   counted
+}
+
+fn about_cut_log(name: Str) -> Text {
+  "log {name} may be cut short: its last row has no line break after it"
 }
 
 fn about_unknown_chips(chips: Set<Text>) -> Text {
