@@ -8,7 +8,7 @@ import ./rules { are_counted, is_waiting }
 import ./runs { Crossings, Run }
 
 // `passes` has a time for each point. This is whether `time` is one of those at this mat.
-spec fn is_pass(time: Instant, mat: Int, passes: [Instant], course: Course) -> Bool {
+pub spec fn is_pass(time: Instant, mat: Int, passes: [Instant], course: Course) -> Bool {
   any point in 0..min(passes.size, course.mat_at.size) {
     course.mat_at[point] == mat and passes[point] == time
   }
