@@ -5,6 +5,9 @@
   column of the log above? The ticket on extra columns says so, but rule 9 says not, and outranks it.
   So they're headings if `mat`, `chip` or `time` falls in the mat or chip column, and the cell in
   the mat column names no mat. Otherwise nothing tells them from a read, and they're taken for one.
+- Should an earlier race count if a start mat that's listed once read the runner during it, as when
+  it lies just before the finish? The rule for cool-downs asks for a finish before the next crossing
+  of the start, so it doesn't, and rule 16 leaves out such a runner. They're still flagged.
 
 The owner has settled these:
 - Nobody is timed from the gun. A runner with no start read has no times, and is flagged. If they
@@ -45,6 +48,8 @@ stretch from one point to the next.
     start.
 14. Asking for legs changes nobody's net time, status, flags or place in the list.
 15. If I finish with no flag, I have a time at every point of every repeated mat.
+16. If I'm read at every point, in order and at a believable pace, no cool-down leaves me without a
+    believable finish.
 
 ## Other rules
 - Finishers are listed by net time, flagged or not, and then everyone else. Ties keep the order of
@@ -58,6 +63,8 @@ stretch from one point to the next.
 - The start mat is never "crossed only before starting".
 - Flags and warnings that name a mat are in the order of each mat's first point.
 - A crossing at the very instant of the runner's start counts as before it.
+- An earlier race has to end before the last read of the runner's next burst at the start, and not
+  at that very instant.
 - A malformed row, or a mat that isn't on the course, stops the run with its file and line.
 - Bibs, chips and distances must each be unique. Mats and chips match exactly, apart from spaces
   around them. Headings may be in any case.

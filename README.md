@@ -92,8 +92,13 @@ cells, or a runner whose bib, name or chip is itself one of the words.
   all of those reads are set aside.
 - **Crossings.** Reads less than 10 s apart are one burst. For the start its last read counts, as
   the runner leaves, and otherwise its first.
-- **The start.** If a runner crossed the start several times, the one that counts is the latest of
-  those that are followed by the most mats. At each other mat it's the first crossing after that.
+- **The start.** If a runner crossed the start several times, the usual one is the latest of those
+  that are followed by the most mats. At each other mat, the first crossing after the start counts.
+- **Cool-downs.** The usual start may give no finish, or a stretch that's too fast or out of order.
+  Then the start is the latest earlier crossing from which the runner finishes with no such stretch,
+  and before their next crossing of the start. If there's none, the usual one stands. All times and
+  flags go by the start that's taken, and a runner who's timed from an earlier one has always "set
+  off more than once".
 - **Review.** A runner is flagged for a stretch faster than the pace, for going on too fast from a
   later read at a mat (10 s or more after the crossing that counts), for points out of order, for no
   start read, for crossing a mat only before starting, and for setting off more than once. A flag
@@ -135,7 +140,7 @@ The rules above change in these ways:
   crossing, out of order. With no start, all the crossings are taken this way.
 - **The start.** If the start mat is repeated, the start is the runner's first crossing of it. But
   if more points would count with no start, the mat missed them, and they're "no start". Nobody has
-  "set off more than once" on such a course.
+  "set off more than once" on such a course, and the rule for cool-downs isn't needed.
 - **Review.** At a repeated mat, a point's later reads are only those of its own burst. Four more
   flags follow the others:
 
@@ -170,8 +175,8 @@ so missed and stray reads can leave the lap in doubt, and then the rules stand a
 ## What's proved, and what's tested
 **Proved, for every race and every list of parsed reads.** These are claims about `reconcile` in
 src/races.stet. Its rules are spelled out in src/rules.stet, and what a runner can count on is in
-src/promises.stet, src/lap_promises.stet, src/leg_promises.stet and src/clean_runs.stet. After the
-first two items, a "read" is one that isn't set aside.
+src/promises.stet, src/lap_promises.stet, src/leg_promises.stet, src/clean_runs.stet and
+src/cool_downs.stet. After the first two items, a "read" is one that isn't set aside.
 - If the gun is given, no read from more than 10 s before it changes a runner's times or flags.
 - If none of a runner's reads is that early, their times and flags are the same with the gun as
   without it.
@@ -186,6 +191,9 @@ first two items, a "read" is one that isn't set aside.
 - A finisher with no flag has a time at every point of every repeated mat.
 - A runner who's read just once at every point, in order, at a believable pace and at least 10 s
   apart, gets every one of those times and no flag.
+- A runner who crosses every point in order, at a believable pace and with no stray crossing on the
+  way, gets a finish with no stretch that's too fast or out of order, whatever is read afterward.
+  Anyone who's timed from an earlier start than the usual one is flagged.
 - On a course that lists each mat once, each mat's first crossing after the start counts, and nobody
   gets one of the four flags for laps.
 - A split or net time is the exact time from that start, rounded up to a second. An exact second
@@ -233,6 +241,11 @@ first two items, a "read" is one that isn't set aside.
   reaching another mat looks like a warm-up. It's left out of the time, and isn't flagged. If the
   finish mat is listed once and runners pass over it as they set off, that's their finish, and it's
   flagged.
+- A cool-down that passes every mat that the race did, and reaches the finish at a believable pace,
+  is still taken for the race. So is any that passes those mats, if the race itself had no
+  believable finish, or if a start mat that's listed once read the runner during it. The runner has
+  then "set off more than once". And if the real race has no believable finish, a warm-up over the
+  whole course that the gun doesn't set aside may be taken for it, with the same flag.
 - Nothing proves that a crossing is counted for the lap that the runner was really on, if reads are
   missing or stray. So a time can be a lap short, or a runner wrongly called too fast. Those limits
   are listed under laps, above.
@@ -252,8 +265,8 @@ has no effect on how the files are read, and the exit codes.
 
 test/model.py compares the built program's table, CSV and warnings about mats and the gun with a
 model in exact fractions, on 400 random races of up to 300 km, and on 100 of them again with a gun.
-test/laps.py does so on 360 races with laps, out and back, or mats in a random order. Both compare
-each race with and without `--legs`.
+test/laps.py does so on 360 races with laps, out and back, or mats in a random order, and on 60
+with cool-downs. Both compare each race with and without `--legs`.
 test/marathon.sh runs it on 60,000 runners and 2.4 million reads, which takes it about a second and
 about 160 MB. From one joined log with byte-order marks and quoted cells, it takes about 320 MB.
 test/all_day.sh runs 500 runners over 500 laps with two mats and 2.5 million reads, which takes

@@ -193,7 +193,7 @@ proof fn start_is_first_pass(
   fastest: Pace,
 ) {
   require is_clean(passes, course, fastest), are_just_passes(crossings, passes, course)
-  require rules.has_right_times(times, crossings, course)
+  require rules.has_right_times(times, crossings, course, fastest)
   claim times[0] == passes[0]
 
   prove crossings.starts.has(passes[0])

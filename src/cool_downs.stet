@@ -1,9 +1,12 @@
 // The promise to a runner who runs the whole race, and then goes over the mats again.
 import ./clean_runs { is_pass }
+import ./courses { Course }
 import ./instants { Instant, excess }
+import ./paces { Pace }
 import ./promises { least_micros }
 import ./races { Race, Read, is_crossing, is_right_run }
-import ./runs { Run }
+import ./rules
+import ./runs { Crossings, Run }
 
 // Whether `time` is after the first of the passes, and no later than the last.
 spec fn is_during(time: Instant, passes: [Instant]) -> Bool {
@@ -47,4 +50,143 @@ pub proof fn no_cool_down_loses_the_finish(
 
   claim run.net_time() is not none
   claim every flag in run.flags { flag is not :too_fast(_, _) }
+
+  course = race.course
+  whole = passes.map(time => some(time))
+  prove every from in 0..passes.size, to in from + 1..passes.size {
+    excess(passes[from], passes[to], 0) > 0
+  } by {
+    prove least_micros(race, from, to) > 0
+  }
+
+  prove rules.is_believable_finish(whole, course, race.fastest)
+  prove every crossings: Crossings {
+    if races.are_crossings(race, reads, runner, crossings)
+        and rules.has_right_times(run.times, crossings, course, race.fastest) {
+      rules.is_believable_finish(run.times, course, race.fastest)
+    }
+  } by {
+    prove has_passes(crossings.arrivals, passes, course)
+    prove every point in 1..passes.size {
+      rules.is_right_time(whole[point], whole[..point], crossings.arrivals, course)
+    } by {
+      pass_counts(whole[..point], crossings.arrivals, passes, course)
+    }
+
+    prove crossings.starts.has(passes[0])
+    if course.is_repeated(0) {
+      prove is_crossing(race, reads, runner, 0, crossings.starts[0], :departure)
+      prove crossings.starts.first() == passes[0]
+      first_start_is_kept(run.times, whole, crossings, course)
+    } else {
+      prove every time in crossings.starts { not is_during(time, passes) }
+      whole_race_is_found(run.times, whole, crossings, course, race.fastest)
+    }
+  }
+}
+
+// Whether the passes are the only crossings during the race.
+spec fn has_passes(arrivals: [List<Instant>], passes: [Instant], course: Course) -> Bool {
+  arrivals.size == course.mats.size and every mat in 0..arrivals.size, time: Instant {
+    if is_during(time, passes) {
+      arrivals[mat].has(time) == is_pass(time, mat, passes, course)
+    }
+  }
+}
+
+// If each point so far has its pass, so has the next.
+proof fn pass_counts(
+  so_far: [Instant?],
+  arrivals: [List<Instant>],
+  passes: [Instant],
+  course: Course,
+) {
+  require passes.size == course.mat_at.size,
+    instants.is_in_order(passes),
+    has_passes(arrivals, passes, course)
+  require 0 < so_far.size < passes.size, every point, time in so_far { time == passes[point] }
+  claim rules.is_right_time(passes[so_far.size], so_far, arrivals, course)
+
+  point = so_far.size
+  prove is_during(passes[point], passes)
+  prove every other in 0..passes.size {
+    rules.is_waiting(passes[other], course.mat_at[other], so_far, course) == (other >= point)
+  }
+
+  prove every mat in 0..arrivals.size, crossing in arrivals[mat] {
+    if rules.is_waiting(crossing, mat, so_far, course) { excess(passes[point], crossing, 0) >= 0 }
+  } by {
+    if is_during(crossing, passes) { prove is_pass(crossing, mat, passes, course) }
+  }
+
+  prove not rules.was_past(passes[point], so_far, arrivals, course)
+}
+
+// From the first crossing of a repeated start mat every point counts, so no more can count without
+// it.
+proof fn first_start_is_kept(
+  times: [Instant?],
+  whole: [Instant?],
+  crossings: Crossings,
+  course: Course,
+) {
+  require rules.fit(crossings, course), rules.has_right_lap_start(times, crossings, course)
+  require rules.are_counted(whole, crossings.arrivals, course),
+    every time in whole { time is not none }
+  require whole[0] == crossings.starts.first()
+  claim identical(times, whole)
+
+  prove every started: List<Instant?> {
+    if rules.are_counted(started, crossings.arrivals, course) and started[0] == whole[0] {
+      identical(started, whole) and rules.points_counted(started) == whole.size
+    }
+  } by {
+    rules.start_decides_times(started, whole, crossings.arrivals, course, whole.size)
+  }
+}
+
+// Every mat follows the start of a whole race, so the usual start is that one or a later one.
+proof fn whole_race_is_found(
+  times: [Instant?],
+  whole: [Instant?],
+  crossings: Crossings,
+  course: Course,
+  fastest: Pace,
+) {
+  require rules.fit(crossings, course),
+    rules.has_right_single_start(times, crossings, course, fastest)
+  require rules.are_counted(whole, crossings.arrivals, course),
+    every time in whole { time is not none }
+  require rules.is_believable_finish(whole, course, fastest)
+  require whole[0] is some(start)
+    and whole[whole.size - 1] is some(finish)
+    and crossings.starts.has(start)
+    and every next in crossings.starts {
+      if excess(start, next, 0) > 0 { excess(finish, next, 0) > 0 }
+    }
+
+  claim rules.is_believable_finish(times, course, fastest)
+
+  some(start) = whole[0] else return
+  prove every mat in 1..course.mats.size {
+    any crossing in crossings.arrivals[mat] { excess(start, crossing, 0) > 0 }
+  } by {
+    point = course.mats[mat].last_point
+    prove rules.is_right_time(whole[point], whole[..point], crossings.arrivals, course)
+  }
+
+  prove rules.mats_after(start, crossings) == course.mats.size - 1
+  prove every usual: List<Instant?> {
+    if rules.are_counted(usual, crossings.arrivals, course)
+        and rules.is_usual_start(usual[0], crossings) {
+      rules.is_believable_finish(usual, course, fastest)
+        or rules.is_earlier_race(whole, usual[0], crossings, course, fastest)
+    }
+  } by {
+    if usual[0] == start {
+      rules.start_decides_times(usual, whole, crossings.arrivals, course, whole.size)
+    } else {
+      prove usual[0] is some(later) and excess(start, later, 0) > 0
+    }
+  }
 }

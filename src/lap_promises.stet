@@ -31,7 +31,7 @@ pub proof fn laps_are_in_order(
   if run.times[near] is some(first) and run.times[far] is some(second) {
     prove every crossings: Crossings {
       if are_crossings(race, reads, runner, crossings)
-          and rules.has_right_times(run.times, crossings, race.course) {
+          and rules.has_right_times(run.times, crossings, race.course, race.fastest) {
         first != second and excess(first, second, 0) >= 0
       }
     } by {
@@ -172,7 +172,7 @@ pub proof fn plain_course_has_no_laps(race: Race, reads: [Read], runner: Int, ru
 
   claim any crossings: Crossings {
     are_crossings(race, reads, runner, crossings)
-      and rules.is_right_start(run.times[0], crossings)
+      and rules.has_right_single_start(run.times, crossings, race.course, race.fastest)
       and every point in 1..run.times.size {
         rules.is_first_after(
           run.times[point],
@@ -184,7 +184,7 @@ pub proof fn plain_course_has_no_laps(race: Race, reads: [Read], runner: Int, ru
 
   prove every point in 1..run.times.size, crossings: Crossings {
     if are_crossings(race, reads, runner, crossings)
-        and rules.has_right_times(run.times, crossings, race.course) {
+        and rules.has_right_times(run.times, crossings, race.course, race.fastest) {
       rules.is_first_after(
         run.times[point],
         run.times[0],

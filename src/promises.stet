@@ -46,7 +46,7 @@ pub proof fn first_crossing_counts(race: Race, reads: [Read], runner: Int, run: 
   } by {
     prove every crossings: Crossings {
       if races.are_crossings(race, reads, runner, crossings)
-          and rules.has_right_times(run.times, crossings, race.course) {
+          and rules.has_right_times(run.times, crossings, race.course, race.fastest) {
         run.times[point] is some(counted) and excess(counted, time, 0) >= 0
       }
     } by {
@@ -60,7 +60,7 @@ pub proof fn first_crossing_counts(race: Race, reads: [Read], runner: Int, run: 
   } by {
     prove every crossings: Crossings {
       if races.are_crossings(race, reads, runner, crossings)
-          and rules.has_right_times(run.times, crossings, race.course) {
+          and rules.has_right_times(run.times, crossings, race.course, race.fastest) {
         rules.was_only_before(run.times[0], mat, crossings)
       }
     } by {
@@ -125,7 +125,7 @@ pub proof fn plain_run_is_timed(
   prove races.is_crossing(race, reads, runner, 0, left, :departure)
   prove every crossings: Crossings {
     if races.are_crossings(race, reads, runner, crossings)
-        and rules.has_right_times(run.times, crossings, race.course) {
+        and rules.has_right_times(run.times, crossings, race.course, race.fastest) {
       run.times[0] == left and run.times[point] == arrived
     }
   } by {
@@ -142,7 +142,17 @@ pub proof fn plain_run_is_timed(
       rules.mats_after(start, crossings) <= rules.mats_after(left, crossings)
     }
 
-    prove rules.is_right_start(run.times[0], crossings)
+    // Every other mat read me after my last start, so no earlier race can have ended before it.
+    finish_at = run.times.size - 1
+    time_is_a_crossing(race, reads, runner, run, finish_at)
+    prove if run.times[finish_at] is some(finish) { excess(left, finish, 0) > 0 }
+    prove every usual: Instant? {
+      if rules.is_usual_start(usual, crossings) {
+        usual == left
+          and not rules.is_earlier_race(run.times, usual, crossings, race.course, race.fastest)
+      }
+    }
+
     prove run.times[0] == left
     rules.single_mat_takes_first_crossing(run.times, crossings.arrivals, race.course, point)
   }

@@ -22,9 +22,9 @@ pub spec fn mats_after(start: Instant, crossings: Crossings) -> Int {
   crossings.arrivals[1..].count(at_mat => any crossing in at_mat { excess(start, crossing, 0) > 0 })
 }
 
-// If the start mat is listed once, the start is the latest of its crossings that are followed by
-// the most mats.
-pub spec fn is_right_start(start: Instant?, crossings: Crossings) -> Bool {
+// If the start mat is listed once, the usual start is the latest of its crossings that are followed
+// by the most mats.
+pub spec fn is_usual_start(start: Instant?, crossings: Crossings) -> Bool {
   chosen = start else return crossings.starts.is_empty()
   crossings.starts.has(chosen) and every other in crossings.starts {
     if excess(chosen, other, 0) > 0 {
@@ -136,12 +136,86 @@ pub spec fn has_right_lap_start(times: [Instant?], crossings: Crossings, course:
   }
 }
 
-pub spec fn has_right_times(times: [Instant?], crossings: Crossings, course: Course) -> Bool {
+// Whether there's a start and a finish, and no stretch that's too fast or out of order.
+pub spec fn is_believable_finish(times: [Instant?], course: Course, fastest: Pace) -> Bool {
+  times.size > 0
+    and times[0] is not none
+    and times[times.size - 1] is not none
+    and every from in 0..times.size, to in from + 1..times.size {
+      not is_too_fast(course.distances, times, fastest, from, to)
+    }
+}
+
+// Whether `times` runs from a crossing of the start before the `usual` one to a believable finish,
+// which is earlier than the next crossing of the start.
+pub spec fn is_earlier_race(
+  times: [Instant?],
+  usual: Instant?,
+  crossings: Crossings,
+  course: Course,
+  fastest: Pace,
+) -> Bool {
+  are_counted(times, crossings.arrivals, course)
+    and is_believable_finish(times, course, fastest)
+    and times[0] is some(start)
+    and times[times.size - 1] is some(finish)
+    and crossings.starts.has(start)
+    and usual is some(later)
+    and excess(start, later, 0) > 0
+    and every next in crossings.starts {
+      if excess(start, next, 0) > 0 { excess(finish, next, 0) > 0 }
+    }
+}
+
+// Whether `race` is the latest of the earlier races, or none if there isn't one.
+pub spec fn is_latest_earlier_race(
+  race: List<Instant?>?,
+  usual: Instant?,
+  crossings: Crossings,
+  course: Course,
+  fastest: Pace,
+) -> Bool {
+  (if race is some(times) { is_earlier_race(times, usual, crossings, course, fastest) })
+    and every other: List<Instant?> {
+      if is_earlier_race(other, usual, crossings, course, fastest) {
+        race is some(times) and other[0] is some(start) and not can_count(start, times[0])
+      }
+    }
+}
+
+// If the start mat is listed once, the start is the usual one, unless that gives no believable
+// finish and there's an earlier race.
+pub spec fn has_right_single_start(
+  times: [Instant?],
+  crossings: Crossings,
+  course: Course,
+  fastest: Pace,
+) -> Bool {
+  any usual: List<Instant?> {
+    are_counted(usual, crossings.arrivals, course)
+      and is_usual_start(usual[0], crossings)
+      and if is_believable_finish(usual, course, fastest) {
+        times == usual
+      } else {
+        any earlier: List<Instant?>? {
+          is_latest_earlier_race(earlier, usual[0], crossings, course, fastest)
+            and times == (earlier else usual)
+        }
+      }
+  }
+}
+
+pub spec fn has_right_times(
+  times: [Instant?],
+  crossings: Crossings,
+  course: Course,
+  fastest: Pace,
+) -> Bool {
   are_counted(times, crossings.arrivals, course)
     and if course.is_repeated(0) {
       has_right_lap_start(times, crossings, course)
     } else {
-      is_right_start(times[0], crossings)
+      has_right_single_start(times, crossings, course, fastest)
     }
 }
 
@@ -348,12 +422,66 @@ pub spec fn follows_rules(
   course: Course,
   fastest: Pace,
 ) -> Bool {
-  has_right_times(run.times, crossings, course)
+  has_right_times(run.times, crossings, course, fastest)
     and has_right_splits(run)
     and has_right_pace_flags(run.flags, run.times, course.distances, fastest)
     and has_right_start_flags(run.flags, run.times[0], crossings, course)
     and has_right_later_read_flags(run.flags, run.times, reads, crossings.arrivals, course, fastest)
     and has_right_lap_flags(run.flags, run.times, crossings.arrivals, course)
+}
+
+// The start decides all of the other times. This is for the first `count` points.
+pub proof fn start_decides_times(
+  a: [Instant?],
+  b: [Instant?],
+  arrivals: [List<Instant>],
+  course: Course,
+  count: Int,
+) {
+  require are_counted(a, arrivals, course), are_counted(b, arrivals, course), are_in_order(arrivals)
+  require a[0] == b[0], 0 < count <= a.size
+  claim identical(a[..count], b[..count])
+
+  if count > 1 {
+    point = count - 1
+    start_decides_times(a, b, arrivals, course, point)
+    prove is_right_time(a[point], a[..point], arrivals, course)
+    prove is_right_time(b[point], a[..point], arrivals, course)
+    prove a[point] == b[point]
+  }
+}
+
+// Going back to an earlier race hides nothing from review: the runner has set off more than once.
+pub proof fn earlier_start_is_flagged(
+  run: Run,
+  crossings: Crossings,
+  reads: [List<Instant>],
+  course: Course,
+  fastest: Pace,
+) {
+  require fit(crossings, course), follows_rules(run, crossings, reads, course, fastest)
+  require not course.is_repeated(0)
+  claim is_usual_start(run.times[0], crossings) or run.flags.has(:several_starts)
+
+  finish_at = run.times.size - 1
+  prove every usual: Instant? {
+    if is_usual_start(usual, crossings)
+        and is_earlier_race(run.times, usual, crossings, course, fastest) {
+      set_off_twice(crossings)
+    }
+  } by {
+    if run.times[0] is some(start)
+        and run.times[finish_at] is some(finish)
+        and usual is some(back) {
+      mat = course.mat_at[finish_at]
+      prove is_right_time(finish, run.times[..finish_at], crossings.arrivals, course)
+      prove mat > 0
+        and crossings.arrivals[1..][mat - 1].has(finish)
+        and excess(start, finish, 0) > 0
+      prove mats_after(start, crossings) > 0
+      prove was_away_between(start, back, crossings) and mats_after(back, crossings) > 0
+    }
+  }
 }
 
 // At a mat that's listed once, the time is the first crossing after the start, whatever other mats
@@ -375,11 +503,14 @@ pub proof fn walking_home_loses_nothing(
   times: [Instant?],
   crossings: Crossings,
   course: Course,
+  fastest: Pace,
   point: Int,
   start: Instant,
   crossing: Instant,
 ) {
-  require fit(crossings, course), has_right_times(times, crossings, course), 0 < point < times.size
+  require fit(crossings, course),
+    has_right_times(times, crossings, course, fastest),
+    0 < point < times.size
   require not course.is_repeated(0), not course.is_repeated(course.mat_at[point])
   require crossings.starts.has(start), crossings.arrivals[course.mat_at[point]].has(crossing)
   require excess(start, crossing, 0) > 0
@@ -394,15 +525,25 @@ pub proof fn warm_up_is_left_out(
   times: [Instant?],
   crossings: Crossings,
   course: Course,
+  fastest: Pace,
   start: Instant,
   later: Instant,
 ) {
-  require fit(crossings, course), has_right_times(times, crossings, course), times[0] == start
+  require fit(crossings, course),
+    has_right_times(times, crossings, course, fastest),
+    times[0] == start
   require every mat in 0..course.mats.size { not course.is_repeated(mat) }
   require crossings.starts.has(later), excess(start, later, 0) > 0
   claim any point in 1..times.size { times[point] is some(time) and excess(time, later, 0) >= 0 }
 
-  // The later start is followed by fewer mats, so some mat was only crossed between the two.
+  // An earlier race ends before the later start.
+  if not is_usual_start(start, crossings) {
+    prove times[times.size - 1] is some(finish) and excess(finish, later, 0) > 0
+    return
+  }
+
+  // Otherwise the later start is followed by fewer mats, so some mat was only crossed between the
+  // two.
   prove mats_after(later, crossings) < mats_after(start, crossings)
   prove any at_mat in crossings.arrivals[1..] {
     (any crossing in at_mat { excess(start, crossing, 0) > 0 })

@@ -3,7 +3,7 @@ import ./bursts { quiet_micros }
 import ./courses { Course }
 import ./instants { Instant, seconds_between, takes_less_than }
 import ./paces { Distance, Pace, Stretch }
-import ./rules { are_in_order, fit, is_right_start, mats_after }
+import ./rules { are_in_order, fit, is_usual_start, mats_after }
 import ./tallies { Tally, count_points, count_until }
 
 // One runner's crossings, in order of time. `starts` has each moment that they left the start mat,
@@ -57,11 +57,11 @@ fn count_mats_after(start: Instant, crossings: Crossings) -> Int {
   crossings.arrivals[1..].count(at_mat => at_mat.last() is some(last) and start.is_before(last))
 }
 
-// Runners cross the start as they warm up and again as they walk home. The crossing that counts is
-// the latest of those that are followed by the most mats.
-fn choose_start(crossings: Crossings) -> Instant? {
+// Runners cross the start as they warm up and again as they walk home. The crossing that usually
+// counts is the latest of those that are followed by the most mats.
+fn usual_start(crossings: Crossings) -> Instant? {
   proved require instants.is_in_order(crossings.starts), are_in_order(crossings.arrivals)
-  claim is_right_start(result, crossings)
+  claim is_usual_start(result, crossings)
 
   proof rules.first_start_has_most_mats(crossings)
   starts = crossings.starts
@@ -107,14 +107,80 @@ fn has_several_starts(crossings: Crossings) -> Bool {
   )
 }
 
+// When the runner finished, if they have a start and no stretch that's too fast or out of order.
+fn believable_finish(times: [Instant?], course: Course, fastest: Pace) -> Instant? {
+  require times.size == course.mat_at.size
+  claim result
+    == if rules.is_believable_finish(times, course, fastest) { times[times.size - 1] } else { none }
+
+  if times[0] is none { return none }
+  finish = try times[times.size - 1]
+  if paces.impossible_stretches(course.distances, times, fastest).is_empty() {
+    finish
+  } else {
+    none
+  }
+}
+
+// The latest whole race that was run before the `usual` start, which may be that of a cool-down.
+fn earlier_race(usual: Instant?, crossings: Crossings, course: Course, fastest: Pace) -> Tally? {
+  proved require fit(crossings, course), is_usual_start(usual, crossings)
+  claim rules.is_latest_earlier_race(result?.times, usual, crossings, course, fastest)
+  claim if result is some(tally) { rules.is_right_tally(tally, crossings.arrivals, course) }
+
+  starts = crossings.starts
+  usual_at = starts.find(try usual) else panic("it's one of the starts")
+  least_micros = i128(course.distances[course.distances.size - 1].units) * fastest
+  for at in reverse 0..usual_at {
+    invariant every later in at..starts.size, other: List<Instant?> {
+      if rules.is_earlier_race(other, usual, crossings, course, fastest) {
+        other[0] != starts[later]
+      }
+    }
+
+    (start, next) = (starts[at], starts[at + 1])
+
+    // No race fits in less, and this saves counting every lap again for each pass over the start.
+    if takes_less_than(start, next, least_micros) {
+      prove every other: List<Instant?> {
+        if rules.is_earlier_race(other, usual, crossings, course, fastest) { other[0] != start }
+      } by {
+        if other[other.size - 1] is some(finish) {
+          prove not paces.is_too_fast(course.distances, other, fastest, 0, other.size - 1)
+          instants.legs_add_up(start, finish, next, least_micros, 0)
+        }
+      }
+
+      continue
+    }
+
+    tally = count_points(start, crossings.arrivals, course)
+    prove every other: List<Instant?> {
+      if rules.are_counted(other, crossings.arrivals, course) and other[0] == start {
+        identical(other, tally.times)
+      }
+    } by {
+      rules.start_decides_times(other, tally.times, crossings.arrivals, course, other.size)
+    }
+
+    if believable_finish(tally.times, course, fastest) is some(finish) and finish.is_before(next) {
+      return tally
+    }
+  }
+
+  none
+}
+
 // Without a start there are no splits, but the crossings can still show an impossible pace.
-fn choose_times(crossings: Crossings, course: Course) -> Tally {
+fn choose_times(crossings: Crossings, course: Course, fastest: Pace) -> Tally {
   proved require fit(crossings, course)
   claim rules.is_right_tally(result, crossings.arrivals, course)
-  claim rules.has_right_times(result.times, crossings, course)
+  claim rules.has_right_times(result.times, crossings, course, fastest)
 
   if not course.is_repeated(0) {
-    return count_points(choose_start(crossings), crossings.arrivals, course)
+    usual = count_points(usual_start(crossings), crossings.arrivals, course)
+    if believable_finish(usual.times, course, fastest) is not none { return usual }
+    return earlier_race(usual.times[0], crossings, course, fastest) else usual
   }
 
   // If the mat missed the start, its first crossing ends a lap, and starting there loses that lap.
@@ -129,7 +195,7 @@ fn seconds_for(times: [Instant?], from: Size, to: Size) -> Int? {
 
 fn start_flags(start: Instant?, crossings: Crossings, course: Course) -> List<Flag> {
   proved require instants.is_in_order(crossings.starts), are_in_order(crossings.arrivals)
-  proved require course.is_repeated(0) or is_right_start(start, crossings)
+  proved require course.is_repeated(0) or start is not none or crossings.starts.is_empty()
   claim rules.has_right_start_flags(result, start, crossings, course)
   claim every flag in result { flag is :no_start | :several_starts | :only_before_start(_) }
 
@@ -339,7 +405,7 @@ pub fn time_run(
 ) -> Run {
   require reads.size == course.mats.size
   proved require fit(crossings, course), are_in_order(reads)
-  claim rules.has_right_times(result.times, crossings, course)
+  claim rules.has_right_times(result.times, crossings, course, fastest)
   claim rules.has_right_splits(result)
   claim rules.has_right_pace_flags(result.flags, result.times, course.distances, fastest)
   claim rules.has_right_start_flags(result.flags, result.times[0], crossings, course)
@@ -348,7 +414,7 @@ pub fn time_run(
   )
   claim rules.has_right_lap_flags(result.flags, result.times, crossings.arrivals, course)
 
-  tally = choose_times(crossings, course)
+  tally = choose_times(crossings, course, fastest)
   times = tally.times
   splits = List.filled_by(times.size, point => seconds_for(times, 0, point))
   at_start = start_flags(times[0], crossings, course)

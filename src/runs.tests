@@ -103,3 +103,17 @@ test "a leg has a time only if its far point was reached later, however slightly
 test "without a start no leg has a time" {
   expect legs([none, 1_000_000, 2_000_000]) == [none, none]
 }
+
+test "before a cool-down, the latest whole race is taken" {
+  expect run([0, 3000, 6000, 7000], [1000, 4100, 6100, 7100], [2000, 5200, 6200, 7200])
+    == ([0, 1100, 2200], [:several_starts])
+}
+
+test "a cool-down that's out of order doesn't replace the race" {
+  expect run([0, 3000], [1000, 6000], [2000, 5000]) == ([0, 1000, 2000], [:several_starts])
+}
+
+test "an earlier race has to end before the next crossing of the start" {
+  expect run([0, 1801], [], [1800, 1900]) == ([0, none, 1800], [:several_starts])
+  expect run([0, 1800], [], [1800, 1900]).0 == [0, none, 100]
+}

@@ -72,6 +72,30 @@ def road_laps(rng):
     return course, pace, checks, [runner() for _ in range(20)]
 
 
+def cool_downs(rng):
+    """Runners who go over the course up to four times from a start that's listed once: as a race, too
+    fast, or only in part. They often cross the start again within a microsecond of a finish."""
+    kms = [0] + sorted(Fraction(n, 4) for n in rng.sample(range(1, 12), rng.randint(1, 5)))
+    after_start, mat_count = lay_out(rng, kms[1:])
+    course = [(0, kms[0])] + [(mat + 1, km) for mat, km in after_start]
+    checks = [[(Fraction(t), Fraction(t)) for t in (0, 5000)] for _ in range(mat_count + 1)]
+
+    def runner():
+        reads, true = [[] for _ in checks], 0
+        for _ in range(rng.randint(1, 4)):
+            mess = rng.choice([0, 0, 0.3, 0.8])
+            reads[0] += rng.choice([[true], [true], [true - 3, true]])
+            for (_, near), (mat, far) in zip(course, course[1:]):
+                least = (far - near) * 60
+                true += rng.choice([least - MILLIONTH, 1, -1] if rng.random() < mess else [least, 2 * least])
+                if rng.random() >= mess / 2:
+                    reads[mat].append(true)
+            true += rng.choice([-MILLIONTH, 0, MILLIONTH, 20, 200])
+        return reads
+
+    return course, 60, checks, [runner() for _ in range(30)]
+
+
 def gun_at_zero(_rng, _true_reads):
     return Fraction(0)
 
@@ -80,3 +104,6 @@ for seed in range(180):
     pick_gun = choose_gun if seed % 6 == 0 else gun_at_zero
     check_race(crowded_laps, seed, pick_gun)
     check_race(road_laps, seed, pick_gun)
+
+for seed in range(60):
+    check_race(cool_downs, seed, choose_gun if seed % 6 == 0 else None)

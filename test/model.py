@@ -89,6 +89,25 @@ def count_points(course, start, crossings):
     return times, extras
 
 
+def believable_finish(course, pace, times):
+    """When the runner finished, if no stretch between their counted points is too fast or out of order."""
+    seen = [(time, km) for time, (_, km) in zip(times, course) if time is not None]
+    is_believable = all(b - a >= (far - near) * pace for (a, near), (b, far) in zip(seen, seen[1:]))
+    return times[-1] if is_believable else None
+
+
+def before_cool_down(course, pace, start, starts, crossings):
+    """The start to take, if the start mat is listed once and `start` is the usual one."""
+    def finish_from(left):
+        return believable_finish(course, pace, count_points(course, left, crossings)[0])
+
+    if start is None or finish_from(start) is not None:
+        return start
+    earlier = [left for left, back in zip(starts, starts[1:])
+               if left < start and (finish := finish_from(left)) is not None and finish < back]
+    return max(earlier, default=start)
+
+
 def result(course, pace, true_reads):
     """Returns one runner's crossings that count and their cells after the name, from their reads."""
     mat_at, kms = zip(*course)
@@ -105,6 +124,7 @@ def result(course, pace, true_reads):
             start = None
     else:
         start = max(starts, default=None, key=lambda s: (sum(any(t > s for t in m) for m in others), s))
+        start = before_cool_down(course, pace, start, starts, crossings)
     times, extras = count_points(course, start, crossings)
     seen = [point for point, time in enumerate(times) if time is not None]
 
