@@ -1093,3 +1093,30 @@ test "a cool-down doesn't take away the finish of a race with laps" with scenari
     ])
   })
 }
+
+// Cy and Di tie exactly, and Ed beats Bo by a microsecond.
+test "finishers whose times show the same are listed by their exact times" with scenarios {
+  with_example(() => {
+    write_race(5, [("start", 0), ("finish", 10)])
+    write_log([
+      "start A 09:00:00",
+      "finish A 09:39:59.95",
+      "start B 09:00:00",
+      "finish B 09:39:59.05",
+      "start C 09:00:30.5",
+      "finish C 09:40:30",
+      "start D 09:00:00",
+      "finish D 09:39:59.5",
+      "start E 09:00:10",
+      "finish E 09:40:09.049999",
+    ])
+    expect run_command("{options} {gun} log.csv") == printed([
+      "bib  name      net  status    review",
+      "105  Ed    0:40:00  finished",
+      "102  Bo    0:40:00  finished",
+      "103  Cy    0:40:00  finished",
+      "104  Di    0:40:00  finished",
+      "101  Ann   0:40:00  finished",
+    ])
+  })
+}
