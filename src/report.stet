@@ -58,7 +58,7 @@ spec fn is_listed_above(results: [Run], upper: Int, lower: Int) -> Bool {
 
 // Whether `order` has each entrant's position in the entry list once, in the order that they're
 // listed.
-spec fn is_right_order(order: [Int], results: [Run]) -> Bool {
+pub spec fn is_right_order(order: [Int], results: [Run]) -> Bool {
   is_permutation(order, range_list(0, results.size))
     and every i in 0..order.size, j in i + 1..order.size {
       is_listed_above(results, order[i], order[j])
