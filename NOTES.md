@@ -50,10 +50,11 @@ stretch from one point to the next.
 15. If I finish with no flag, I have a time at every point of every repeated mat.
 16. If I'm read at every point, in order and at a believable pace, no cool-down leaves me without a
     believable finish.
+17. Nobody is listed ahead of me who ran a microsecond or more slower.
 
 ## Other rules
-- Finishers are listed by net time, flagged or not, and then everyone else. Ties keep the order of
-  the entry list. No places are given.
+- Finishers are listed whether they're flagged or not, and then everyone else in the order of the
+  entry list. No places are given.
 - A missed point of a mat that's listed once isn't flagged by itself, unless the points that count
   on either side of it are at one mat.
 - The pace is judged on exact times. A flag shows the stretch's time rounded up, like any other.

@@ -18,6 +18,9 @@ bib  name               5k       8k      net  status     review
 106  Flo Reyes           -        -        -  not seen
 ```
 
+Finishers are listed by their exact net times, rounded up to a microsecond, so two who show the same
+time are still in the order that they ran. Only ties at that keep the order of the entry list.
+
 The pace is minutes and seconds for a kilometer. Add `--csv` for a spreadsheet. Warnings, such as
 for a log that seems to be missing, go to standard error. The exit code is 0 if there are results,
 flagged or not, 1 for a bad file, 2 for a bad command line, and 3 if the output can't be written.
@@ -230,6 +233,8 @@ src/cool_downs.stet. After the first two items, a "read" is one that isn't set a
   fastest, with their own bib, name, splits or legs, net time and every flag. Those with a net time,
   and no others, are "finished". The command prints that report and nothing else, with legs in place
   of splits when `--legs` is given.
+- Nobody is listed ahead of a finisher who was a microsecond or more faster, or whose net time shows
+  as less. This one is in src/order_promises.stet.
 - Given the same race and reads, the rows with legs and those with splits have the same runners in
   the same order, with the same net time, status and flags.
 

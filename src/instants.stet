@@ -66,6 +66,13 @@ pub fn Instant.is_before(self, other: Instant) -> Bool {
   takes_less_than(other, self, 0)
 }
 
+// Returns `to - from`, rounded up to a whole microsecond.
+pub fn micros_rounded_up(from: Instant, to: Instant) -> Int {
+  claim excess(from, to, result) <= 0 and excess(from, to, result - 1) > 0
+
+  -micros_between(to, from)
+}
+
 // Returns `to - from`, rounded up to a whole second. No other code rounds a result.
 pub fn seconds_between(from: Instant, to: Instant) -> Int {
   // Nobody is given a faster time than they ran.
@@ -74,8 +81,7 @@ pub fn seconds_between(from: Instant, to: Instant) -> Int {
   // Nobody loses a whole second, so an exact second stays put.
   claim excess(from, to, (result - 1) * 1_000_000) > 0
 
-  micros_rounded_up = -micros_between(to, from)
-  micros_rounded_up.ceil_div(micros_per_second)
+  micros_rounded_up(from, to).ceil_div(micros_per_second)
 }
 
 // Exact times are ordered as numbers are.

@@ -44,11 +44,11 @@ pub fn as_csv(race: Race, results: [Run], columns: Columns) -> Text {
   writer.take_text()
 }
 
-// Whether one entrant is listed above another: the finishers come first, from the fastest, and ties
-// stay in the order of the entry list.
+// Whether one entrant is listed above another: the finishers come first, from the fastest to the
+// microsecond, and ties stay in the order of the entry list.
 spec fn is_listed_above(results: [Run], upper: Int, lower: Int) -> Bool {
   if not (0 <= upper < results.size and 0 <= lower < results.size) { return false }
-  match (results[upper].net_time(), results[lower].net_time()) {
+  match (results[upper].net_micros(), results[lower].net_micros()) {
     (some(a), some(b)) => a < b or (a == b and upper < lower)
     (some(_), none) => true
     (none, some(_)) => false
@@ -177,7 +177,7 @@ fn listing_order(results: [Run]) -> List<Int> {
   claim is_right_order(result, results)
 
   var order = List.filled_by(results.size, at => at)
-  order.sort_by(at => if results[at].net_time() is some(net) { (false, net) } else { (true, 0) })
+  order.sort_by(at => if results[at].net_micros() is some(net) { (false, net) } else { (true, 0) })
   order
 }
 

@@ -32,6 +32,11 @@ pub fn Run.net_time(self) -> Int? {
   try @splits.last()
 }
 
+// The net time rounded up to a microsecond, which isn't shown, but puts close finishers in order.
+pub fn Run.net_micros(self) -> Int? {
+  instants.micros_rounded_up(try try @times.first(), try try @times.last())
+}
+
 // The seconds from point `from` to the next. This goes by the exact crossings, since taking one
 // rounded split from another could give a faster time than was run.
 pub fn Run.leg_time(self, from: Size) -> Int? {

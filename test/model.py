@@ -306,8 +306,8 @@ def check_race(make_race, seed, pick_gun=None):
     for bib, runner in zip(bibs, true_reads):
         times, cells = result(course, pace, runner)
         all_times.append(times)
-        net = elapsed(times[0], times[-1])
-        results.append((math.inf if net is None else net, [str(bib), f"n{bib}"] + cells, leg_cells(times)))
+        net = math.inf if None in (times[0], times[-1]) else math.ceil((times[-1] - times[0]) / MILLIONTH)
+        results.append((net, [str(bib), f"n{bib}"] + cells, leg_cells(times)))
     results.sort(key=lambda listed: listed[0])
     names = [point_name(course, point) for point in range(len(course))]
     headings = ["bib", "name"] + names[1:-1] + ["net", "status", "review"]
