@@ -2,9 +2,10 @@
 
 ## Open questions
 - Should a joined log's headings be read as a row, if one of them is a time that falls in the time
-  column of the log above? The ticket on extra columns says so, but rule 9 says not, and outranks it.
-  So they're headings if `mat`, `chip` or `time` falls in the mat or chip column, and the cell in
-  the mat column names no mat. Otherwise nothing tells them from a read, and they're taken for one.
+  column of the log above? The ticket on extra columns says so, but rule 9 says not, and outranks
+  it. So they're headings if `mat`, `chip` or `time` falls in the mat or chip column, and the cell
+  in the mat column names no mat. Otherwise nothing tells them from a read, and they're taken for
+  one.
 - Should an earlier race count if a start mat that's listed once read the runner during it, as when
   it lies just before the finish? The rule for cool-downs asks for a finish before the next crossing
   of the start, so it doesn't, and rule 16 leaves out such a runner. They're still flagged.

@@ -80,9 +80,9 @@ a joined file, with two exceptions if it has as many cells as the headings above
 - In an entry list, it's refused if its extra columns hold `bib`, `name` and `chip`, since it could
   be a runner or headings. But if it's just the headings above in another order, it's headings.
 
-So a row can still be mistaken for headings, and it and the rows below it lost or misread. That takes
-extra columns that hold those words, along with a malformed time or distance, a wrong number of
-cells, or a runner whose bib, name or chip is itself one of the words.
+So a row can still be mistaken for headings, and it and the rows below it lost or misread. That
+takes extra columns that hold those words, along with a malformed time or distance, a wrong number
+of cells, or a runner whose bib, name or chip is itself one of the words.
 
 ## How times are worked out
 - **Drift.** A clock is taken to run steadily from each check to the next. Before the first and
@@ -158,8 +158,12 @@ The rules above change in these ways:
 so missed and stray reads can leave the lap in doubt, and then the rules stand as they are:
 - With one mat on a lap, a missed read moves each later time at that mat to the point before its
   own. If that mat is also the finish, the runner has no finish. If it's the start that was missed,
-  the end of their first lap is taken for it. With a second mat, the other times stay in place, and
-  a missed start shows as "no start".
+  the end of their first lap is taken for it. With a second mat that's passed once on each lap, the
+  other times stay in place, and a missed start usually shows as "no start".
+- **On an out and back, put a mat at the turn.** Without one, if a mat misses a runner on the way
+  out, their read on the way back counts for the nearer point. With `a` at 4 and 6 km, their time at
+  6 km is shown under `a@4`, and a finisher is flagged "no time at a@6". The same goes for a lap
+  that passes a mat twice with no other mat in between.
 - If every mat misses a runner for a whole lap, that lap is lost, however many mats there are.
 - If the finish has a mat of its own, a runner who leaves out a lap, or whose first lap is lost to a
   missed start, still finishes. Their time is a lap short. They're flagged, but so is an honest
@@ -167,13 +171,18 @@ so missed and stray reads can leave the lap in doubt, and then the rules stand a
 - A stray crossing, a gap or more from the mat's other reads, is taken for a lap, and the runner
   finishes a lap early. Their real finish is then flagged as extra. A second mat doesn't prevent
   that, but shows where it happened, with "no read between".
+- A stray read less than a gap before a real crossing is taken for that crossing, with no flag. At
+  the finish it shortens the time, by up to 26:15 on one lap of 21 km at a pace of 2:30.
 - A missed read and a stray one can cancel out. If the line is the only mat, and it misses a
   runner's start or a lap but reads them again well after they finish, their time is wrong and may
   not be flagged. With a second mat, a cool-down lap can do the same.
 - At a repeated start mat, a warm-up that the gun doesn't set aside is taken for the start, unless
   it's in the same burst as the real one. Keep later waves off that mat until they go.
+- A gun that's typed late sets aside the real starts, and can leave the whole field a lap short. At
+  a repeated start mat the later laps are still read, so there's no warning about the gun.
 - A lap that's quicker than the gap joins the burst before it, and isn't counted. Anyone who's read
-  at a repeated start mat less than a gap after leaving it is timed from that later read.
+  at a repeated start mat less than a gap after leaving it is timed from that later read. If
+  another mat read them in between, they may be "no start" instead.
 
 ## What's proved, and what's tested
 **Proved, for every race and every list of parsed reads.** These are claims about `reconcile` in
@@ -196,7 +205,8 @@ src/cool_downs.stet. After the first two items, a "read" is one that isn't set a
   apart, gets every one of those times and no flag.
 - A runner who crosses every point in order, at a believable pace and with no stray crossing on the
   way, gets a finish with no stretch that's too fast or out of order, whatever is read afterward.
-  Anyone who's timed from an earlier start than the usual one is flagged.
+  At a repeated start mat, their start has to be their first crossing.
+- Anyone who's timed from an earlier start than the usual one is flagged.
 - On a course that lists each mat once, each mat's first crossing after the start counts, and nobody
   gets one of the four flags for laps.
 - A split or net time is the exact time from that start, rounded up to a second. An exact second
@@ -246,11 +256,12 @@ src/cool_downs.stet. After the first two items, a "read" is one that isn't set a
   reaching another mat looks like a warm-up. It's left out of the time, and isn't flagged. If the
   finish mat is listed once and runners pass over it as they set off, that's their finish, and it's
   flagged.
-- A cool-down that passes every mat that the race did, and reaches the finish at a believable pace,
-  is still taken for the race. So is any that passes those mats, if the race itself had no
-  believable finish, or if a start mat that's listed once read the runner during it. The runner has
-  then "set off more than once". And if the real race has no believable finish, a warm-up over the
-  whole course that the gun doesn't set aside may be taken for it, with the same flag.
+- At a mat that's listed once, a stray read after the start and before the real crossing is taken
+  for it. At the finish that shortens the time, and is flagged only if it beats the pace.
+- A cool-down that passes the start and every mat that the race did is still taken for the race if
+  it has a believable finish of its own. So it is if the race had none, or if the start mat read the
+  runner during the race. And a warm-up over the whole course, if the gun doesn't set it aside, may
+  be taken in place of a race with no believable finish. All are flagged "set off more than once".
 - Nothing proves that a crossing is counted for the lap that the runner was really on, if reads are
   missing or stray. So a time can be a lap short, or a runner wrongly called too fast. Those limits
   are listed under laps, above.
@@ -258,15 +269,19 @@ src/cool_downs.stet. After the first two items, a "read" is one that isn't set a
   flagged as too fast, though it's impossibly fast. A finisher is flagged for the missing time.
 - A wait only shows if the mat reads it. Up to 10 s on a mat, and any time spent out of its range,
   count toward the next stretch.
-- A clock whose rate changes between two checks is only corrected approximately.
+- A clock whose rate changes between two checks is only corrected approximately. If one restarts and
+  is put right before its next check, the gun sets aside the reads in between, with no warning. Nor
+  is a read with the next day's date flagged.
+- A cell that's just `"`, as a ditto mark, opens a quoted cell. If another closes it, the rows in
+  between are lost.
 
-**Only tested:** splitting the files into cells and finding their columns, that joined files give
-the same rows as they do apart, reading times, distances, the pace and the gun, that each row of the
-entry list and the course gives its runner or point, giving each mat its own rows of checks, that
-every row of every log reaches `reconcile`, the choice among "no finish", "no start" and "not seen",
-the words and figures printed in a flag, points' names, the order of a runner's flags, the table's
-layout and the CSV's quoting, the warnings, that a repeated start mat needs `--gun`, that `--legs`
-has no effect on how the files are read, and the exit codes.
+**Only tested:** splitting the files into cells, telling rows from headings and finding their
+columns, that joined files give the same rows as they do apart, reading times, distances, the pace
+and the gun, that each row of the entry list and the course gives its runner or point, giving each
+mat its own rows of checks, that every row of every log reaches `reconcile`, the choice among "no
+finish", "no start" and "not seen", the words and figures printed in a flag, points' names, the
+order of a runner's flags, the table's layout and the CSV's quoting, the warnings, that a repeated
+start mat needs `--gun`, that `--legs` has no effect on how the files are read, and the exit codes.
 
 test/model.py compares the built program's table, CSV and warnings about mats and the gun with a
 model in exact fractions, on 400 random races of up to 300 km, and on 100 of them again with a gun.
