@@ -256,8 +256,6 @@ proof fn passes_raise_no_flag(
 
   prove every mat in 0..arrivals.size, crossing in arrivals[mat] {
     not is_waiting(crossing, mat, times, course)
-  } by {
-    prove is_pass(crossing, mat, passes, course)
   }
 
   prove every point in 0..times.size { times[point] is not none }

@@ -66,7 +66,6 @@ pub proof fn no_cool_down_loses_the_finish(
       rules.is_believable_finish(run.times, course, race.fastest)
     }
   } by {
-    prove has_passes(crossings.arrivals, passes, course)
     prove every point in 1..passes.size {
       rules.is_right_time(whole[point], whole[..point], crossings.arrivals, course)
     } by {
@@ -76,7 +75,6 @@ pub proof fn no_cool_down_loses_the_finish(
     prove crossings.starts.has(passes[0])
     if course.is_repeated(0) {
       prove is_crossing(race, reads, runner, 0, crossings.starts[0], :departure)
-      prove crossings.starts.first() == passes[0]
       first_start_is_kept(run.times, whole, crossings, course)
     } else {
       prove every time in crossings.starts { not is_during(time, passes) }
@@ -118,8 +116,6 @@ proof fn pass_counts(
   } by {
     if is_during(crossing, passes) { prove is_pass(crossing, mat, passes, course) }
   }
-
-  prove not rules.was_past(passes[point], so_far, arrivals, course)
 }
 
 // From the first crossing of a repeated start mat every point counts, so no more can count without
@@ -175,6 +171,7 @@ proof fn whole_race_is_found(
     prove rules.is_right_time(whole[point], whole[..point], crossings.arrivals, course)
   }
 
+  // So no start is followed by more mats, and the usual one can't be earlier.
   prove rules.mats_after(start, crossings) == course.mats.size - 1
   prove every usual: List<Instant?> {
     if rules.are_counted(usual, crossings.arrivals, course)
@@ -185,8 +182,6 @@ proof fn whole_race_is_found(
   } by {
     if usual[0] == start {
       rules.start_decides_times(usual, whole, crossings.arrivals, course, whole.size)
-    } else {
-      prove usual[0] is some(later) and excess(start, later, 0) > 0
     }
   }
 }

@@ -82,13 +82,6 @@ pub proof fn unflagged_finisher_has_every_lap(
   claim run.splits[point] is not none
 
   prove every flag: Flag { not run.flags.has(flag) }
-  prove every from: Size, to: Size {
-    not rules.has_no_read_between(from, to, run.times, race.course)
-  } by {
-    prove not run.flags.has(:no_read_between(paces.Stretch { from, to }))
-  }
-
-  prove every at: Size { not rules.is_first_missed_lap(at, run.times, race.course) }
 
   no_lap_is_missed(run.times, race.course, point + 1)
 }

@@ -39,7 +39,6 @@ pub proof fn nobody_slower_is_ahead(
   prove is_right_run(race, reads, order[ahead], them) and is_right_run(race, reads, order[mine], me)
   prove them.times.size == finish + 1 == me.times.size
   prove is_time_between(them.net_time(), them.times[0], them.times[finish])
-  prove is_time_between(me.net_time(), me.times[0], me.times[finish])
   if me.times[0] is some(c) and me.times[finish] is some(d) {
     mine_rounded = micros_rounded_up(c, d)
     prove them.net_micros() is some(theirs_rounded) and theirs_rounded <= mine_rounded

@@ -445,8 +445,6 @@ pub proof fn start_decides_times(
   if count > 1 {
     point = count - 1
     start_decides_times(a, b, arrivals, course, point)
-    prove is_right_time(a[point], a[..point], arrivals, course)
-    prove is_right_time(b[point], a[..point], arrivals, course)
     prove a[point] == b[point]
   }
 }
@@ -473,11 +471,7 @@ pub proof fn earlier_start_is_flagged(
     if run.times[0] is some(start)
         and run.times[finish_at] is some(finish)
         and usual is some(back) {
-      mat = course.mat_at[finish_at]
       prove is_right_time(finish, run.times[..finish_at], crossings.arrivals, course)
-      prove mat > 0
-        and crossings.arrivals[1..][mat - 1].has(finish)
-        and excess(start, finish, 0) > 0
       prove mats_after(start, crossings) > 0
       prove was_away_between(start, back, crossings) and mats_after(back, crossings) > 0
     }
