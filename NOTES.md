@@ -8,7 +8,8 @@
   one.
 - Should an earlier race count if a start mat that's listed once read the runner during it, as when
   it lies just before the finish? The rule for cool-downs asks for a finish before the next crossing
-  of the start, so it doesn't, and rule 16 leaves out such a runner. They're still flagged.
+  of the start, so it doesn't. Rule 16 then needs the course to list that pass over the start mat.
+  Without it, a cool-down can still replace the race, though it's flagged.
 
 The owner has settled these:
 - Nobody is timed from the gun. A runner with no start read has no times, and is flagged. If they

@@ -76,7 +76,8 @@ rows gets no warning, and nor does one that has had another joined on after the 
 Extra columns are ignored. A row that holds all of the headings' words is taken for the headings of
 a joined file, with two exceptions if it has as many cells as the headings above it:
 - In a course, checks or a log, it's an ordinary row if it has a well-formed distance, or
-  well-formed times, in the proper columns.
+  well-formed times, in the proper columns. NOTES.md has an exception, for a joined log that has a
+  time among its headings.
 - In an entry list, it's refused if its extra columns hold `bib`, `name` and `chip`, since it could
   be a runner or headings. But if it's just the headings above in another order, it's headings.
 
@@ -171,8 +172,8 @@ so missed and stray reads can leave the lap in doubt, and then the rules stand a
 - A stray crossing, a gap or more from the mat's other reads, is taken for a lap, and the runner
   finishes a lap early. Their real finish is then flagged as extra. A second mat doesn't prevent
   that, but shows where it happened, with "no read between".
-- A stray read less than a gap before a real crossing is taken for that crossing, with no flag. At
-  the finish it shortens the time, by up to 26:15 on one lap of 21 km at a pace of 2:30.
+- A stray read less than a gap before a real crossing is taken for that crossing, and may not be
+  flagged. At the finish it shortens the time, by up to 26:15 on a lap of 21 km at a pace of 2:30.
 - A missed read and a stray one can cancel out. If the line is the only mat, and it misses a
   runner's start or a lap but reads them again well after they finish, their time is wrong and may
   not be flagged. With a second mat, a cool-down lap can do the same.
@@ -270,8 +271,8 @@ src/cool_downs.stet. After the first two items, a "read" is one that isn't set a
 - A wait only shows if the mat reads it. Up to 10 s on a mat, and any time spent out of its range,
   count toward the next stretch.
 - A clock whose rate changes between two checks is only corrected approximately. If one restarts and
-  is put right before its next check, the gun sets aside the reads in between, with no warning. Nor
-  is a read with the next day's date flagged.
+  is put right before its next check, the gun can set aside the reads in between, with no warning.
+  Nor is a read with the next day's date flagged.
 - A cell that's just `"`, as a ditto mark, opens a quoted cell. If another closes it, the rows in
   between are lost.
 
