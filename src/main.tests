@@ -238,7 +238,13 @@ fn write_missed_start() {
   write_log(["start A 08:45:00", "finish A 09:25:00", "start B 09:00:05", "finish B 09:27:05"])
 }
 
-fn printed(lines: [Str]) -> CommandResult { CommandResult { stdout: "{lines.join("\n")}\n" } }
+fn printed(lines: [Str], warns: [Str] = []) -> CommandResult {
+  CommandResult { stdout: "{lines.join("\n")}\n", stderr: warned(warns) }
+}
+
+fn warned(warns: [Str]) -> Text {
+  warns.map(warning => "reconcile: warning: {warning}\n").join("")
+}
 
 test "with the gun, a warm-up isn't taken for a start that was missed" with scenarios {
   with_example(() => {
@@ -1117,6 +1123,168 @@ test "finishers whose times show the same are listed by their exact times" with 
       "103  Cy    0:40:00  finished",
       "104  Di    0:40:00  finished",
       "101  Ann   0:40:00  finished",
+    ])
+  })
+}
+
+// The finish clock gains 1 s and then 3 s. Ann comes between two checks, and Bo and Cy after them.
+test "a clock runs steadily between checks, and at its average rate after them" with scenarios {
+  checks = """
+    mat,mat_time,true_time
+    start,2027-01-03 08:00:00,2027-01-03 08:00:00
+    start,2027-01-03 11:00:00,2027-01-03 11:00:00
+    finish,2027-01-03 08:00:00,2027-01-03 08:00:00
+    finish,2027-01-03 09:23:21,2027-01-03 09:23:20
+    finish,2027-01-03 10:46:44,2027-01-03 10:46:40
+    """
+  with_example(() => {
+    write_race(3, [("start", 0), ("finish", 10)])
+    write_file("checks.csv", checks)
+    write_log([
+      "start A 09:00:00",
+      "finish A 10:05:02.5",
+      "start B 09:00:00",
+      "finish B 11:28:25",
+      "start C 09:00:00",
+      "finish C 11:28:25.000001",
+    ])
+    expect run_command("{options} log.csv")
+      == printed(
+        [
+          "bib  name      net  status    review",
+          "101  Ann   1:05:00  finished",
+          "102  Bo    2:28:20  finished",
+          "103  Cy    2:28:21  finished",
+        ],
+        warns: [
+          "mat finish has 2 crossings outside its clock checks, corrected at its average drift",
+        ],
+      )
+  })
+}
+
+test "one check corrects a clock's offset, even past midnight" with scenarios {
+  checks = """
+    mat,mat_time,true_time
+    start,2027-01-03 23:00:07,2027-01-03 23:00:00
+    finish,2027-01-03 22:59:57,2027-01-03 23:00:00
+    """
+  with_example(() => {
+    write_race(1, [("start", 0), ("finish", 10)])
+    write_file("checks.csv", checks)
+    write_file(
+      "log.csv",
+      "mat,chip,time\nstart,A,2027-01-03 23:50:07\nfinish,A,2027-01-04 00:29:57\n",
+    )
+    expect run_command("{options} log.csv")
+      == printed(["bib  name      net  status    review", "101  Ann   0:40:00  finished"], warns: [
+        "mat start has only one clock check, so its drift is unknown",
+        "mat finish has only one clock check, so its drift is unknown",
+      ])
+  })
+}
+
+test "a clock that went backward is refused" with scenarios {
+  checks = """
+    mat,mat_time,true_time
+    start,2027-01-03 08:00:00,2027-01-03 08:00:00
+    start,2027-01-03 11:00:00,2027-01-03 11:00:00
+    finish,2027-01-03 08:00:00,2027-01-03 08:00:00
+    finish,2027-01-03 07:00:00,2027-01-03 11:00:00
+    """
+  with_example(() => {
+    write_race(1, [("start", 0), ("finish", 10)])
+    write_file("checks.csv", checks)
+    write_log(["start A 09:00:00", "finish A 09:40:00"])
+    result = run_command("{options} log.csv")
+    expect result.exit_code == 1 and result.stdout.is_empty()
+    expect result.stderr.starts_with("reconcile: checks.csv: mat finish has checks that no running")
+  })
+}
+
+test "a read of a chip in the wrong case gives its runner no finish" with scenarios {
+  with_example(() => {
+    write_race(2, [("start", 0), ("finish", 10)])
+    write_log([
+      "start A 09:00:00", "finish A 09:40:00", "start B 09:00:00", "finish b 09:45:00",
+      "finish Z9 09:46:00",
+    ])
+    expect run_command("{options} log.csv")
+      == printed(
+        [
+          "bib  name      net  status     review",
+          "101  Ann   0:40:00  finished",
+          "102  Bo          -  no finish",
+        ],
+        warns: ["ignored 2 chips not on the entry list: Z9, b"],
+      )
+  })
+}
+
+test "a chip that's entered twice is refused, even with spaces around it" with scenarios {
+  with_example(() => {
+    write_race(2, [("start", 0), ("finish", 10)])
+    write_file("entries.csv", "bib,name,chip\n101,Ann,A\n102,Bo, A \n")
+    write_log(["start A 09:00:00", "finish A 09:40:00"])
+    expect run_command("{options} log.csv") == refusal("entries.csv:3: chip A is listed twice")
+  })
+}
+
+// Bo beats the pace by a microsecond. Di's last read at 5k is 10 s after her first, and Cy's isn't.
+test "the pace, and the 10 s for passing a mat, are judged to the microsecond" with scenarios {
+  with_example(() => {
+    write_race(4, [("start", 0), ("5k", 5), ("finish", 10)])
+    write_log([
+      "start A 09:00:00",
+      "finish A 09:25:00",
+      "start B 09:00:00",
+      "finish B 09:24:59.999999",
+      "start C 09:00:00",
+      "5k C 09:20:00",
+      "5k C 09:20:05",
+      "5k C 09:20:09.999999",
+      "finish C 09:32:30",
+      "start D 09:00:00",
+      "5k D 09:20:00",
+      "5k D 09:20:05",
+      "5k D 09:20:10",
+      "finish D 09:32:30",
+    ])
+    expect run_command("{options} log.csv") == printed([
+      "bib  name       5k      net  status    review",
+      "102  Bo          -  0:25:00  finished  too fast: start to finish, 10 km in 0:25:00",
+      "101  Ann         -  0:25:00  finished",
+      "103  Cy    0:20:00  0:32:30  finished",
+      "104  Di    0:20:00  0:32:30  finished  too fast from a later read at 5k",
+    ])
+  })
+}
+
+test "a joined log's headings aren't a read, though a time falls in the time column"
+    with scenarios {
+  start = "a,b,c,mat,chip,time\n,,,start,A,2027-01-03 09:00:00\n"
+  finish = "x,y,mat,chip,time,2027-01-03 10:00:00\n,,finish,A,2027-01-03 09:40:00,\n"
+  with_example(() => {
+    write_race(1, [("start", 0), ("finish", 10)])
+    write_file("log.csv", start + finish)
+    expect run_command("{options} log.csv")
+      == printed(["bib  name      net  status    review", "101  Ann   0:40:00  finished"])
+  })
+}
+
+// The start mat reads Ann just before she finishes, and Bo just after.
+test "a cool-down replaces a race that passed over the start mat unlisted" with scenarios {
+  with_example(() => {
+    write_race(2, [("start", 0), ("finish", 10)])
+    write_log([
+      "start A 09:00:00", "start A 09:39:50", "finish A 09:40:00", "start A 09:55:00",
+      "finish A 09:56:00", "start B 09:00:00", "finish B 09:40:00", "start B 09:40:10",
+      "start B 09:55:00", "finish B 09:56:00",
+    ])
+    expect run_command("{options} log.csv") == printed([
+      "bib  name      net  status    review",
+      "101  Ann   0:01:00  finished  set off more than once; too fast: start to finish, 10 km in 0:01:00",
+      "102  Bo    0:40:00  finished  set off more than once",
     ])
   })
 }
