@@ -1,27 +1,32 @@
 // Reduces the many reads of a chip that lingers over a mat to one crossing.
 import ./instants { Instant, excess, is_in_order, is_within_half, takes_less_than_half }
 import ./paces { Km, Pace }
+import ./rules
 
-// Anyone may be read for this long as they pass over a mat.
-pub const quiet_micros = 10 * instants.micros_per_second
+const halves_per_second = 2 * instants.micros_per_second
+const least_gap = 10 * halves_per_second
 
 // A burst ends when the mat hasn't read the chip for this many halves of a microsecond.
-pub type Gap = i128 where it >= 2 * quiet_micros
+pub type Gap = i128 where it >= least_gap
 
 // Which read of a burst stands for it: the first or the last.
 pub type Edge = arrival | departure
 
+// A time in a gap's units, which are halves of a microsecond.
+pub spec fn in_halves(micros: Int) -> Int { 2 * micros }
+
 // The gap is ten seconds, or half the time for the mat's shortest lap if that's more.
 pub spec fn right_gap(shortest_lap: Km?, fastest: Pace) -> Int {
-  if shortest_lap is some(lap) { max(lap.units * fastest, 20_000_000) } else { 20_000_000 }
+  least = in_halves(rules.least_gap_micros)
+  if shortest_lap is some(lap) { max(lap.units * fastest, least) } else { least }
 }
 
 // Runners mill about at a mat that they'll pass again, and that mustn't earn them a lap.
 pub fn gap_for(shortest_lap: Km?, fastest: Pace) -> Gap {
   claim result == right_gap(shortest_lap, fastest)
 
-  lap = shortest_lap else return 2 * quiet_micros
-  max(i128(lap.units) * fastest, 2 * quiet_micros)
+  lap = shortest_lap else return least_gap
+  max(i128(lap.units) * fastest, least_gap)
 }
 
 // Whether a burst ends just before `reads[at]`. The two ends of the list count as breaks too.
@@ -95,12 +100,12 @@ proof fn neighbors_decide(reads: [Instant], edge: Edge, gap: Int) {
     if is_edge(reads, at, edge, gap) { not hides(reads[other], reads[at], edge, gap) }
   } by {
     if other + 1 < at {
-      instants.legs_are_within_half(reads[other], reads[at - 1], reads[at], gap)
+      instants.spans_are_within_half(reads[other], reads[at - 1], reads[at], gap)
     }
 
     // A departure is the mirror image of an arrival.
     if at + 1 < other {
-      instants.legs_are_within_half(reads[at], reads[at + 1], reads[other], gap)
+      instants.spans_are_within_half(reads[at], reads[at + 1], reads[other], gap)
     }
   }
 }

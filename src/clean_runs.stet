@@ -4,7 +4,7 @@ import ./courses { Course }
 import ./instants { Instant, excess, is_within_half }
 import ./paces { Pace }
 import ./races { Race, Read, are_crossings, are_own_reads, is_crossing, is_right_run, was_read }
-import ./rules { are_counted, is_waiting }
+import ./rules { are_counted, is_waiting, least_gap_micros }
 import ./runs { Crossings, Run }
 
 // `passes` has a time for each point. This is whether `time` is one of those at this mat.
@@ -22,7 +22,7 @@ spec fn are_apart(from: Int, to: Int, passes: [Instant], course: Course, fastest
       passes[to],
       (course.distances[to].units - course.distances[from].units) * fastest,
     ) >= 0
-    and excess(passes[from], passes[to], 10_000_000) >= 0
+    and excess(passes[from], passes[to], least_gap_micros) >= 0
 }
 
 // If I'm read just once at every point, in order, at a believable pace and at least ten seconds
@@ -110,8 +110,8 @@ proof fn all_are_apart(from: Int, to: Int, passes: [Instant], course: Course, fa
     all_are_apart(from, via, passes, course, fastest)
     first = (course.distances[via].units - course.distances[from].units) * fastest
     second = (course.distances[to].units - course.distances[via].units) * fastest
-    instants.legs_add_up(passes[from], passes[via], passes[to], first, second)
-    instants.legs_add_up(passes[from], passes[via], passes[to], 10_000_000, 0)
+    instants.spans_add_up(passes[from], passes[via], passes[to], first, second)
+    instants.spans_add_up(passes[from], passes[via], passes[to], least_gap_micros, 0)
   }
 }
 
@@ -145,8 +145,8 @@ proof fn each_pass_is_a_burst(
 
 proof fn lap_outlasts_gap(from: Instant, to: Instant, least: Int, gap: Int) {
   require excess(from, to, least) >= 0,
-    excess(from, to, 10_000_000) >= 0,
-    gap <= max(least, 20_000_000)
+    excess(from, to, least_gap_micros) >= 0,
+    gap <= max(least, bursts.in_halves(least_gap_micros))
   claim not is_within_half(from, to, gap)
 }
 

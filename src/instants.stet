@@ -94,8 +94,8 @@ pub proof fn order_is_transitive(a: Instant, b: Instant, c: Instant) {
   prove excess(a, c, 0) * b.parts == excess(a, b, 0) * c.parts + excess(b, c, 0) * a.parts
 }
 
-// Two legs that each take at least their own time take at least the sum.
-pub proof fn legs_add_up(a: Instant, b: Instant, c: Instant, first: Int, second: Int) {
+// Two spans of time that each last at least their own limit last at least the sum.
+pub proof fn spans_add_up(a: Instant, b: Instant, c: Instant, first: Int, second: Int) {
   claim if excess(a, b, first) >= 0 and excess(b, c, second) >= 0 {
     excess(a, c, first + second) >= 0
   }
@@ -104,8 +104,8 @@ pub proof fn legs_add_up(a: Instant, b: Instant, c: Instant, first: Int, second:
     == excess(a, b, first) * c.parts + excess(b, c, second) * a.parts
 }
 
-// If one leg is quicker than its own time and the next is no slower, together they beat the sum.
-pub proof fn quick_legs_add_up(a: Instant, b: Instant, c: Instant, first: Int, second: Int) {
+// If one span is under its own limit and the next isn't over, together they're under the sum.
+pub proof fn quick_spans_add_up(a: Instant, b: Instant, c: Instant, first: Int, second: Int) {
   require excess(a, b, first) < 0, excess(b, c, second) <= 0
   claim excess(a, c, first + second) < 0
 
@@ -113,8 +113,8 @@ pub proof fn quick_legs_add_up(a: Instant, b: Instant, c: Instant, first: Int, s
     == excess(a, b, first) * c.parts + excess(b, c, second) * a.parts
 }
 
-// If two legs are within a limit together, so is each of them.
-pub proof fn legs_are_within_half(a: Instant, b: Instant, c: Instant, micros: Int) {
+// If two spans are within a limit together, so is each of them.
+pub proof fn spans_are_within_half(a: Instant, b: Instant, c: Instant, micros: Int) {
   require excess(a, b, 0) >= 0, excess(b, c, 0) >= 0
   claim if is_within_half(a, c, micros) {
     is_within_half(a, b, micros) and is_within_half(b, c, micros)

@@ -5,7 +5,7 @@ import ./instants { Instant, excess }
 import ./paces
 import ./promises { least_micros, time_is_a_crossing, was_read_at }
 import ./races { Race, Read, are_crossings, is_crossing, is_right_run }
-import ./rules { can_count, is_waiting }
+import ./rules { can_count, is_waiting, least_gap_micros, passing_micros }
 import ./runs { Crossings, Flag, Run }
 
 // No crossing of mine counts at two points, and at any one mat my earlier crossings count for
@@ -21,7 +21,7 @@ pub proof fn laps_are_in_order(
   require is_right_run(race, reads, runner, run), 0 <= near < far < race.course.mat_at.size
   require race.course.mat_at[near] == race.course.mat_at[far]
   claim if run.times[near] is some(first) and run.times[far] is some(second) {
-    excess(first, second, 10_000_000) >= 0
+    excess(first, second, least_gap_micros) >= 0
       and is_crossing(race, reads, runner, race.course.mat_at[far], second, :arrival)
   }
 
@@ -116,13 +116,13 @@ pub proof fn milling_hides_no_shortcut(
 
   require run.times[to] is some(arrived)
     and excess(left, arrived, 0) >= 0
-    and excess(left, arrived, least_micros(race, from, to) - 10_000_000) <= 0
+    and excess(left, arrived, least_micros(race, from, to) - passing_micros) <= 0
   claim run.flags.size > 0
 
   course = race.course
   mat = course.mat_at[from]
   if run.times[from] is some(counted) and run.times[to] is some(arrived) {
-    if excess(counted, left, 10_000_000) >= 0 {
+    if excess(counted, left, passing_micros) >= 0 {
       prove every own: List<List<Instant>>, crossings: Crossings {
         if races.are_own_reads(race, reads, runner, own)
             and are_crossings(race, reads, runner, crossings) {
@@ -142,12 +142,12 @@ pub proof fn milling_hides_no_shortcut(
 
       prove run.flags.has(:too_fast_from_later_read(from))
     } else {
-      instants.quick_legs_add_up(
+      instants.quick_spans_add_up(
         counted,
         left,
         arrived,
-        10_000_000,
-        least_micros(race, from, to) - 10_000_000,
+        passing_micros,
+        least_micros(race, from, to) - passing_micros,
       )
       prove paces.is_too_fast(course.distances, run.times, race.fastest, from, to)
     }

@@ -178,13 +178,13 @@ pub fn goes_on_too_fast(
   false
 }
 
-proof fn believable_legs_add_up(a: Sighting, b: Sighting, c: Sighting, pace: Pace) {
+proof fn believable_stretches_add_up(a: Sighting, b: Sighting, c: Sighting, pace: Pace) {
   about is_believable(a, b, pace), is_believable(b, c, pace)
   claim if is_believable(a, b, pace) and is_believable(b, c, pace) { is_believable(a, c, pace) }
 
   first = (b.distance.units - a.distance.units) * pace
   second = (c.distance.units - b.distance.units) * pace
-  instants.legs_add_up(a.time, b.time, c.time, first, second)
+  instants.spans_add_up(a.time, b.time, c.time, first, second)
 }
 
 proof fn some_part_is_too_fast(
@@ -203,6 +203,6 @@ proof fn some_part_is_too_fast(
   if times[from] is some(a) and times[via] is some(b) and times[to] is some(c) {
     first = (distances[via].units - distances[from].units) * pace
     second = (distances[to].units - distances[via].units) * pace
-    instants.legs_add_up(a, b, c, first, second)
+    instants.spans_add_up(a, b, c, first, second)
   }
 }

@@ -5,7 +5,7 @@ import ./clocks
 import ./instants { Instant, excess }
 import ./paces
 import ./races { Race, Read, is_right_run, reconcile, was_read }
-import ./rules { is_time_between }
+import ./rules { is_time_between, passing_micros }
 import ./runs { Crossings, Run }
 
 // Whether the mat at this point read me at `time`, on any lap.
@@ -278,7 +278,7 @@ pub proof fn standing_hides_no_shortcut(
   require is_passed_once(race, from), was_read_at(race, reads, runner, from, left)
   require run.times[to] is some(arrived)
     and excess(left, arrived, 0) >= 0
-    and excess(left, arrived, least_micros(race, from, to) - 10_000_000) <= 0
+    and excess(left, arrived, least_micros(race, from, to) - passing_micros) <= 0
   claim run.flags.size > 0
 
   // If `from` has no time, it was only crossed before the start, and that has its own flag. If this
@@ -286,15 +286,15 @@ pub proof fn standing_hides_no_shortcut(
   first_crossing_counts(race, reads, runner, run, from)
   distances = race.course.distances
   if run.times[from] is some(counted) and run.times[to] is some(arrived) {
-    if excess(counted, left, 10_000_000) >= 0 {
+    if excess(counted, left, passing_micros) >= 0 {
       later_read_is_judged(race, reads, runner, run, from, left, to)
     } else {
-      instants.quick_legs_add_up(
+      instants.quick_spans_add_up(
         counted,
         left,
         arrived,
-        10_000_000,
-        least_micros(race, from, to) - 10_000_000,
+        passing_micros,
+        least_micros(race, from, to) - passing_micros,
       )
       prove paces.is_too_fast(distances, run.times, race.fastest, from, to)
     }
@@ -312,7 +312,7 @@ proof fn later_read_is_judged(
 ) {
   require is_right_run(race, reads, runner, run), 0 < from < to < race.course.mat_at.size
   require is_passed_once(race, from), was_read_at(race, reads, runner, from, left)
-  require run.times[from] is some(counted) and excess(counted, left, 10_000_000) >= 0
+  require run.times[from] is some(counted) and excess(counted, left, passing_micros) >= 0
   require run.times[to] is some(arrived)
     and excess(left, arrived, 0) >= 0
     and beats_pace(race, from, left, to, arrived)
@@ -375,7 +375,7 @@ pub proof fn nobody_is_wrongly_accused(race: Race, reads: [Read], runner: Int, r
 spec fn is_warm_up(race: Race, item: Read) -> Bool {
   race.gun is some(gun)
     and race.clocks.get(item.mat) is some(clock)
-    and excess(clock.correct(item.time), Instant { micros: gun }, 10_000_000) > 0
+    and excess(clock.correct(item.time), Instant { micros: gun }, rules.gun_allowance_micros) > 0
 }
 
 // Nothing that I did more than ten seconds before the gun changes my times or my flags. Nor do

@@ -41,7 +41,8 @@ pub fn Race.sets_aside_every_start(self, reads: [Read]) -> Bool {
 // Whether this mat read this runner's chip at `time`, once this mat's clock is corrected. A read
 // from more than ten seconds before the gun doesn't count, here or in any rule that builds on this.
 pub spec fn was_read(race: Race, reads: [Read], runner: Int, mat: Int, time: Instant) -> Bool {
-  is_early = race.gun is some(gun) and excess(time, Instant { micros: gun }, 10_000_000) > 0
+  is_early =
+    race.gun is some(gun) and excess(time, Instant { micros: gun }, rules.gun_allowance_micros) > 0
   0 <= mat < race.clocks.size and not is_early and any item in reads {
     item.runner == runner and item.mat == mat and race.clocks[mat].correct(item.time) == time
   }

@@ -6,6 +6,12 @@ import ./paces { Distance, Pace, Stretch, is_too_fast }
 import ./runs { Crossings, Flag, Run }
 import ./tallies { Tally }
 
+// Three rules each allow ten seconds. The code has its own figures, so that a slip in one of those
+// breaks a claim.
+pub const least_gap_micros = 10_000_000      // Reads that are closer are one burst, at any mat.
+pub const passing_micros = 10_000_000        // A runner may take this long to pass over a mat.
+pub const gun_allowance_micros = 10_000_000  // A read still counts this long before the gun.
+
 pub spec fn are_in_order(times: [List<Instant>]) -> Bool {
   every at_mat in times { is_in_order(at_mat) }
 }
@@ -279,7 +285,7 @@ pub spec fn is_later_read(
   arrivals: [Instant],
   is_repeated: Bool,
 ) -> Bool {
-  excess(counted, later, 10_000_000) >= 0
+  excess(counted, later, passing_micros) >= 0
     and if is_repeated {
       every next in arrivals {
         if excess(counted, next, 0) > 0 { excess(later, next, 0) > 0 }
@@ -340,7 +346,7 @@ pub spec fn was_only_before(start: Instant?, mat: Int, crossings: Crossings) -> 
     and every crossing in crossings.arrivals[mat] { not can_count(crossing, start) }
 }
 
-// Each of the other flags is given just when its reason holds.
+// Each flag about the start is given just when its reason holds.
 pub spec fn has_right_start_flags(
   flags: [Flag],
   start: Instant?,

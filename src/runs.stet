@@ -1,10 +1,12 @@
 // Works out one runner's splits, and the reasons to review them, from their crossings and reads.
-import ./bursts { quiet_micros }
 import ./courses { Course }
 import ./instants { Instant, seconds_between, takes_less_than }
 import ./paces { Distance, Pace, Stretch }
 import ./rules { are_in_order, fit, is_usual_start, mats_after }
 import ./tallies { Tally, count_points, count_until }
+
+// Anyone may be read for this long as they pass over a mat.
+const passing_micros = 10 * instants.micros_per_second
 
 // One runner's crossings, in order of time. `starts` has each moment that they left the start mat,
 // and `arrivals` each moment that they reached a mat, mat by mat. The first mat is the start.
@@ -152,7 +154,7 @@ fn earlier_race(usual: Instant?, crossings: Crossings, course: Course, fastest: 
       } by {
         if other[other.size - 1] is some(finish) {
           prove not paces.is_too_fast(course.distances, other, fastest, 0, other.size - 1)
-          instants.legs_add_up(start, finish, next, least_micros, 0)
+          instants.spans_add_up(start, finish, next, least_micros, 0)
         }
       }
 
@@ -241,7 +243,7 @@ fn count_sooner(from: Instant, micros: Int, times: [Instant]) -> Size {
   prove every i in 0..times.size, j in i + 1..times.size {
     if instants.excess(from, times[i], micros) >= 0 { instants.excess(from, times[j], micros) >= 0 }
   } by {
-    instants.legs_add_up(from, times[i], times[j], micros, 0)
+    instants.spans_add_up(from, times[i], times[j], micros, 0)
   }
 
   times.partition_point(time => takes_less_than(from, time, micros))
@@ -263,7 +265,7 @@ fn later_reads(
 
   next = if is_repeated { first_after(counted, arrivals) } else { none }
   to = if next is some(arrived) { count_sooner(arrived, 0, reads) } else { reads.size }
-  reads[count_sooner(counted, quiet_micros, reads[..to])..to]
+  reads[count_sooner(counted, passing_micros, reads[..to])..to]
 }
 
 // A runner who drops out at a mat and is later driven on from it has believable splits. Only their
