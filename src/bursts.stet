@@ -18,7 +18,11 @@ pub spec fn in_halves(micros: Int) -> Int { 2 * micros }
 // The gap is ten seconds, or half the time for the mat's shortest lap if that's more.
 pub spec fn right_gap(shortest_lap: Km?, fastest: Pace) -> Int {
   least = in_halves(rules.least_gap_micros)
-  if shortest_lap is some(lap) { max(lap.units * fastest, least) } else { least }
+  if shortest_lap is some(lap) {
+    max(paces.right_least_micros(0, lap, fastest), least)
+  } else {
+    least
+  }
 }
 
 // Runners mill about at a mat that they'll pass again, and that mustn't earn them a lap.
@@ -26,7 +30,7 @@ pub fn gap_for(shortest_lap: Km?, fastest: Pace) -> Gap {
   claim result == right_gap(shortest_lap, fastest)
 
   lap = shortest_lap else return least_gap
-  max(i128(lap.units) * fastest, least_gap)
+  max(paces.least_micros(0, lap, fastest), least_gap)
 }
 
 // Whether a burst ends just before `reads[at]`. The two ends of the list count as breaks too.

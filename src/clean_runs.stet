@@ -2,7 +2,7 @@
 import ./bursts
 import ./courses { Course }
 import ./instants { Instant, excess, is_within_half }
-import ./paces { Pace }
+import ./paces { Pace, right_least_micros }
 import ./races { Race, Read, are_crossings, are_own_reads, is_crossing, is_right_run, was_read }
 import ./rules { are_counted, is_waiting, least_gap_micros }
 import ./runs { Crossings, Run }
@@ -20,7 +20,7 @@ spec fn are_apart(from: Int, to: Int, passes: [Instant], course: Course, fastest
     and excess(
       passes[from],
       passes[to],
-      (course.distances[to].units - course.distances[from].units) * fastest,
+      right_least_micros(course.distances[from], course.distances[to], fastest),
     ) >= 0
     and excess(passes[from], passes[to], least_gap_micros) >= 0
 }
@@ -108,8 +108,8 @@ proof fn all_are_apart(from: Int, to: Int, passes: [Instant], course: Course, fa
   if from + 1 < to {
     via = to - 1
     all_are_apart(from, via, passes, course, fastest)
-    first = (course.distances[via].units - course.distances[from].units) * fastest
-    second = (course.distances[to].units - course.distances[via].units) * fastest
+    first = right_least_micros(course.distances[from], course.distances[via], fastest)
+    second = right_least_micros(course.distances[via], course.distances[to], fastest)
     instants.spans_add_up(passes[from], passes[via], passes[to], first, second)
     instants.spans_add_up(passes[from], passes[via], passes[to], least_gap_micros, 0)
   }
@@ -138,8 +138,8 @@ proof fn each_pass_is_a_burst(
       not is_within_half(passes[from], passes[to], gap)
     }
   } by {
-    length = course.distances[to].units - course.distances[from].units
-    lap_outlasts_gap(passes[from], passes[to], length * fastest, gap)
+    least = right_least_micros(course.distances[from], course.distances[to], fastest)
+    lap_outlasts_gap(passes[from], passes[to], least, gap)
   }
 }
 

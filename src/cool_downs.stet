@@ -3,7 +3,7 @@ import ./clean_runs { is_pass }
 import ./courses { Course }
 import ./instants { Instant, excess }
 import ./paces { Pace }
-import ./promises { least_micros }
+import ./promises { least_between }
 import ./races { Race, Read, is_crossing, is_right_run }
 import ./rules
 import ./runs { Crossings, Run }
@@ -26,7 +26,7 @@ pub proof fn no_cool_down_loses_the_finish(
 ) {
   require is_right_run(race, reads, runner, run), passes.size == race.course.mat_at.size
   require every from in 0..passes.size, to in from + 1..passes.size {
-    excess(passes[from], passes[to], least_micros(race, from, to)) >= 0
+    excess(passes[from], passes[to], least_between(race, from, to)) >= 0
   }
 
   require every mat in 0..race.course.mats.size, time: Instant {
@@ -56,7 +56,7 @@ pub proof fn no_cool_down_loses_the_finish(
   prove every from in 0..passes.size, to in from + 1..passes.size {
     excess(passes[from], passes[to], 0) > 0
   } by {
-    prove least_micros(race, from, to) > 0
+    prove least_between(race, from, to) > 0
   }
 
   prove rules.is_believable_finish(whole, course, race.fastest)

@@ -3,7 +3,7 @@
 import ./courses { Course }
 import ./instants { Instant, excess }
 import ./paces
-import ./promises { least_micros, time_is_a_crossing, was_read_at }
+import ./promises { least_between, time_is_a_crossing, was_read_at }
 import ./races { Race, Read, are_crossings, is_crossing, is_right_run }
 import ./rules { can_count, is_waiting, least_gap_micros, passing_micros }
 import ./runs { Crossings, Flag, Run }
@@ -116,7 +116,7 @@ pub proof fn milling_hides_no_shortcut(
 
   require run.times[to] is some(arrived)
     and excess(left, arrived, 0) >= 0
-    and excess(left, arrived, least_micros(race, from, to) - passing_micros) <= 0
+    and excess(left, arrived, least_between(race, from, to) - passing_micros) <= 0
   claim run.flags.size > 0
 
   course = race.course
@@ -147,7 +147,7 @@ pub proof fn milling_hides_no_shortcut(
         left,
         arrived,
         passing_micros,
-        least_micros(race, from, to) - passing_micros,
+        least_between(race, from, to) - passing_micros,
       )
       prove paces.is_too_fast(course.distances, run.times, race.fastest, from, to)
     }

@@ -10,8 +10,20 @@ pub type Pace = Int where it > 0
 // The part of the course between two points, which are given by their positions in the course.
 pub data Stretch { from: Size, to: Size }
 
-// Whether the runner crossed both points, in less time than the pace allows. A millionth of a
-// kilometer at one second for each kilometer takes one microsecond.
+// The least time that the pace allows from one distance to another. A millionth of a kilometer at
+// one second for each kilometer takes one microsecond.
+pub spec fn right_least_micros(from: Km, to: Km, pace: Pace) -> Int {
+  (to.units - from.units) * pace
+}
+
+// Code calls this and claims call the one above, so that one slip can't change both.
+pub fn least_micros(from: Km, to: Km, fastest: Pace) -> i128 {
+  claim result == right_least_micros(from, to, fastest)
+
+  (i128(to.units) - from.units) * fastest
+}
+
+// Whether the runner crossed both points, in less time than the pace allows.
 pub spec fn is_too_fast(
   distances: [Distance],
   times: [Instant?],
@@ -22,7 +34,7 @@ pub spec fn is_too_fast(
   0 <= from < to < min(times.size, distances.size)
     and times[from] is some(left)
     and times[to] is some(arrived)
-    and excess(left, arrived, (distances[to].units - distances[from].units) * pace) < 0
+    and excess(left, arrived, right_least_micros(distances[from], distances[to], pace)) < 0
 }
 
 pub spec fn has_one_within(stretches: [Stretch], from: Int, to: Int) -> Bool {
@@ -57,8 +69,8 @@ pub fn impossible_stretches(
     arrived = time else continue
     from = times[..to].find_last_where(earlier => earlier is not none) else continue
     left = times[from] else panic("that point was crossed")
-    least_micros = i128(distances[to].units - distances[from].units) * fastest
-    if takes_less_than(left, arrived, least_micros) { stretches.push(Stretch { from, to }) }
+    least = least_micros(distances[from], distances[to], fastest)
+    if takes_less_than(left, arrived, least) { stretches.push(Stretch { from, to }) }
 
     prove every a in 0..from {
       if is_too_fast(distances, times, fastest, a, to) {
@@ -86,20 +98,20 @@ pub spec fn is_too_fast_from(
   0 <= from < to < min(times.size, distances.size)
     and times[to] is some(arrived)
     and excess(left, arrived, 0) >= 0
-    and excess(left, arrived, (distances[to].units - distances[from].units) * pace) < 0
+    and excess(left, arrived, right_least_micros(distances[from], distances[to], pace)) < 0
 }
 
 // Where a runner was at some time.
 pub data Sighting { distance: Distance, time: Instant }
 
 spec fn is_believable(from: Sighting, to: Sighting, pace: Pace) -> Bool {
-  excess(from.time, to.time, (to.distance.units - from.distance.units) * pace) >= 0
+  excess(from.time, to.time, right_least_micros(from.distance, to.distance, pace)) >= 0
 }
 
 fn beats_pace(from: Sighting, to: Sighting, fastest: Pace) -> Bool {
   claim result == not is_believable(from, to, fastest)
 
-  takes_less_than(from.time, to.time, i128(to.distance.units - from.distance.units) * fastest)
+  takes_less_than(from.time, to.time, least_micros(from.distance, to.distance, fastest))
 }
 
 // Whether `best` is at least as far ahead of the pace as each crossing from point `from` on.
@@ -182,8 +194,8 @@ proof fn believable_stretches_add_up(a: Sighting, b: Sighting, c: Sighting, pace
   about is_believable(a, b, pace), is_believable(b, c, pace)
   claim if is_believable(a, b, pace) and is_believable(b, c, pace) { is_believable(a, c, pace) }
 
-  first = (b.distance.units - a.distance.units) * pace
-  second = (c.distance.units - b.distance.units) * pace
+  first = right_least_micros(a.distance, b.distance, pace)
+  second = right_least_micros(b.distance, c.distance, pace)
   instants.spans_add_up(a.time, b.time, c.time, first, second)
 }
 
@@ -201,8 +213,8 @@ proof fn some_part_is_too_fast(
   }
 
   if times[from] is some(a) and times[via] is some(b) and times[to] is some(c) {
-    first = (distances[via].units - distances[from].units) * pace
-    second = (distances[to].units - distances[via].units) * pace
+    first = right_least_micros(distances[from], distances[via], pace)
+    second = right_least_micros(distances[via], distances[to], pace)
     instants.spans_add_up(a, b, c, first, second)
   }
 }

@@ -158,17 +158,17 @@ pub proof fn plain_run_is_timed(
   }
 }
 
-// The time from one mat to another at the fastest believable pace.
-pub spec fn least_micros(race: Race, from: Int, to: Int) -> Int {
+// The microseconds from one point to another at the fastest believable pace.
+pub spec fn least_between(race: Race, from: Int, to: Int) -> Int {
   require 0 <= from < to < race.course.mat_at.size
 
-  (race.course.distances[to].units - race.course.distances[from].units) * race.fastest
+  paces.right_least_micros(race.course.distances[from], race.course.distances[to], race.fastest)
 }
 
 // Whether going from one mat to another between these times beats the fastest believable pace.
 spec fn beats_pace(race: Race, from: Int, left: Instant, to: Int, arrived: Instant) -> Bool {
   0 <= from < to < race.course.mat_at.size
-    and excess(left, arrived, least_micros(race, from, to)) < 0
+    and excess(left, arrived, least_between(race, from, to)) < 0
 }
 
 // If two mats that are listed once read me, and no choice of those reads gives a believable pace,
@@ -278,7 +278,7 @@ pub proof fn standing_hides_no_shortcut(
   require is_passed_once(race, from), was_read_at(race, reads, runner, from, left)
   require run.times[to] is some(arrived)
     and excess(left, arrived, 0) >= 0
-    and excess(left, arrived, least_micros(race, from, to) - passing_micros) <= 0
+    and excess(left, arrived, least_between(race, from, to) - passing_micros) <= 0
   claim run.flags.size > 0
 
   // If `from` has no time, it was only crossed before the start, and that has its own flag. If this
@@ -294,7 +294,7 @@ pub proof fn standing_hides_no_shortcut(
         left,
         arrived,
         passing_micros,
-        least_micros(race, from, to) - passing_micros,
+        least_between(race, from, to) - passing_micros,
       )
       prove paces.is_too_fast(distances, run.times, race.fastest, from, to)
     }

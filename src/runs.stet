@@ -137,7 +137,7 @@ fn earlier_race(usual: Instant?, crossings: Crossings, course: Course, fastest: 
 
   starts = crossings.starts
   usual_at = starts.find(try usual) else panic("it's one of the starts")
-  least_micros = i128(course.distances[course.distances.size - 1].units) * fastest
+  least = paces.least_micros(0, course.distances[course.distances.size - 1], fastest)
   for at in reverse 0..usual_at {
     invariant every later in at..starts.size, other: List<Instant?> {
       if rules.is_earlier_race(other, usual, crossings, course, fastest) {
@@ -148,13 +148,13 @@ fn earlier_race(usual: Instant?, crossings: Crossings, course: Course, fastest: 
     (start, next) = (starts[at], starts[at + 1])
 
     // No race fits in less, and this saves counting every lap again for each pass over the start.
-    if takes_less_than(start, next, least_micros) {
+    if takes_less_than(start, next, least) {
       prove every other: List<Instant?> {
         if rules.is_earlier_race(other, usual, crossings, course, fastest) { other[0] != start }
       } by {
         if other[other.size - 1] is some(finish) {
           prove not paces.is_too_fast(course.distances, other, fastest, 0, other.size - 1)
-          instants.spans_add_up(start, finish, next, least_micros, 0)
+          instants.spans_add_up(start, finish, next, least, 0)
         }
       }
 
