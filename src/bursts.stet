@@ -12,6 +12,10 @@ pub type Gap = i128 where it >= least_gap
 // Which read of a burst stands for it: the first or the last.
 pub type Edge = arrival | departure
 
+// One runner's crossings, in order of time. `starts` has each moment that they left the start mat,
+// and `arrivals` each moment that they reached a mat, mat by mat. The first mat is the start.
+pub data Crossings { starts: List<Instant>, arrivals: List<List<Instant>> } where arrivals.size > 0
+
 // A time in a gap's units, which are halves of a microsecond.
 pub spec fn in_halves(micros: Int) -> Int { 2 * micros }
 

@@ -1,11 +1,11 @@
 // The promise to a runner who does nothing odd, and whom no mat misses.
-import ./bursts
+import ./bursts { Crossings }
 import ./courses { Course }
 import ./instants { Instant, excess, is_within_half }
 import ./paces { Pace, right_least_micros }
 import ./races { Race, Read, are_crossings, are_own_reads, is_crossing, is_right_run, was_read }
 import ./rules { are_counted, is_waiting, least_gap_micros }
-import ./runs { Crossings, Run }
+import ./runs { Run }
 
 // `passes` has a time for each point. This is whether `time` is one of those at this mat.
 pub spec fn is_pass(time: Instant, mat: Int, passes: [Instant], course: Course) -> Bool {

@@ -1,4 +1,5 @@
 // The promise to a runner who runs the whole race, and then goes over the mats again.
+import ./bursts { Crossings }
 import ./clean_runs { is_pass }
 import ./courses { Course }
 import ./instants { Instant, excess }
@@ -6,7 +7,7 @@ import ./paces { Pace }
 import ./promises { least_between }
 import ./races { Race, Read, is_crossing, is_right_run }
 import ./rules
-import ./runs { Crossings, Run }
+import ./runs { Run }
 
 // Whether `time` is after the first of the passes, and no later than the last.
 spec fn is_during(time: Instant, passes: [Instant]) -> Bool {

@@ -1,12 +1,14 @@
 // What a runner can count on when the course passes a mat more than once. As in promises.stet,
 // these are worded from the runner's side, so they'd catch a mistake in the rule for counting laps.
+import ./bursts { Crossings }
 import ./courses { Course }
+import ./flagging { Flag }
 import ./instants { Instant, excess }
 import ./paces
 import ./promises { least_between, time_is_a_crossing, was_read_at }
 import ./races { Race, Read, are_crossings, is_crossing, is_right_run }
 import ./rules { can_count, is_waiting, least_gap_micros, passing_micros }
-import ./runs { Crossings, Flag, Run }
+import ./runs { Run }
 
 // No crossing of mine counts at two points, and at any one mat my earlier crossings count for
 // nearer points. The farther one begins a new burst, so milling about earns no lap.

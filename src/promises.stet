@@ -1,12 +1,13 @@
 // What a runner can count on, in terms of their own reads. These say nothing of bursts or of which
 // crossing counts, so they'd catch a mistake in those rules. `reconcile` claims `is_right_run` of
 // every runner.
+import ./bursts { Crossings }
 import ./clocks
 import ./instants { Instant, excess }
 import ./paces
 import ./races { Race, Read, is_right_run, reconcile, was_read }
 import ./rules { is_time_between, passing_micros }
-import ./runs { Crossings, Run }
+import ./runs { Run }
 
 // Whether the mat at this point read me at `time`, on any lap.
 pub spec fn was_read_at(race: Race, reads: [Read], runner: Int, point: Int, time: Instant) -> Bool {

@@ -1,11 +1,11 @@
 // Times every runner in a race from the reads of their chips.
-import ./bursts { Edge }
+import ./bursts { Crossings, Edge }
 import ./clocks { MatClock }
 import ./courses { Course }
 import ./instants { Instant, Reading, excess, takes_less_than }
 import ./paces { Pace }
 import ./rules
-import ./runs { Crossings, Run }
+import ./runs { Run }
 
 // A read still counts this long before the gun, for the front row and for a gun noted by hand.
 const gun_allowance_micros = 10 * instants.micros_per_second

@@ -2,11 +2,12 @@
 import csv
 import unicode
 import ./courses { Course }
+import ./flagging { Flag }
 import ./notation { format_km, format_seconds }
 import ./paces { Km, Stretch }
 import ./races { Race, Read, Runner }
 import ./rules
-import ./runs { Flag, Run }
+import ./runs { Run }
 
 // The times that are shown between a runner's name and their net time.
 pub type Columns = splits | legs

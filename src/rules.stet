@@ -1,9 +1,11 @@
 // Says what one runner's result has to be, given their crossings and reads. Only claims use this
 // module, and it calls none of the code that it judges.
+import ./bursts { Crossings }
 import ./courses { Course }
+import ./flagging { Flag }
 import ./instants { Instant, excess, is_in_order }
 import ./paces { Distance, Pace, Stretch, is_too_fast }
-import ./runs { Crossings, Flag, Run }
+import ./runs { Run }
 import ./tallies { Tally }
 
 // Three rules each allow ten seconds. The code has its own figures, so that a slip in one of those

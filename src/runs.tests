@@ -1,4 +1,5 @@
 import ./courses { course_of }
+import ./paces { Stretch }
 
 // Times a run from its crossings, in seconds, of mats at 0, 5 and 10 km. 3:00 a kilometer is
 // believable. `lingering` has the middle mat's other reads.

@@ -1,6 +1,6 @@
 // Decides which of a runner's crossings counts for each point of the course.
 import ./courses { Course }
-import ./instants { Instant, excess }
+import ./instants { Instant, seconds_between }
 import ./rules { are_in_order, can_count, is_waiting }
 
 // `times` has the start, and then the crossing that counts for each other point. For each mat,
@@ -8,6 +8,11 @@ import ./rules { are_in_order, can_count, is_waiting }
 pub data Tally { times: List<Instant?>, has_more: List<Bool> }
 
 pub fn Tally.points_counted(self) -> Int { @times.count(time => time is not none) }
+
+// The time from one point to another, rounded up, if both have a crossing that counts.
+pub fn seconds_for(times: [Instant?], from: Size, to: Size) -> Int? {
+  seconds_between(try times[from], try times[to])
+}
 
 // `arrivals` has the runner's crossings of each mat.
 //
@@ -61,4 +66,11 @@ pub fn count_until(limit: Instant?, times: [Instant]) -> Size {
 
   last = limit else return 0
   times.partition_point(time => not last.is_before(time))
+}
+
+pub fn first_after(start: Instant, crossings: [Instant]) -> Instant? {
+  proved require instants.is_in_order(crossings)
+  claim rules.is_first_after(result, start, crossings)
+
+  crossings.get(count_until(start, crossings))
 }
