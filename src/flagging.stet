@@ -2,7 +2,7 @@
 import ./bursts { Crossings }
 import ./courses { Course }
 import ./instants { Instant, takes_less_than }
-import ./paces { Distance, Pace, Stretch }
+import ./paces { Distance, Pace, Stretch, stretch_ending_at }
 import ./rules { are_in_order, fit }
 import ./starts { count_mats_after }
 import ./tallies { Tally, first_after, seconds_for }
@@ -234,15 +234,16 @@ fn unread_stretches(times: [Instant?], course: Course) -> List<Stretch> {
   }
 
   var stretches = List<Stretch>()
-  for to, time in times {
-    if time is none { continue }
-    from = times[..to].find_last_where(earlier => earlier is not none) else continue
-    if from + 1 < to and course.mat_at[from] == course.mat_at[to] {
-      stretches.push(Stretch { from, to })
-    }
+  for to in 0..times.size {
+    stretch = stretch_ending_at(to, times) else continue
+    if stretch.from + 1 < to and returns_to_its_mat(stretch, course) { stretches.push(stretch) }
   }
 
   stretches
+}
+
+fn returns_to_its_mat(stretch: Stretch, course: Course) -> Bool {
+  course.mat_at[stretch.from] == course.mat_at[stretch.to]
 }
 
 fn mats_with_extras(tally: Tally, course: Course) -> List<Size> {
@@ -284,19 +285,17 @@ fn first_missed_lap(times: [Instant?], course: Course) -> Size? {
   }
 
   if times[0] is none or times[times.size - 1] is none { return none }
-  var from: Size = 0
   for to in 1..times.size {
-    invariant from < to and times[from] is not none
-    invariant every point in from + 1..to { times[point] is none }
-    invariant every point in 0..from { not rules.is_missed_lap(point, times, course) }
-
-    if times[to] is none { continue }
-    if course.mat_at[from] != course.mat_at[to]
-        and course.mat_at[from + 1..to].find_where(mat => course.is_repeated(mat)) is some(at) {
-      return from + 1 + at
+    invariant every timed in 0..to, point in 0..timed {
+      times[timed] is none or not rules.is_missed_lap(point, times, course)
     }
 
-    from = to
+    stretch = stretch_ending_at(to, times) else continue
+    if returns_to_its_mat(stretch, course) { continue }
+    missed = course.mat_at[stretch.from + 1..to]
+    if missed.find_where(mat => course.is_repeated(mat)) is some(at) {
+      return stretch.from + 1 + at
+    }
   }
 
   none

@@ -10,6 +10,13 @@ pub type Pace = Int where it > 0
 // The part of the course between two points, which are given by their positions in the course.
 pub data Stretch { from: Size, to: Size }
 
+// The stretch that ends at point `to`, from the nearest point before it that has a time. There's
+// none if `to` has no time itself, or is the first point with one.
+pub fn stretch_ending_at(to: Size, times: [Instant?]) -> Stretch? {
+  if times[to] is none { return none }
+  Stretch { from: try times[..to].find_last_where(earlier => earlier is not none), to }
+}
+
 // The least time that the pace allows from one distance to another. A millionth of a kilometer at
 // one second for each kilometer takes one microsecond.
 pub spec fn right_least_micros(from: Km, to: Km, pace: Pace) -> Int {
@@ -61,16 +68,16 @@ pub fn impossible_stretches(
   }
 
   var stretches = List<Stretch>()
-  for to, time in times {
+  for to in 0..times.size {
     invariant every a in 0..to, b in a + 1..to {
       if is_too_fast(distances, times, fastest, a, b) { has_one_within(stretches, a, b) }
     }
 
-    arrived = time else continue
-    from = times[..to].find_last_where(earlier => earlier is not none) else continue
-    left = times[from] else panic("that point was crossed")
+    stretch = stretch_ending_at(to, times) else continue
+    from = stretch.from
+    (some(left), some(arrived)) = (times[from], times[to]) else panic("both points were crossed")
     least = least_micros(distances[from], distances[to], fastest)
-    if takes_less_than(left, arrived, least) { stretches.push(Stretch { from, to }) }
+    if takes_less_than(left, arrived, least) { stretches.push(stretch) }
 
     prove every a in 0..from {
       if is_too_fast(distances, times, fastest, a, to) {
