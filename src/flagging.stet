@@ -1,7 +1,7 @@
 // Finds the reasons to review a runner's times. A flag changes no time.
 import ./bursts { Crossings }
 import ./courses { Course }
-import ./instants { Instant, takes_less_than }
+import ./instants { Instant, count_sooner }
 import ./paces { Distance, Pace, Stretch, stretch_ending_at }
 import ./rules { are_in_order, fit }
 import ./starts { count_mats_after }
@@ -188,21 +188,6 @@ fn later_reads(
   next = if is_repeated { first_after(counted, arrivals) } else { none }
   to = if next is some(arrived) { count_sooner(arrived, 0, reads) } else { reads.size }
   reads[count_sooner(counted, passing_micros, reads[..to])..to]
-}
-
-// How many of `times` come less than `micros` after `from`.
-fn count_sooner(from: Instant, micros: Int, times: [Instant]) -> Size {
-  proved require instants.is_in_order(times)
-  claim result <= times.size
-  claim every at, time in times { (at < result) == (instants.excess(from, time, micros) < 0) }
-
-  prove every i in 0..times.size, j in i + 1..times.size {
-    if instants.excess(from, times[i], micros) >= 0 { instants.excess(from, times[j], micros) >= 0 }
-  } by {
-    instants.spans_add_up(from, times[i], times[j], micros, 0)
-  }
-
-  times.partition_point(time => takes_less_than(from, time, micros))
 }
 
 // These say that a crossing may have been counted for the wrong lap.

@@ -84,6 +84,21 @@ pub fn seconds_between(from: Instant, to: Instant) -> Int {
   micros_rounded_up(from, to).ceil_div(micros_per_second)
 }
 
+// How many of `times` come less than `micros` after `from`.
+pub fn count_sooner(from: Instant, micros: Int, times: [Instant]) -> Size {
+  proved require is_in_order(times)
+  claim result <= times.size
+  claim every at, time in times { (at < result) == (excess(from, time, micros) < 0) }
+
+  prove every i in 0..times.size, j in i + 1..times.size {
+    if excess(from, times[i], micros) >= 0 { excess(from, times[j], micros) >= 0 }
+  } by {
+    spans_add_up(from, times[i], times[j], micros, 0)
+  }
+
+  times.partition_point(time => takes_less_than(from, time, micros))
+}
+
 // Exact times are ordered as numbers are.
 pub proof fn order_is_transitive(a: Instant, b: Instant, c: Instant) {
   about excess(a, b, 0), excess(b, c, 0)

@@ -59,13 +59,15 @@ fn time_at(point: Size, next: [Size], arrivals: [List<Instant>], course: Course)
 }
 
 // How many of `times` come no later than `limit`. If there's no limit, none do.
-pub fn count_until(limit: Instant?, times: [Instant]) -> Size {
+fn count_until(limit: Instant?, times: [Instant]) -> Size {
   proved require instants.is_in_order(times)
   claim result <= times.size
   claim every at, time in times { (at >= result) == can_count(time, limit) }
 
   last = limit else return 0
-  times.partition_point(time => not last.is_before(time))
+  before = instants.count_sooner(last, 0, times)
+  is_next_at_limit = times.get(before) is some(next) and not last.is_before(next)
+  if is_next_at_limit { before + 1 } else { before }
 }
 
 pub fn first_after(start: Instant, crossings: [Instant]) -> Instant? {
