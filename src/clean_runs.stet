@@ -268,6 +268,6 @@ proof fn passes_raise_no_flag(
   }
 
   prove every point: Size { not rules.is_first_missed_lap(point, times, course) }
-  prove every flag in run.flags { flag is not :too_fast(_, _) }
+  prove every flag in run.flags { flag is not :too_fast(_, _) | :out_of_order(_) }
   if run.flags.first() is some(flag) { prove run.flags.has(flag) }
 }

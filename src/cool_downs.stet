@@ -50,7 +50,7 @@ pub proof fn no_cool_down_loses_the_finish(
   }
 
   claim run.net_time() is not none
-  claim every flag in run.flags { flag is not :too_fast(_, _) }
+  claim every flag in run.flags { flag is not :too_fast(_, _) | :out_of_order(_) }
 
   course = race.course
   whole = passes.map(time => some(time))

@@ -11,7 +11,8 @@ import ./tallies { Tally, first_after, seconds_for }
 const passing_micros = 10 * instants.micros_per_second
 
 pub type Flag =
-  | too_fast(Stretch, seconds: Int)  // The seconds are 0 or less if the mats were out of order.
+  | too_fast(Stretch, seconds: Int)
+  | out_of_order(Stretch)
   | too_fast_from_later_read(point: Size)
   | no_start
   | several_starts
@@ -51,7 +52,7 @@ pub fn find_flags(
   prove every flag: Flag {
     joined.has(flag) == match flag {
       :no_start | :several_starts | :only_before_start(_) => at_start.has(flag)
-      :too_fast(_, _) => of_pace.has(flag)
+      :too_fast(_, _) | :out_of_order(_) => of_pace.has(flag)
       :too_fast_from_later_read(_) => of_later_reads.has(flag)
       :no_read_between(_) | :extra_crossing(_) | :last_timed_at(_) | :no_time_at(_) =>
         of_laps.has(flag)
@@ -123,14 +124,12 @@ fn has_several_starts(crossings: Crossings) -> Bool {
 fn pace_flags(times: [Instant?], distances: [Distance], fastest: Pace) -> List<Flag> {
   require times.size == distances.size
   claim rules.has_right_pace_flags(result, times, distances, fastest)
-  claim every flag in result { flag is :too_fast(_, _) }
+  claim every flag in result { flag is :too_fast(_, _) | :out_of_order(_) }
 
-  paces.impossible_stretches(distances, times, fastest).map(
-    stretch => Flag.too_fast(
-      stretch,
-      seconds_for(times, stretch.from, stretch.to) else panic("both points were crossed"),
-    )
-  )
+  paces.impossible_stretches(distances, times, fastest).map(stretch => {
+    seconds = seconds_for(times, stretch.from, stretch.to) else panic("both points were crossed")
+    if seconds > 0 { Flag.too_fast(stretch, seconds) } else { Flag.out_of_order(stretch) }
+  })
 }
 
 // A runner who drops out at a mat and is later driven on from it has believable splits. Only their

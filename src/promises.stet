@@ -332,11 +332,12 @@ proof fn later_read_is_judged(
   }
 }
 
-// I'm only called too fast if two of my own reads beat the pace, from the mat that the flag names.
+// I'm only called too fast or out of order if two of my own reads beat the pace, from the mat that
+// the flag names.
 pub proof fn nobody_is_wrongly_accused(race: Race, reads: [Read], runner: Int, run: Run) {
   require is_right_run(race, reads, runner, run)
   claim every flag in run.flags {
-    if flag is :too_fast(stretch, _) {
+    if flag is :too_fast(stretch, _) | :out_of_order(stretch) {
       any left: Instant, arrived: Instant {
         was_read_at(race, reads, runner, stretch.from, left)
           and was_read_at(race, reads, runner, stretch.to, arrived)

@@ -218,6 +218,8 @@ fn review(flags: [Flag], course: Course) -> Text {
 fn describe(flag: Flag, course: Course) -> Text {
   match flag {
     :too_fast(stretch, seconds) => describe_too_fast(stretch, seconds, course)
+    :out_of_order(Stretch { from, to }) =>
+      "out of order: reached {course.point_name(to)} no later than {course.point_name(from)}"
     :too_fast_from_later_read(point) => "too fast from a later read at {course.point_name(point)}"
     :no_start => "not read at {course.point_name(0)}"
     :several_starts => "set off more than once"
@@ -233,8 +235,6 @@ fn describe(flag: Flag, course: Course) -> Text {
 fn describe_too_fast(stretch: Stretch, seconds: Int, course: Course) -> Text {
   from = course.point_name(stretch.from)
   to = course.point_name(stretch.to)
-  if seconds <= 0 { return "out of order: reached {to} no later than {from}" }
-
   length: Km = course.distances[stretch.to] - course.distances[stretch.from]
   "too fast: {from} to {to}, {format_km(length)} km in {format_seconds(seconds)}"
 }

@@ -252,15 +252,18 @@ pub spec fn is_right_leg(seconds: Int?, times: [Instant?], from: Int) -> Bool {
   if is_timed { is_time_between(seconds, times[from], times[from + 1]) } else { seconds is none }
 }
 
-// Whether some part of the course from one point to the other is flagged as too fast.
+// Whether some part of the course from one point to the other is flagged as too fast or out of
+// order.
 pub spec fn is_flagged_within(flags: [Flag], from: Int, to: Int) -> Bool {
   any flag in flags {
-    flag is :too_fast(stretch, _) and from <= stretch.from and stretch.to <= to
+    flag is :too_fast(stretch, _) | :out_of_order(stretch)
+      and from <= stretch.from
+      and stretch.to <= to
   }
 }
 
-// A runner is flagged as too fast if, and only if, they were too fast between two points. The flag
-// has the time that they took.
+// A runner's pace is flagged if, and only if, they were too fast between two points. The flag has
+// the time that they took, or is "out of order" if they reached the far point no later.
 pub spec fn has_right_pace_flags(
   flags: [Flag],
   times: [Instant?],
@@ -275,6 +278,12 @@ pub spec fn has_right_pace_flags(
     if flag is :too_fast(stretch, seconds) {
       is_too_fast(distances, times, fastest, stretch.from, stretch.to)
         and is_time_between(seconds, times[stretch.from], times[stretch.to])
+        and seconds > 0
+    } else if flag is :out_of_order(stretch) {
+      is_too_fast(distances, times, fastest, stretch.from, stretch.to)
+        and times[stretch.from] is some(left)
+        and times[stretch.to] is some(arrived)
+        and excess(left, arrived, 0) <= 0
     }
   }
 }

@@ -73,8 +73,7 @@ test "without a start there are no times, but the pace is still checked" {
 }
 
 test "mats that were crossed out of order are flagged" {
-  expect run([0], [3000], [2500])
-    == ([0, 3000, 2500], [:too_fast(Stretch { from: 1, to: 2 }, -500)])
+  expect run([0], [3000], [2500]) == ([0, 3000, 2500], [:out_of_order(Stretch { from: 1, to: 2 })])
   expect run([2700], [1300], [2600])
     == ([0, none, none], [:only_before_start(1), :only_before_start(2)])
   expect run([100], [], [100]) == ([0, none, none], [:only_before_start(2)])
