@@ -2,10 +2,24 @@
 import ./clocks { Check, MatClock }
 import ./courses { Marker, Mat }
 import ./instants { Reading }
-import ./notation { format_time }
-import ./paces { Distance, Km }
+import ./layouts { Column }
+import ./notation { format_time, parse_distance }
 import ./races { Runner }
 import ./sheets { BadInput, each_row }
+
+const entry_columns = [
+  Column { heading: "bib" },
+  Column { heading: "name" },
+  Column { heading: "chip" },
+]
+
+const course_columns = [Column { heading: "mat" }, Column { heading: "km", holds: :distance }]
+
+const check_columns = [
+  Column { heading: "mat" },
+  Column { heading: "mat_time", holds: :time },
+  Column { heading: "true_time", holds: :time },
+]
 
 // Whether no two runners share a bib or a chip.
 spec fn are_distinct(runners: [Runner]) -> Bool {
@@ -18,7 +32,7 @@ pub fn parse_entries(text: Str) -> List<Runner> {
   claim if succeeds { are_distinct(result) }
 
   var runners = List<Runner>(), bibs = Set<Text>(), chips = Set<Text>()
-  each_row(text, ["bib", "name", "chip"], is_entry, cells => {
+  each_row(text, entry_columns, cells => {
     // The two sets hold every bib and chip so far, which keeps the runners distinct.
     invariant are_distinct(runners)
     invariant every earlier in runners { bibs.has(earlier.bib) and chips.has(earlier.chip) }
@@ -43,9 +57,6 @@ pub fn parse_entries(text: Str) -> List<Runner> {
   runners
 }
 
-// Any text may be a bib, a name or a chip, so those can't tell a runner from headings.
-fn is_entry(_cells: [Str]) -> Bool? { none }
-
 pub fn parse_course(text: Str) -> List<Marker> {
   // The start comes first, and the rest are in order of distance.
   claim if succeeds { result.size >= 2 and result[0].distance == 0 }
@@ -54,7 +65,7 @@ pub fn parse_course(text: Str) -> List<Marker> {
   }
 
   var markers = List<Marker>()
-  each_row(text, ["mat", "km"], is_point, cells => {
+  each_row(text, course_columns, cells => {
     invariant every i in 0..markers.size, j in i + 1..markers.size {
       markers[i].distance != markers[j].distance
     }
@@ -85,14 +96,12 @@ pub fn parse_course(text: Str) -> List<Marker> {
   markers
 }
 
-fn is_point(cells: [Str]) -> Bool? { parse_distance(cells[1]) is not none }
-
 // Returns each mat's clock.
 pub fn parse_checks(text: Str, mats: [Mat]) -> List<MatClock> {
   claim if succeeds { result.size == mats.size }
 
   var checks = List.filled(mats.size, List<Check>())
-  each_row(text, ["mat", "mat_time", "true_time"], is_check, cells => {
+  each_row(text, check_columns, cells => {
     at = mats.find_where(mat => mat.name == cells[0]) else fail unknown_mat(cells[0])
     checks[at].push(Check { mat_time: required_time(cells[1]), true_time: required_time(cells[2]) })
   })
@@ -100,10 +109,6 @@ pub fn parse_checks(text: Str, mats: [Mat]) -> List<MatClock> {
   List.filled_by(mats.size, at => {
     MatClock(checks[at]) catch problem { fail bad_clock(mats[at].name, problem) }
   })
-}
-
-fn is_check(cells: [Str]) -> Bool? {
-  cells[1..].all(cell => notation.parse_time(cell) is not none)
 }
 
 fn bad_clock(mat: Str, problem: clocks.Problem) -> BadInput {
@@ -123,8 +128,6 @@ fn describe(check: Check) -> Text {
 pub fn unknown_mat(name: Str) -> BadInput {
   BadInput { message: "mat \"{name}\" isn't on the course" }
 }
-
-fn parse_distance(cell: Str) -> Distance? { Distance.of(try Km.read(cell)) }
 
 pub fn required(column: Str, cell: Str) -> Text {
   if cell.is_empty() { fail BadInput { message: "the {column} is missing" } }

@@ -1,10 +1,9 @@
 // Gathers the reads from the mats' logs.
 import ./inputs { required, required_time, unknown_mat }
+import ./layouts { Column }
 import ./notation
 import ./races { Race, Read }
 import ./sheets { each_row }
-
-const columns: [Str] = ["mat", "chip", "time"]
 
 pub type Logs {
   race: ProofOnly<Race>,
@@ -35,20 +34,12 @@ pub fn Logs.add(edit self, text: Str) {
   // One log never loses or changes the reads of another.
   claim (old @reads).is_prefix_of(@reads) and @race == old @race
 
-  mats = @mat_by_name
-  each_row(
-    text,
-    columns,
-    cells => is_read(cells, mats),
-    cells => @add_row(cells[0], cells[1], cells[2]),
-  )
-}
-
-// Tells a read from headings by its time. But a joined log may head an extra column with a time,
-// and has to be read as it is alone. Its other headings give it away, since they name no mat.
-fn is_read(cells: [Str], mats: Map<Text, Size>) -> Bool {
-  has_heading = cells.any(cell => columns.any(column => sheets.is_heading(cell, column)))
-  notation.parse_time(cells[2]) is not none and (mats.has(cells[0]) or not has_heading)
+  columns = [
+    Column { heading: "mat", holds: :one_of(Set.of(@mat_by_name.keys())) },
+    Column { heading: "chip" },
+    Column { heading: "time", holds: :time },
+  ]
+  each_row(text, columns, cells => @add_row(cells[0], cells[1], cells[2]))
 }
 
 // Mats also pick up chips that aren't in this race, so those aren't an error. An unknown mat is,

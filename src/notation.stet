@@ -1,7 +1,7 @@
 // How times, distances and paces are written, in the files, on the command line and in the results.
 import time
 import ./instants { Reading, micros_per_second }
-import ./paces { Km, Pace }
+import ./paces { Distance, Km, Pace }
 
 const days_before_1970 = 719_528
 const max_places = 6
@@ -39,6 +39,8 @@ pub fn parse_pace(text: Str) -> Pace? {
   if seconds_text.size != 2 or seconds >= 60 { return none }
   Pace.of(try Int.of(i128(minutes) * 60 + seconds))
 }
+
+pub fn parse_distance(cell: Str) -> Distance? { Distance.of(try Km.read(cell)) }
 
 pub fn format_km(km: Km) -> Text { km.text().without_trailing_zeros() }
 

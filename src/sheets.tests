@@ -1,14 +1,9 @@
 fn rows(text: Str) -> List<Text> {
   var found = List<Text>()
-  each_row(
-    text,
-    ["bib", "name"],
-    _ => none,
-    cells => {
-      if cells[0] == "bad" { fail BadInput { message: "no good" } }
-      found.push(cells.join("|"))
-    },
-  )
+  each_row(text, [Column { heading: "bib" }, Column { heading: "name" }], cells => {
+    if cells[0] == "bad" { fail BadInput { message: "no good" } }
+    found.push(cells.join("|"))
+  })
 
   found
 }
@@ -142,4 +137,8 @@ test "a fault in a joined file has its line in the whole" {
 test "a blank row after the last line break isn't a sign of a cut" {
   expect not may_be_cut_short("bib,name\n1,Ann\n{each("", " ", ", ,", "\u{feff}\u{feff}")}")
   expect may_be_cut_short("bib,name\n{each("1,", ",Ann ", "1,\"Ann\n\"")}")
+}
+
+test "a last row of quoted empty cells is a sign of a cut" {
+  expect may_be_cut_short("bib,name\n1,Ann\n" + `"",""`)
 }
