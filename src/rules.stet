@@ -1,5 +1,5 @@
 // Says what one runner's result has to be, given their crossings and reads. Only claims use this
-// module, and it calls none of the code that it judges.
+// module, and it calls none of the code that it judges. promises.stet says what follows from it.
 import ./bursts { Crossings }
 import ./courses { Course }
 import ./flagging { Flag }
@@ -463,109 +463,6 @@ pub proof fn start_decides_times(
     point = count - 1
     start_decides_times(a, b, arrivals, course, point)
     prove a[point] == b[point]
-  }
-}
-
-// Going back to an earlier race hides nothing from review: the runner has set off more than once.
-pub proof fn earlier_start_is_flagged(
-  run: Run,
-  crossings: Crossings,
-  reads: [List<Instant>],
-  course: Course,
-  fastest: Pace,
-) {
-  require fit(crossings, course), follows_rules(run, crossings, reads, course, fastest)
-  require not course.is_repeated(0)
-  claim is_usual_start(run.times[0], crossings) or run.flags.has(:several_starts)
-
-  finish_at = run.times.size - 1
-  prove every usual: Instant? {
-    if is_usual_start(usual, crossings)
-        and is_earlier_race(run.times, usual, crossings, course, fastest) {
-      set_off_twice(crossings)
-    }
-  } by {
-    if run.times[0] is some(start)
-        and run.times[finish_at] is some(finish)
-        and usual is some(back) {
-      prove is_right_time(finish, run.times[..finish_at], crossings.arrivals, course)
-      prove mats_after(start, crossings) > 0
-      prove was_away_between(start, back, crossings) and mats_after(back, crossings) > 0
-    }
-  }
-}
-
-// At a mat that's listed once, the time is the first crossing after the start, whatever other mats
-// are repeated.
-pub proof fn single_mat_takes_first_crossing(
-  times: [Instant?],
-  arrivals: [List<Instant>],
-  course: Course,
-  point: Int,
-) {
-  require are_counted(times, arrivals, course), arrivals.size == course.mats.size
-  require 0 < point < times.size, not course.is_repeated(course.mat_at[point])
-  claim is_first_after(times[point], times[0], arrivals[course.mat_at[point]])
-}
-
-// Walking back over the start loses a runner no time: a mat that they crossed after any crossing of
-// the start is timed. This is about mats that are listed once.
-pub proof fn walking_home_loses_nothing(
-  times: [Instant?],
-  crossings: Crossings,
-  course: Course,
-  fastest: Pace,
-  point: Int,
-  start: Instant,
-  crossing: Instant,
-) {
-  require fit(crossings, course),
-    has_right_times(times, crossings, course, fastest),
-    0 < point < times.size
-  require not course.is_repeated(0), not course.is_repeated(course.mat_at[point])
-  require crossings.starts.has(start), crossings.arrivals[course.mat_at[point]].has(crossing)
-  require excess(start, crossing, 0) > 0
-  claim times[0] is not none and times[point] is not none
-
-  single_mat_takes_first_crossing(times, crossings.arrivals, course, point)
-}
-
-// A warm-up isn't counted in a runner's time: they don't cross the start again until they've
-// reached another mat. This is about courses that list each mat once.
-pub proof fn warm_up_is_left_out(
-  times: [Instant?],
-  crossings: Crossings,
-  course: Course,
-  fastest: Pace,
-  start: Instant,
-  later: Instant,
-) {
-  require fit(crossings, course),
-    has_right_times(times, crossings, course, fastest),
-    times[0] == start
-  require every mat in 0..course.mats.size { not course.is_repeated(mat) }
-  require crossings.starts.has(later), excess(start, later, 0) > 0
-  claim any point in 1..times.size { times[point] is some(time) and excess(time, later, 0) >= 0 }
-
-  // An earlier race ends before the later start.
-  if not is_usual_start(start, crossings) {
-    prove times[times.size - 1] is some(finish) and excess(finish, later, 0) > 0
-    return
-  }
-
-  // Otherwise the later start is followed by fewer mats, so some mat was only crossed between the
-  // two.
-  prove mats_after(later, crossings) < mats_after(start, crossings)
-  prove any at_mat in crossings.arrivals[1..] {
-    (any crossing in at_mat { excess(start, crossing, 0) > 0 })
-      and not any crossing in at_mat { excess(later, crossing, 0) > 0 }
-  }
-
-  prove every mat in 1..course.mats.size {
-    0 < course.mats[mat].last_point < times.size
-      and is_first_after(times[course.mats[mat].last_point], start, crossings.arrivals[mat])
-  } by {
-    single_mat_takes_first_crossing(times, crossings.arrivals, course, course.mats[mat].last_point)
   }
 }
 

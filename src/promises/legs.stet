@@ -1,10 +1,5 @@
-// What a runner can count on from their legs. These go by the runner's reads and splits, and not by
-// the rule for a leg, so they'd catch a mistake in that rule.
-import ./instants { Instant, excess }
-import ./promises { time_is_a_crossing, was_read_at }
-import ./races { Race, Read, is_right_run }
-import ./rules { is_time_between }
-import ./runs { Run }
+// My legs agree with my reads and my splits.
+part of promises
 
 // A leg's time runs from a moment when one of its mats read me to a later one when the other did.
 pub proof fn no_leg_is_made_up(race: Race, reads: [Read], runner: Int, run: Run, from: Size) {

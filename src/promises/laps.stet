@@ -1,14 +1,5 @@
-// What a runner can count on when the course passes a mat more than once. As in promises.stet,
-// these are worded from the runner's side, so they'd catch a mistake in the rule for counting laps.
-import ./bursts { Crossings }
-import ./courses { Course }
-import ./flagging { Flag }
-import ./instants { Instant, excess }
-import ./paces
-import ./promises { least_between, time_is_a_crossing, was_read_at }
-import ./races { Race, Read, are_crossings, is_crossing, is_right_run }
-import ./rules { can_count, is_waiting, least_gap_micros, passing_micros }
-import ./runs { Run }
+// What I can count on when the course passes a mat more than once.
+part of promises
 
 // No crossing of mine counts at two points, and at any one mat my earlier crossings count for
 // nearer points. The farther one begins a new burst, so milling about earns no lap.
@@ -43,7 +34,7 @@ pub proof fn laps_are_in_order(
       }
     }
 
-    promises.reads_differ(race, reads, runner, mat, first, second)
+    reads_differ(race, reads, runner, mat, first, second)
   }
 }
 
@@ -96,66 +87,6 @@ proof fn no_lap_is_missed(times: [Instant?], course: Course, count: Size) {
   if count > 0 { no_lap_is_missed(times, course, count - 1) }
 }
 
-// Waiting at a repeated mat hides no shortcut. If I get from any read in the burst that counts to
-// my time at a point farther on, and beat the pace by ten seconds or more, I'm flagged for review.
-pub proof fn milling_hides_no_shortcut(
-  race: Race,
-  reads: [Read],
-  runner: Int,
-  run: Run,
-  from: Int,
-  left: Instant,
-  to: Int,
-) {
-  require is_right_run(race, reads, runner, run), 0 < from < to < race.course.mat_at.size
-  require was_read_at(race, reads, runner, from, left)
-  require run.times[from] is some(counted) and every next: Instant {
-    if is_crossing(race, reads, runner, race.course.mat_at[from], next, :arrival)
-        and excess(counted, next, 0) > 0 {
-      excess(left, next, 0) > 0
-    }
-  }
-
-  require run.times[to] is some(arrived)
-    and excess(left, arrived, 0) >= 0
-    and excess(left, arrived, least_between(race, from, to) - passing_micros) <= 0
-  claim run.flags.size > 0
-
-  course = race.course
-  mat = course.mat_at[from]
-  if run.times[from] is some(counted) and run.times[to] is some(arrived) {
-    if excess(counted, left, passing_micros) >= 0 {
-      prove every own: List<List<Instant>>, crossings: Crossings {
-        if races.are_own_reads(race, reads, runner, own)
-            and are_crossings(race, reads, runner, crossings) {
-          rules.was_too_fast_from_later_read(
-            from, run.times, own, crossings.arrivals, course, race.fastest,
-          )
-        }
-      } by {
-        prove own[mat].has(left)
-        prove every next in crossings.arrivals[mat] {
-          is_crossing(race, reads, runner, mat, next, :arrival)
-        }
-
-        prove rules.is_later_read(left, counted, crossings.arrivals[mat], course.is_repeated(mat))
-        prove paces.is_too_fast_from(course.distances, run.times, race.fastest, from, left, to)
-      }
-
-      prove run.flags.has(:too_fast_from_later_read(from))
-    } else {
-      instants.quick_spans_add_up(
-        counted,
-        left,
-        arrived,
-        passing_micros,
-        least_between(race, from, to) - passing_micros,
-      )
-      prove paces.is_too_fast(course.distances, run.times, race.fastest, from, to)
-    }
-  }
-}
-
 // On a course that lists each mat once, my time at each is my first crossing after the start, and I
 // get none of the flags for laps.
 pub proof fn plain_course_has_no_laps(race: Race, reads: [Read], runner: Int, run: Run) {
@@ -187,7 +118,7 @@ pub proof fn plain_course_has_no_laps(race: Race, reads: [Read], runner: Int, ru
       )
     }
   } by {
-    rules.single_mat_takes_first_crossing(run.times, crossings.arrivals, race.course, point)
+    single_mat_takes_first_crossing(run.times, crossings.arrivals, race.course, point)
   }
 
   prove every stretch: paces.Stretch { not run.flags.has(:no_read_between(stretch)) }

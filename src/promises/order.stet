@@ -1,11 +1,6 @@
-// What a runner can count on from their place in the list. This goes by the exact crossings, with
-// no rounding, so it would catch a mistake in the rule for the order. The report claims
+// My place in the list. This goes by the exact crossings, with no rounding. The report claims
 // `is_right_order` of its rows.
-import ./instants { Instant, excess, micros_rounded_up }
-import ./races { Race, Read, is_right_run }
-import ./report { is_right_order }
-import ./rules { is_time_between }
-import ./runs { Run }
+part of promises
 
 // Whether both runners finished, and one took at least a microsecond longer, in exact fractions.
 spec fn ran_slower(slow: Run, fast: Run) -> Bool {

@@ -1,14 +1,8 @@
-// The promise to a runner who does nothing odd, and whom no mat misses.
-import ./bursts { Crossings }
-import ./courses { Course }
-import ./instants { Instant, excess, is_within_half }
-import ./paces { Pace, right_least_micros }
-import ./races { Race, Read, are_crossings, are_own_reads, is_crossing, is_right_run, was_read }
-import ./rules { are_counted, is_waiting, least_gap_micros }
-import ./runs { Run }
+// What I get if I do nothing odd, and no mat misses me.
+part of promises
 
 // `passes` has a time for each point. This is whether `time` is one of those at this mat.
-pub spec fn is_pass(time: Instant, mat: Int, passes: [Instant], course: Course) -> Bool {
+spec fn is_pass(time: Instant, mat: Int, passes: [Instant], course: Course) -> Bool {
   any point in 0..min(passes.size, course.mat_at.size) {
     course.mat_at[point] == mat and passes[point] == time
   }
@@ -41,7 +35,7 @@ pub proof fn clean_run_is_timed(
 
   require every to in 1..passes.size { are_apart(to - 1, to, passes, race.course, race.fastest) }
   claim every point, time in passes {
-    run.times[point] == time and rules.is_time_between(run.splits[point], passes[0], time)
+    run.times[point] == time and is_time_between(run.splits[point], passes[0], time)
   }
 
   claim run.flags.is_empty()

@@ -1,13 +1,56 @@
-// The promise to a runner who runs the whole race, and then goes over the mats again.
-import ./bursts { Crossings }
-import ./clean_runs { is_pass }
-import ./courses { Course }
-import ./instants { Instant, excess }
-import ./paces { Pace }
-import ./promises { least_between }
-import ./races { Race, Read, is_crossing, is_right_run }
-import ./rules
-import ./runs { Run }
+// Going over the mats again after the race costs me no finish.
+part of promises
+
+// Walking back over the start loses a runner no time: a mat that they crossed after any crossing of
+// the start is timed. This is about mats that are listed once.
+pub proof fn walking_home_loses_nothing(
+  times: [Instant?],
+  crossings: Crossings,
+  course: Course,
+  fastest: Pace,
+  point: Int,
+  start: Instant,
+  crossing: Instant,
+) {
+  require rules.fit(crossings, course),
+    rules.has_right_times(times, crossings, course, fastest),
+    0 < point < times.size
+  require not course.is_repeated(0), not course.is_repeated(course.mat_at[point])
+  require crossings.starts.has(start), crossings.arrivals[course.mat_at[point]].has(crossing)
+  require excess(start, crossing, 0) > 0
+  claim times[0] is not none and times[point] is not none
+
+  single_mat_takes_first_crossing(times, crossings.arrivals, course, point)
+}
+
+// Going back to an earlier race hides nothing from review: the runner has set off more than once.
+pub proof fn earlier_start_is_flagged(
+  run: Run,
+  crossings: Crossings,
+  reads: [List<Instant>],
+  course: Course,
+  fastest: Pace,
+) {
+  require rules.fit(crossings, course), rules.follows_rules(run, crossings, reads, course, fastest)
+  require not course.is_repeated(0)
+  claim rules.is_usual_start(run.times[0], crossings) or run.flags.has(:several_starts)
+
+  finish_at = run.times.size - 1
+  prove every usual: Instant? {
+    if rules.is_usual_start(usual, crossings)
+        and rules.is_earlier_race(run.times, usual, crossings, course, fastest) {
+      rules.set_off_twice(crossings)
+    }
+  } by {
+    if run.times[0] is some(start)
+        and run.times[finish_at] is some(finish)
+        and usual is some(back) {
+      prove rules.is_right_time(finish, run.times[..finish_at], crossings.arrivals, course)
+      prove rules.mats_after(start, crossings) > 0
+      prove rules.was_away_between(start, back, crossings) and rules.mats_after(back, crossings) > 0
+    }
+  }
+}
 
 // Whether `time` is after the first of the passes, and no later than the last.
 spec fn is_during(time: Instant, passes: [Instant]) -> Bool {
@@ -62,7 +105,7 @@ pub proof fn no_cool_down_loses_the_finish(
 
   prove rules.is_believable_finish(whole, course, race.fastest)
   prove every crossings: Crossings {
-    if races.are_crossings(race, reads, runner, crossings)
+    if are_crossings(race, reads, runner, crossings)
         and rules.has_right_times(run.times, crossings, course, race.fastest) {
       rules.is_believable_finish(run.times, course, race.fastest)
     }
@@ -109,11 +152,11 @@ proof fn pass_counts(
   point = so_far.size
   prove is_during(passes[point], passes)
   prove every other in 0..passes.size {
-    rules.is_waiting(passes[other], course.mat_at[other], so_far, course) == (other >= point)
+    is_waiting(passes[other], course.mat_at[other], so_far, course) == (other >= point)
   }
 
   prove every mat in 0..arrivals.size, crossing in arrivals[mat] {
-    if rules.is_waiting(crossing, mat, so_far, course) { excess(passes[point], crossing, 0) >= 0 }
+    if is_waiting(crossing, mat, so_far, course) { excess(passes[point], crossing, 0) >= 0 }
   } by {
     if is_during(crossing, passes) { prove is_pass(crossing, mat, passes, course) }
   }
@@ -128,13 +171,12 @@ proof fn first_start_is_kept(
   course: Course,
 ) {
   require rules.fit(crossings, course), rules.has_right_lap_start(times, crossings, course)
-  require rules.are_counted(whole, crossings.arrivals, course),
-    every time in whole { time is not none }
+  require are_counted(whole, crossings.arrivals, course), every time in whole { time is not none }
   require whole[0] == crossings.starts.first()
   claim identical(times, whole)
 
   prove every started: List<Instant?> {
-    if rules.are_counted(started, crossings.arrivals, course) and started[0] == whole[0] {
+    if are_counted(started, crossings.arrivals, course) and started[0] == whole[0] {
       identical(started, whole) and rules.points_counted(started) == whole.size
     }
   } by {
@@ -152,8 +194,7 @@ proof fn whole_race_is_found(
 ) {
   require rules.fit(crossings, course),
     rules.has_right_single_start(times, crossings, course, fastest)
-  require rules.are_counted(whole, crossings.arrivals, course),
-    every time in whole { time is not none }
+  require are_counted(whole, crossings.arrivals, course), every time in whole { time is not none }
   require rules.is_believable_finish(whole, course, fastest)
   require whole[0] is some(start)
     and whole[whole.size - 1] is some(finish)
@@ -175,7 +216,7 @@ proof fn whole_race_is_found(
   // So no start is followed by more mats, and the usual one can't be earlier.
   prove rules.mats_after(start, crossings) == course.mats.size - 1
   prove every usual: List<Instant?> {
-    if rules.are_counted(usual, crossings.arrivals, course)
+    if are_counted(usual, crossings.arrivals, course)
         and rules.is_usual_start(usual[0], crossings) {
       rules.is_believable_finish(usual, course, fastest)
         or rules.is_earlier_race(whole, usual[0], crossings, course, fastest)
