@@ -79,8 +79,28 @@ pub proof fn waiting_hides_no_shortcut(
   }
 }
 
-// Nor does standing on it. If I get from any read of mine to my time at a mat farther on, and beat
-// the pace by ten seconds or more, I'm flagged for review.
+// Whether this point's mat read me at `time`, and not on a later lap. At a repeated mat, the read
+// has to come before the burst after the one that counts.
+spec fn was_read_for(
+  race: Race,
+  reads: [Read],
+  runner: Int,
+  run: Run,
+  point: Int,
+  time: Instant,
+) -> Bool {
+  if not was_read_at(race, reads, runner, point, time) { return false }
+  if is_passed_once(race, point) { return true }
+  run.times.get(point) is some(some(counted)) and every next: Instant {
+    if is_crossing(race, reads, runner, race.course.mat_at[point], next, :arrival)
+        and excess(counted, next, 0) > 0 {
+      excess(time, next, 0) > 0
+    }
+  }
+}
+
+// Standing on a mat hides no shortcut, whether or not it's repeated. If I get from any such read to
+// my time at a point farther on, and beat the pace by ten seconds or more, I'm flagged for review.
 pub proof fn standing_hides_no_shortcut(
   race: Race,
   reads: [Read],
@@ -91,7 +111,7 @@ pub proof fn standing_hides_no_shortcut(
   to: Int,
 ) {
   require is_right_run(race, reads, runner, run), 0 < from < to < race.course.mat_at.size
-  require is_passed_once(race, from), was_read_at(race, reads, runner, from, left)
+  require was_read_for(race, reads, runner, run, from, left)
   require run.times[to] is some(arrived)
     and excess(left, arrived, 0) >= 0
     and excess(left, arrived, least_between(race, from, to) - passing_micros) <= 0
@@ -99,7 +119,7 @@ pub proof fn standing_hides_no_shortcut(
 
   // If `from` has no time, it was only crossed before the start, and that has its own flag. If this
   // read is less than ten seconds after the crossing that counts, the stretch itself is too fast.
-  first_crossing_counts(race, reads, runner, run, from)
+  if is_passed_once(race, from) { first_crossing_counts(race, reads, runner, run, from) }
   distances = race.course.distances
   if run.times[from] is some(counted) and run.times[to] is some(arrived) {
     if excess(counted, left, passing_micros) >= 0 {
@@ -113,66 +133,6 @@ pub proof fn standing_hides_no_shortcut(
         least_between(race, from, to) - passing_micros,
       )
       prove paces.is_too_fast(distances, run.times, race.fastest, from, to)
-    }
-  }
-}
-
-// Waiting at a repeated mat hides no shortcut. If I get from any read in the burst that counts to
-// my time at a point farther on, and beat the pace by ten seconds or more, I'm flagged for review.
-pub proof fn milling_hides_no_shortcut(
-  race: Race,
-  reads: [Read],
-  runner: Int,
-  run: Run,
-  from: Int,
-  left: Instant,
-  to: Int,
-) {
-  require is_right_run(race, reads, runner, run), 0 < from < to < race.course.mat_at.size
-  require was_read_at(race, reads, runner, from, left)
-  require run.times[from] is some(counted) and every next: Instant {
-    if is_crossing(race, reads, runner, race.course.mat_at[from], next, :arrival)
-        and excess(counted, next, 0) > 0 {
-      excess(left, next, 0) > 0
-    }
-  }
-
-  require run.times[to] is some(arrived)
-    and excess(left, arrived, 0) >= 0
-    and excess(left, arrived, least_between(race, from, to) - passing_micros) <= 0
-  claim run.flags.size > 0
-
-  course = race.course
-  mat = course.mat_at[from]
-  if run.times[from] is some(counted) and run.times[to] is some(arrived) {
-    if excess(counted, left, passing_micros) >= 0 {
-      prove every own: List<List<Instant>>, crossings: Crossings {
-        if are_own_reads(race, reads, runner, own)
-            and are_crossings(race, reads, runner, crossings) {
-          rules.was_too_fast_from_later_read(
-            from, run.times, own, crossings.arrivals, course, race.fastest,
-          )
-        }
-      } by {
-        prove own[mat].has(left)
-        prove every next in crossings.arrivals[mat] {
-          is_crossing(race, reads, runner, mat, next, :arrival)
-        }
-
-        prove rules.is_later_read(left, counted, crossings.arrivals[mat], course.is_repeated(mat))
-        prove paces.is_too_fast_from(course.distances, run.times, race.fastest, from, left, to)
-      }
-
-      prove run.flags.has(:too_fast_from_later_read(from))
-    } else {
-      instants.quick_spans_add_up(
-        counted,
-        left,
-        arrived,
-        passing_micros,
-        least_between(race, from, to) - passing_micros,
-      )
-      prove paces.is_too_fast(course.distances, run.times, race.fastest, from, to)
     }
   }
 }
@@ -228,13 +188,15 @@ proof fn later_read_is_judged(
   to: Int,
 ) {
   require is_right_run(race, reads, runner, run), 0 < from < to < race.course.mat_at.size
-  require is_passed_once(race, from), was_read_at(race, reads, runner, from, left)
+  require was_read_for(race, reads, runner, run, from, left)
   require run.times[from] is some(counted) and excess(counted, left, passing_micros) >= 0
   require run.times[to] is some(arrived)
     and excess(left, arrived, 0) >= 0
     and beats_pace(race, from, left, to, arrived)
   claim run.flags.has(:too_fast_from_later_read(from))
 
+  mat = race.course.mat_at[from]
+  some(counted) = run.times[from] else return
   prove every own: List<List<Instant>>, crossings: Crossings {
     if are_own_reads(race, reads, runner, own) and are_crossings(race, reads, runner, crossings) {
       rules.was_too_fast_from_later_read(
@@ -242,7 +204,12 @@ proof fn later_read_is_judged(
       )
     }
   } by {
-    prove own[race.course.mat_at[from]].has(left)
+    prove own[mat].has(left)
+    prove every next in crossings.arrivals[mat] {
+      is_crossing(race, reads, runner, mat, next, :arrival)
+    }
+
+    prove rules.is_later_read(left, counted, crossings.arrivals[mat], race.course.is_repeated(mat))
     prove paces.is_too_fast_from(race.course.distances, run.times, race.fastest, from, left, to)
   }
 }
