@@ -2,7 +2,7 @@
 // the promises follow from that. They're worded from the runner's side, so they'd catch a mistake
 // in rules.stet too. Each `pub` proof is a promise, and the others are steps toward one.
 part promises/times, promises/clean_runs, promises/warm_ups, promises/cool_downs
-part promises/shortcuts, promises/laps, promises/legs, promises/order
+part promises/shortcuts, promises/laps, promises/legs, promises/order, promises/passes
 
 import ./bursts { Crossings }
 import ./clocks

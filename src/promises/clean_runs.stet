@@ -1,13 +1,6 @@
 // What I get if I do nothing odd, and no mat misses me.
 part of promises
 
-// `passes` has a time for each point. This is whether `time` is one of those at this mat.
-spec fn is_pass(time: Instant, mat: Int, passes: [Instant], course: Course) -> Bool {
-  any point in 0..min(passes.size, course.mat_at.size) {
-    course.mat_at[point] == mat and passes[point] == time
-  }
-}
-
 // Whether one pass follows another at a believable pace, and by at least ten seconds.
 spec fn are_apart(from: Int, to: Int, passes: [Instant], course: Course, fastest: Pace) -> Bool {
   0 <= from < to < min(passes.size, course.distances.size)
@@ -47,12 +40,12 @@ pub proof fn clean_run_is_timed(
     all_are_apart(from, to, passes, course, race.fastest)
   }
 
-  prove is_clean(passes, course, race.fastest)
+  prove are_well_spaced(passes, course, race.fastest)
   prove every own: List<List<Instant>>, crossings: Crossings {
     if are_own_reads(race, reads, runner, own)
         and are_crossings(race, reads, runner, crossings)
         and rules.follows_rules(run, crossings, own, course, race.fastest) {
-      are_same(run.times, passes) and run.flags.is_empty()
+      identical(run.times, as_times(passes)) and run.flags.is_empty()
     }
   } by {
     prove every mat in 0..course.mats.size, time: Instant, edge: bursts.Edge {
@@ -61,14 +54,13 @@ pub proof fn clean_run_is_timed(
       each_pass_is_a_burst(time, mat, edge, passes, course, race.fastest)
     }
 
-    prove are_just_passes(crossings, passes, course)
-    start_is_first_pass(run.times, crossings, passes, course, race.fastest)
-    passes_count(run.times, crossings.arrivals, passes, course, passes.size)
+    prove has_only_passes(own, crossings, passes, course)
+    passes_are_the_times(run.times, crossings, own, passes, course, race.fastest)
     passes_raise_no_flag(run, crossings, own, passes, course, race.fastest)
   }
 }
 
-spec fn is_clean(passes: [Instant], course: Course, fastest: Pace) -> Bool {
+spec fn are_well_spaced(passes: [Instant], course: Course, fastest: Pace) -> Bool {
   passes.size == course.mat_at.size
     and instants.is_in_order(passes)
     and every from in 0..passes.size, to in from + 1..passes.size {
@@ -76,22 +68,22 @@ spec fn is_clean(passes: [Instant], course: Course, fastest: Pace) -> Bool {
     }
 }
 
-spec fn has_just_passes(by_mat: [List<Instant>], passes: [Instant], course: Course) -> Bool {
-  by_mat.size == course.mats.size and every mat in 0..by_mat.size, time: Instant {
-    by_mat[mat].has(time) == is_pass(time, mat, passes, course)
-  }
-}
-
-spec fn are_just_passes(crossings: Crossings, passes: [Instant], course: Course) -> Bool {
-  instants.is_in_order(crossings.starts)
-    and has_just_passes(crossings.arrivals, passes, course)
-    and every time: Instant {
+// Whether the passes are all of my reads, and all of my crossings.
+spec fn has_only_passes(
+  own: [List<Instant>],
+  crossings: Crossings,
+  passes: [Instant],
+  course: Course,
+) -> Bool {
+  own.size == course.mats.size
+    and rules.fit(crossings, course)
+    and (every time: Instant {
       crossings.starts.has(time) == is_pass(time, 0, passes, course)
+    })
+    and every mat in 0..course.mats.size, time: Instant {
+      own[mat].has(time) == is_pass(time, mat, passes, course)
+        and crossings.arrivals[mat].has(time) == is_pass(time, mat, passes, course)
     }
-}
-
-spec fn are_same(times: [Instant?], passes: [Instant]) -> Bool {
-  times.size == passes.size and every point, time in passes { times[point] == time }
 }
 
 proof fn all_are_apart(from: Int, to: Int, passes: [Instant], course: Course, fastest: Pace) {
@@ -118,7 +110,7 @@ proof fn each_pass_is_a_burst(
   course: Course,
   fastest: Pace,
 ) {
-  require is_clean(passes, course, fastest), 0 <= mat < course.mats.size
+  require are_well_spaced(passes, course, fastest), 0 <= mat < course.mats.size
 
   spec gap = bursts.right_gap(course.mats[mat].shortest_lap, fastest)
   claim every other: Instant {
@@ -144,63 +136,28 @@ proof fn lap_outlasts_gap(from: Instant, to: Instant, least: Int, gap: Int) {
   claim not is_within_half(from, to, gap)
 }
 
-// If the start is the first pass, so is each of the first `count` times its own pass.
-proof fn passes_count(
-  times: [Instant?],
-  arrivals: [List<Instant>],
-  passes: [Instant],
-  course: Course,
-  count: Int,
-) {
-  require passes.size == course.mat_at.size, instants.is_in_order(passes), 0 < count <= passes.size
-  require has_just_passes(arrivals, passes, course),
-    are_counted(times, arrivals, course),
-    times[0] == passes[0]
-  claim every point in 0..count { times[point] == passes[point] }
-
-  if count > 1 {
-    point = count - 1
-    passes_count(times, arrivals, passes, course, point)
-    so_far = times[..point]
-    prove every other in 0..passes.size {
-      is_waiting(passes[other], course.mat_at[other], so_far, course) == (other >= point)
-    }
-
-    prove every other in 0..arrivals.size, crossing in arrivals[other] {
-      if is_waiting(crossing, other, so_far, course) {
-        crossing == passes[point] or excess(passes[point], crossing, 0) > 0
-      }
-    } by {
-      prove is_pass(crossing, other, passes, course)
-    }
-
-    prove not rules.was_past(passes[point], so_far, arrivals, course)
-    prove rules.is_right_time(times[point], so_far, arrivals, course)
-  }
-}
-
-proof fn start_is_first_pass(
+proof fn passes_are_the_times(
   times: [Instant?],
   crossings: Crossings,
+  own: [List<Instant>],
   passes: [Instant],
   course: Course,
   fastest: Pace,
 ) {
-  require is_clean(passes, course, fastest), are_just_passes(crossings, passes, course)
+  require are_well_spaced(passes, course, fastest), has_only_passes(own, crossings, passes, course)
   require rules.has_right_times(times, crossings, course, fastest)
-  claim times[0] == passes[0]
+  claim identical(times, as_times(passes))
 
+  whole = as_times(passes)
+  every_pass_counts(crossings.arrivals, passes, course)
   prove crossings.starts.has(passes[0])
-  prove is_pass(crossings.starts[0], 0, passes, course)
-  prove crossings.starts.first() == passes[0]
-
-  // From the first pass every point counts, so no more can count without it.
-  prove every started: List<Instant?> {
-    if are_counted(started, crossings.arrivals, course) and started[0] == passes[0] {
-      rules.points_counted(started) == passes.size
-    }
-  } by {
-    passes_count(started, crossings.arrivals, passes, course, passes.size)
+  if course.is_repeated(0) {
+    prove is_pass(crossings.starts[0], 0, passes, course)
+    repeated_start_is_kept(times, whole, crossings, course)
+  } else {
+    prove every start in crossings.starts { start == passes[0] }
+    prove times[0] == passes[0]
+    rules.start_decides_times(times, whole, crossings.arrivals, course, whole.size)
   }
 }
 
@@ -212,8 +169,8 @@ proof fn passes_raise_no_flag(
   course: Course,
   fastest: Pace,
 ) {
-  require is_clean(passes, course, fastest), are_same(run.times, passes)
-  require are_just_passes(crossings, passes, course), has_just_passes(own, passes, course)
+  require are_well_spaced(passes, course, fastest), identical(run.times, as_times(passes))
+  require has_only_passes(own, crossings, passes, course)
   require rules.follows_rules(run, crossings, own, course, fastest)
   claim run.flags.is_empty()
 

@@ -52,13 +52,6 @@ pub proof fn earlier_start_is_flagged(
   }
 }
 
-// Whether `time` is after the first of the passes, and no later than the last.
-spec fn is_during(time: Instant, passes: [Instant]) -> Bool {
-  passes.size > 0
-    and excess(passes[0], time, 0) > 0
-    and excess(time, passes[passes.size - 1], 0) >= 0
-}
-
 // If I cross every point in order, at a believable pace and with no stray crossing on the way, I
 // get a finish with no stretch that's too fast or out of order, whatever the mats read afterward.
 pub proof fn no_cool_down_loses_the_finish(
@@ -96,7 +89,7 @@ pub proof fn no_cool_down_loses_the_finish(
   claim every flag in run.flags { flag is not :too_fast(_, _) | :out_of_order(_) }
 
   course = race.course
-  whole = passes.map(time => some(time))
+  whole = as_times(passes)
   prove every from in 0..passes.size, to in from + 1..passes.size {
     excess(passes[from], passes[to], 0) > 0
   } by {
@@ -110,77 +103,15 @@ pub proof fn no_cool_down_loses_the_finish(
       rules.is_believable_finish(run.times, course, race.fastest)
     }
   } by {
-    prove every point in 1..passes.size {
-      rules.is_right_time(whole[point], whole[..point], crossings.arrivals, course)
-    } by {
-      pass_counts(whole[..point], crossings.arrivals, passes, course)
-    }
-
+    every_pass_counts(crossings.arrivals, passes, course)
     prove crossings.starts.has(passes[0])
     if course.is_repeated(0) {
       prove is_crossing(race, reads, runner, 0, crossings.starts[0], :departure)
-      first_start_is_kept(run.times, whole, crossings, course)
+      repeated_start_is_kept(run.times, whole, crossings, course)
     } else {
       prove every time in crossings.starts { not is_during(time, passes) }
       whole_race_is_found(run.times, whole, crossings, course, race.fastest)
     }
-  }
-}
-
-// Whether the passes are the only crossings during the race.
-spec fn has_passes(arrivals: [List<Instant>], passes: [Instant], course: Course) -> Bool {
-  arrivals.size == course.mats.size and every mat in 0..arrivals.size, time: Instant {
-    if is_during(time, passes) {
-      arrivals[mat].has(time) == is_pass(time, mat, passes, course)
-    }
-  }
-}
-
-// If each point so far has its pass, so has the next.
-proof fn pass_counts(
-  so_far: [Instant?],
-  arrivals: [List<Instant>],
-  passes: [Instant],
-  course: Course,
-) {
-  require passes.size == course.mat_at.size,
-    instants.is_in_order(passes),
-    has_passes(arrivals, passes, course)
-  require 0 < so_far.size < passes.size, every point, time in so_far { time == passes[point] }
-  claim rules.is_right_time(passes[so_far.size], so_far, arrivals, course)
-
-  point = so_far.size
-  prove is_during(passes[point], passes)
-  prove every other in 0..passes.size {
-    is_waiting(passes[other], course.mat_at[other], so_far, course) == (other >= point)
-  }
-
-  prove every mat in 0..arrivals.size, crossing in arrivals[mat] {
-    if is_waiting(crossing, mat, so_far, course) { excess(passes[point], crossing, 0) >= 0 }
-  } by {
-    if is_during(crossing, passes) { prove is_pass(crossing, mat, passes, course) }
-  }
-}
-
-// From the first crossing of a repeated start mat every point counts, so no more can count without
-// it.
-proof fn first_start_is_kept(
-  times: [Instant?],
-  whole: [Instant?],
-  crossings: Crossings,
-  course: Course,
-) {
-  require rules.fit(crossings, course), rules.has_right_lap_start(times, crossings, course)
-  require are_counted(whole, crossings.arrivals, course), every time in whole { time is not none }
-  require whole[0] == crossings.starts.first()
-  claim identical(times, whole)
-
-  prove every started: List<Instant?> {
-    if are_counted(started, crossings.arrivals, course) and started[0] == whole[0] {
-      identical(started, whole) and rules.points_counted(started) == whole.size
-    }
-  } by {
-    rules.start_decides_times(started, whole, crossings.arrivals, course, whole.size)
   }
 }
 
