@@ -1,4 +1,4 @@
-// These tests run the real main on a simulated machine, which has the race in example/.
+// These tests run the real main on a simulated machine.
 import server/scenarios { CommandResult, run_command, start_command, write_file }
 import ./paces { Km }
 
@@ -20,8 +20,11 @@ const results = """
 
   """
 
+fn with_no_files(scene: fn()) { scenarios.run(main, autostart: false, () => scene()) }
+
+// Runs `scene` with the files of example/.
 fn with_example(scene: fn()) {
-  scenarios.run(main, autostart: false, () => {
+  with_no_files(() => {
     for (name, contents) in example { write_file(name, contents) }
     scene()
   })
@@ -111,17 +114,13 @@ test "a chip must match exactly, apart from spaces around it" with scenarios {
 
 test "a forgotten log and doubtful clock checks get warnings" with scenarios {
   checks = """
-    mat,mat_time,true_time
-    start,2027-01-03 08:30:00,2027-01-03 08:30:00
-    5k,2027-01-03 08:30:00,2027-01-03 08:30:00
-    5k,2027-01-03 09:30:00,2027-01-03 09:30:00
-    8k,2027-01-03 08:30:00,2027-01-03 08:30:00
-    8k,2027-01-03 09:30:03.6,2027-01-03 09:30:00
-    8k,2027-01-03 10:29:00,2027-01-03 10:30:00
-    finish,2027-01-03 08:30:00,2027-01-03 08:30:00
+    start: 08:30:00 at 08:30:00
+    5k: 08:30:00 at 08:30:00, 09:30:00 at 09:30:00
+    8k: 08:30:00 at 08:30:00, 09:30:03.6 at 09:30:00, 10:29:00 at 10:30:00
+    finish: 08:30:00 at 08:30:00
     """
   with_example(() => {
-    write_file("checks.csv", checks)
+    write_checks(checks)
     result = run_command("{options} start.csv road.csv")
     expect result.exit_code == 0
     expect result.stderr.replace("reconcile: warning: ", "").lines() == [
@@ -206,20 +205,38 @@ test "a damaged file gives results or a refusal, and never a crash" (
   })
 }
 
-// Sets up a race on 2027-01-03 for the first `count` of five runners. Each mat's clock is right.
-fn write_race(count: Size, course: [(Str, Km)]) {
+// Runs `scene` with a race on 2027-01-03 for the first `count` of five runners. `wrong_clocks` is
+// written as for `write_checks`, and every other mat's clock is right.
+fn with_race(count: Size, course: [(Str, Km)], wrong_clocks: Str = "", scene: fn()) {
   runners = ["101,Ann,A\n", "102,Bo,B\n", "103,Cy,C\n", "104,Di,D\n", "105,Ed,E\n"]
-  write_file("entries.csv", "bib,name,chip\n{runners[..count].join("")}")
-  var mats = "mat,km\n", checks = "mat,mat_time,true_time\n"
+  var points = "", right_clocks = ""
   for (mat, km) in course {
-    mats.add("{mat},{km}\n")
-    for time in ["08:00:00", "11:00:00"] {
-      checks.add("{mat},2027-01-03 {time},2027-01-03 {time}\n")
+    points.add("{mat},{km}\n")
+    if not wrong_clocks.lines().any(line => line.starts_with("{mat}:")) {
+      right_clocks.add("{mat}: 08:00:00 at 08:00:00, 11:00:00 at 11:00:00\n")
     }
   }
 
-  write_file("course.csv", mats)
-  write_file("checks.csv", checks)
+  with_no_files(() => {
+    write_file("entries.csv", "bib,name,chip\n{runners[..count].join("")}")
+    write_file("course.csv", "mat,km\n{points}")
+    write_checks("{right_clocks}{wrong_clocks}")
+    scene()
+  })
+}
+
+// Each line has a mat, and what its clock showed at each true time: "start: 07:59:30 at 08:00:00".
+fn write_checks(mats: Str) {
+  var rows = "mat,mat_time,true_time\n"
+  for line in mats.lines() {
+    (mat, some(checks)) = line.cut(':') else panic("a line begins with its mat")
+    for item in checks.split(',') {
+      [shown, "at", in_truth] = item.words().list() else panic("a check has two times")
+      rows.add("{mat},2027-01-03 {shown},2027-01-03 {in_truth}\n")
+    }
+  }
+
+  write_file("checks.csv", rows)
 }
 
 // Each read is a mat, a chip and a time of day, with spaces between them.
@@ -234,7 +251,6 @@ fn write_log(reads: [Str]) {
 
 // The start mat reads Ann's warm-up, and misses her real start.
 fn write_missed_start() {
-  write_race(2, [("start", 0), ("finish", 5)])
   write_log(["start A 08:45:00", "finish A 09:25:00", "start B 09:00:05", "finish B 09:27:05"])
 }
 
@@ -247,7 +263,7 @@ fn warned(warns: [Str]) -> Text {
 }
 
 test "with the gun, a warm-up isn't taken for a start that was missed" with scenarios {
-  with_example(() => {
+  with_race(2, [("start", 0), ("finish", 5)], () => {
     write_missed_start()
     expect run_command("{options} --csv {gun} log.csv") == printed([
       "bib,name,net,status,review",
@@ -263,8 +279,7 @@ test "with the gun, a warm-up isn't taken for a start that was missed" with scen
 }
 
 test "a warm-up is set aside at every mat" with scenarios {
-  with_example(() => {
-    write_race(3, [("start", 0), ("5k", 5), ("finish", 10)])
+  with_race(3, [("start", 0), ("5k", 5), ("finish", 10)], () => {
     write_log([
       "start A 08:10:00", "5k A 08:35:00", "start A 09:00:00", "finish A 09:50:00",
       "start B 08:40:00", "finish B 08:55:00",
@@ -281,16 +296,8 @@ test "a warm-up is set aside at every mat" with scenarios {
 }
 
 test "a read counts from exactly 10 s before the gun, by the corrected clock" with scenarios {
-  slow_start = """
-    mat,mat_time,true_time
-    start,2027-01-03 07:59:30,2027-01-03 08:00:00
-    start,2027-01-03 10:59:30,2027-01-03 11:00:00
-    finish,2027-01-03 08:00:00,2027-01-03 08:00:00
-    finish,2027-01-03 11:00:00,2027-01-03 11:00:00
-    """
-  with_example(() => {
-    write_race(4, [("start", 0), ("finish", 5)])
-    write_file("checks.csv", slow_start)
+  slow_start = "start: 07:59:30 at 08:00:00, 10:59:30 at 11:00:00"
+  with_race(4, [("start", 0), ("finish", 5)], wrong_clocks: slow_start, () => {
     write_log([
       "start A 08:59:20",
       "finish A 09:25:00",
@@ -325,7 +332,7 @@ test "a gun that isn't a time is a bad command line" with scenarios {
 }
 
 test "a gun that sets aside every read at the start gets a warning" with scenarios {
-  with_example(() => {
+  with_race(2, [("start", 0), ("finish", 5)], () => {
     write_missed_start()
     result = run_command("{options} --csv --gun \"2027-01-04 09:00:00\" log.csv")
     expect result.exit_code == 0
@@ -339,8 +346,7 @@ test "a gun that sets aside every read at the start gets a warning" with scenari
 }
 
 test "only entered runners' reads at the start decide whether the gun is doubted" with scenarios {
-  with_example(() => {
-    write_race(2, [("start", 0), ("finish", 5)])
+  with_race(2, [("start", 0), ("finish", 5)], () => {
     write_log(["start A 08:45:00", "start Z 09:00:00", "finish A 09:25:00"])
     expect run_command("{options} {gun} log.csv").stderr.contains("gun")
     write_log(["start A 08:45:00", "start B 08:59:50"])
@@ -374,7 +380,7 @@ test "files with a byte-order mark and quoted cells can be joined" with scenario
   ]))
   start = exported(["mat,chip,time", "start,A,2027-01-03 09:00:00"])
   finish = exported(["mat,chip,time", "finish,A,2027-01-03 09:25:00"])
-  with_example(() => {
+  with_no_files(() => {
     write_file(
       "entries.csv",
       exported(["bib,name,chip"]) + exported(["bib,name,chip", "101,Ann,A"]),
@@ -390,8 +396,7 @@ test "files with a byte-order mark and quoted cells can be joined" with scenario
 const out_and_back: [(Str, Km)] = [("start", 0), ("a", 2), ("turn", 5), ("a", 8), ("finish", 10)]
 
 test "each point of a repeated mat has a column, and only its own later reads" with scenarios {
-  with_example(() => {
-    write_race(4, out_and_back)
+  with_race(4, out_and_back, () => {
     write_log([
       "start A 09:00:00", "a A 09:10:00", "turn A 09:25:00", "a A 09:40:00", "finish A 09:50:00",
       "start B 09:00:00", "a B 09:10:00", "a B 09:17:29", "turn B 09:20:00",
@@ -410,16 +415,11 @@ test "each point of a repeated mat has a column, and only its own later reads" w
 
 test "a repeated mat gets each warning once, for all of its points" with scenarios {
   checks = """
-    mat,mat_time,true_time
-    start,2027-01-03 08:00:00,2027-01-03 08:00:00
-    start,2027-01-03 11:00:00,2027-01-03 11:00:00
-    a,2027-01-03 08:00:00,2027-01-03 08:00:00
-    a,2027-01-03 08:31:00,2027-01-03 08:30:00
-    b,2027-01-03 08:00:00,2027-01-03 08:00:00
+    a: 08:00:00 at 08:00:00, 08:31:00 at 08:30:00
+    b: 08:00:00 at 08:00:00
     """
-  with_example(() => {
-    write_race(1, [("start", 0), ("a", 1), ("b", 2), ("a", 3), ("b", 4), ("a", 5)])
-    write_file("checks.csv", checks)
+  course: [(Str, Km)] = [("start", 0), ("a", 1), ("b", 2), ("a", 3), ("b", 4), ("a", 5)]
+  with_race(1, course, wrong_clocks: checks, () => {
     write_log(["start A 09:00:00", "a A 09:10:00", "a A 09:20:00"])
     expect run_command("{options} log.csv").stderr.replace("reconcile: warning: ", "").lines() == [
       "mat a drifts over 0.1% from 2027-01-03 08:00:00 to 2027-01-03 08:30:00; is a check mistyped?",
@@ -430,8 +430,7 @@ test "a repeated mat gets each warning once, for all of its points" with scenari
 }
 
 test "out and back, a runner who may have turned early is flagged" with scenarios {
-  with_example(() => {
-    write_race(4, out_and_back)
+  with_race(4, out_and_back, () => {
     write_log([
       "start A 09:00:00", "a A 09:10:00", "turn A 09:25:00", "a A 09:40:00", "finish A 09:50:00",
       "start B 09:00:00", "turn B 09:26:40", "a B 09:42:40", "finish B 09:53:20",
@@ -449,8 +448,7 @@ test "out and back, a runner who may have turned early is flagged" with scenario
 }
 
 test "laps from a separate start need no gun, and a missed lap is flagged" with scenarios {
-  with_example(() => {
-    write_race(5, [("start", 0), ("line", 1), ("line", 3), ("line", 5)])
+  with_race(5, [("start", 0), ("line", 1), ("line", 3), ("line", 5)], () => {
     write_log([
       "line A 08:45:00", "start A 08:50:00", "start A 09:00:00", "line A 09:05:00",
       "line A 09:15:00", "line A 09:25:00",
@@ -471,21 +469,21 @@ test "laps from a separate start need no gun, and a missed lap is flagged" with 
 }
 
 test "the flags for laps follow the others, and each kind is in course order" with scenarios {
-  with_example(() => {
-    write_race(1, [
-      ("start", 0),
-      ("z", 1),
-      ("y", 2),
-      ("z", 3),
-      ("y", 4),
-      ("end", 5),
-      ("x", 6),
-      ("end", 7),
-      ("x", 8),
-      ("end", 9),
-      ("w", 10),
-      ("end", 11),
-    ])
+  course: [(Str, Km)] = [
+    ("start", 0),
+    ("z", 1),
+    ("y", 2),
+    ("z", 3),
+    ("y", 4),
+    ("end", 5),
+    ("x", 6),
+    ("end", 7),
+    ("x", 8),
+    ("end", 9),
+    ("w", 10),
+    ("end", 11),
+  ]
+  with_race(1, course, () => {
     write_log([
       "start A 09:00:00", "z A 09:01:00", "z A 09:10:00", "end A 09:20:00", "end A 09:30:00",
       "y A 09:40:00", "z A 09:50:00", "z A 10:00:00", "w A 08:50:00",
@@ -504,14 +502,8 @@ test "the flags for laps follow the others, and each kind is in course order" wi
 }
 
 test "with one line for start and finish, milling about at it earns no lap" with scenarios {
-  five_ahead = """
-    mat,mat_time,true_time
-    line,2027-01-03 08:00:05,2027-01-03 08:00:00
-    line,2027-01-03 11:00:05,2027-01-03 11:00:00
-    """
-  with_example(() => {
-    write_race(4, [("line", 0), ("line", 5)])
-    write_file("checks.csv", five_ahead)
+  five_ahead = "line: 08:00:05 at 08:00:00, 11:00:05 at 11:00:00"
+  with_race(4, [("line", 0), ("line", 5)], wrong_clocks: five_ahead, () => {
     write_log([
       "line A 08:50:05",
       "line A 09:00:06",
@@ -536,8 +528,7 @@ test "with one line for start and finish, milling about at it earns no lap" with
 }
 
 test "a second mat on each lap shows a missed lap, and a missed start" with scenarios {
-  with_example(() => {
-    write_race(5, [("line", 5), ("line", 0), ("line", 2.50), ("far", 1.25), ("far", 3.75)])
+  with_race(5, [("line", 5), ("line", 0), ("line", 2.50), ("far", 1.25), ("far", 3.75)], () => {
     write_log([
       "line A 09:00:00", "far A 09:06:15", "line A 09:12:30", "line A 09:12:50", "far A 09:18:45",
       "line A 09:25:00",
@@ -560,8 +551,7 @@ test "a second mat on each lap shows a missed lap, and a missed start" with scen
 }
 
 test "passing over the finish mat on the way to the start earns no lap" with scenarios {
-  with_example(() => {
-    write_race(2, [("start", 0), ("finish", 2.4), ("start", 2.5), ("finish", 4.9)])
+  with_race(2, [("start", 0), ("finish", 2.4), ("start", 2.5), ("finish", 4.9)], () => {
     write_log([
       "finish A 09:00:05", "start A 09:00:30", "finish A 09:12:30", "start A 09:13:00",
       "finish A 09:25:00",
@@ -576,14 +566,8 @@ test "passing over the finish mat on the way to the start earns no lap" with sce
 }
 
 test "laps are corrected by one clock and rounded once, whatever logs they're in" with scenarios {
-  gaining = """
-    mat,mat_time,true_time
-    line,2027-01-03 09:00:00,2027-01-03 09:00:00
-    line,2027-01-03 11:46:41,2027-01-03 11:46:40
-    """
-  with_example(() => {
-    write_race(1, [("line", 0), ("line", 10), ("line", 20)])
-    write_file("checks.csv", gaining)
+  gaining = "line: 09:00:00 at 09:00:00, 11:46:41 at 11:46:40"
+  with_race(1, [("line", 0), ("line", 10), ("line", 20)], wrong_clocks: gaining, () => {
     write_log(["line A 09:50:00.3", "line A 10:40:00.600001"])
     write_file("x", "mat,chip,time\nline,A,2027-01-03 09:00:00\nline,A,2027-01-03 09:50:00.3\n")
     expect run_command("{options} --csv {gun} log.csv x log.csv") == printed([
@@ -594,8 +578,7 @@ test "laps are corrected by one clock and rounded once, whatever logs they're in
 }
 
 test "a course that passes its start mat again needs the gun" with scenarios {
-  with_example(() => {
-    write_race(1, [("line", 0), ("line", 5)])
+  with_race(1, [("line", 0), ("line", 5)], () => {
     write_log(["line A 09:00:00", "line A 09:25:00"])
     result = run_command("{options} --csv log.csv")
     expect result.exit_code == 2 and result.stdout.is_empty() and result.stderr.contains("--gun")
@@ -603,8 +586,7 @@ test "a course that passes its start mat again needs the gun" with scenarios {
 }
 
 test "a point that's listed twice is refused" with scenarios {
-  with_example(() => {
-    write_race(1, [("line", 0), ("line", 2.5), ("line", 2.5), ("line", 5)])
+  with_race(1, [("line", 0), ("line", 2.5), ("line", 2.5), ("line", 5)], () => {
     write_log(["line A 09:00:00", "line A 09:12:30", "line A 09:25:00"])
     expect run_command("{options} --csv {gun} log.csv")
       == refusal("course.csv:4: mat line is listed twice at the same distance")
@@ -612,8 +594,7 @@ test "a point that's listed twice is refused" with scenarios {
 }
 
 test "the gun isn't doubted just because the line missed every start" with scenarios {
-  with_example(() => {
-    write_race(1, [("line", 0), ("far", 1), ("line", 2), ("far", 3), ("line", 4)])
+  with_race(1, [("line", 0), ("far", 1), ("line", 2), ("far", 3), ("line", 4)], () => {
     write_log(["line A 08:45:00", "far A 09:05:00", "line A 09:10:00", "far A 09:15:00"])
     result = run_command("{options} {gun} log.csv")
     expect result.stdout.ends_with("no start  not read at line@0\n") and result.stderr.is_empty()
@@ -623,8 +604,7 @@ test "the gun isn't doubted just because the line missed every start" with scena
 // Either way two points count: the start and far, or far and line@2.
 test "a first crossing of the line is the start unless more points count without it"
     with scenarios {
-  with_example(() => {
-    write_race(1, [("line", 0), ("far", 1), ("line", 2)])
+  with_race(1, [("line", 0), ("far", 1), ("line", 2)], () => {
     write_log(["far A 09:00:00", "line A 09:05:00", "far A 09:10:00"])
     expect run_command("{options} {gun} log.csv") == printed([
       "bib  name      far  net  status     review",
@@ -643,7 +623,7 @@ test "the example with laps" with scenarios {
     205  Kit Moreau          -         -         -        -  no start   not read at line@0
 
     """
-  with_example(() => {
+  with_no_files(() => {
     for (name, contents) in example_laps { write_file(name, contents) }
     expect run_command("{options} --gun \"2027-01-10 09:00:00\" line.csv far.csv")
       == CommandResult { stdout: expected }
@@ -670,19 +650,10 @@ const ten_k: [(Str, Km)] = [("start", 0), ("5k", 5), ("8k", 8), ("finish", 10)]
 
 test "--legs shows legs in place of splits, each by its two mats' corrected clocks" with scenarios {
   checks = """
-    mat,mat_time,true_time
-    start,2027-01-03 08:00:00,2027-01-03 08:00:00
-    start,2027-01-03 11:00:00,2027-01-03 11:00:00
-    5k,2027-01-03 08:00:06.64,2027-01-03 08:00:00
-    5k,2027-01-03 11:00:07.72,2027-01-03 11:00:00
-    8k,2027-01-03 08:00:00,2027-01-03 08:00:00
-    8k,2027-01-03 11:00:00,2027-01-03 11:00:00
-    finish,2027-01-03 07:59:57.36,2027-01-03 08:00:00
-    finish,2027-01-03 10:59:56.28,2027-01-03 11:00:00
+    5k: 08:00:06.64 at 08:00:00, 11:00:07.72 at 11:00:00
+    finish: 07:59:57.36 at 08:00:00, 10:59:56.28 at 11:00:00
     """
-  with_example(() => {
-    write_race(2, ten_k)
-    write_file("checks.csv", checks)
+  with_race(2, ten_k, wrong_clocks: checks, () => {
     write_log([
       "start A 09:00:08",
       "start A 09:00:10",
@@ -710,8 +681,7 @@ test "--legs shows legs in place of splits, each by its two mats' corrected cloc
 }
 
 test "a missed mat blanks the leg on each side of it" with scenarios {
-  with_example(() => {
-    write_race(3, ten_k)
+  with_race(3, ten_k, () => {
     write_log([
       "start A 09:00:00", "8k A 09:40:00", "finish A 09:50:30",
       "start B 09:00:05", "5k B 09:24:05", "finish B 09:49:05",
@@ -727,8 +697,7 @@ test "a missed mat blanks the leg on each side of it" with scenarios {
 }
 
 test "a leg that's too fast has a time, but not one out of order or with no start" with scenarios {
-  with_example(() => {
-    write_race(5, ten_k)
+  with_race(5, ten_k, () => {
     write_log([
       "5k A 09:25:00", "8k A 09:40:00", "finish A 09:50:00",
       "start C 09:00:00", "5k C 09:30:00", "8k C 09:20:00", "finish C 09:55:00",
@@ -748,8 +717,7 @@ test "a leg that's too fast has a time, but not one out of order or with no star
 
 // Ann's splits are 0:25:01 and 0:29:01, so taking one from the other would give 0:04:00.
 test "a leg is rounded once, so it shows the same time as its flag" with scenarios {
-  with_example(() => {
-    write_race(1, ten_k)
+  with_race(1, ten_k, () => {
     write_log(["start A 09:00:00", "5k A 09:25:00.1", "8k A 09:29:00.9", "finish A 09:40:00"])
     expect run_command("{options} --legs log.csv") == printed([
       "bib  name  start to 5k  5k to 8k  8k to finish      net  status    review",
@@ -759,8 +727,7 @@ test "a leg is rounded once, so it shows the same time as its flag" with scenari
 }
 
 test "a course of two points has one leg" with scenarios {
-  with_example(() => {
-    write_race(2, [("start", 0), ("finish", 21.0975)])
+  with_race(2, [("start", 0), ("finish", 21.0975)], () => {
     write_log(["start A 09:00:20", "finish A 10:45:50", "start B 09:00:30"])
     expect run_command("{options} --legs log.csv") == printed([
       "bib  name  start to finish      net  status     review",
@@ -771,8 +738,7 @@ test "a course of two points has one leg" with scenarios {
 }
 
 test "a leg's heading names a repeated mat's points as flags do" with scenarios {
-  with_example(() => {
-    write_race(3, [("line", 0), ("far", 1.25), ("line", 2.5), ("far", 3.75), ("line", 5)])
+  with_race(3, [("line", 0), ("far", 1.25), ("line", 2.5), ("far", 3.75), ("line", 5)], () => {
     write_log([
       "line A 09:00:03", "far A 09:05:03", "line A 09:10:13", "far A 09:15:33", "line A 09:21:03",
       "line B 09:00:06", "far B 09:06:06", "far B 09:18:06", "line B 09:24:16",
@@ -788,8 +754,7 @@ test "a leg's heading names a repeated mat's points as flags do" with scenarios 
 }
 
 test "with the line as the only mat, each leg is a lap" with scenarios {
-  with_example(() => {
-    write_race(2, [("line", 0), ("line", 0.4), ("line", 0.8), ("line", 1.2)])
+  with_race(2, [("line", 0), ("line", 0.4), ("line", 0.8), ("line", 1.2)], () => {
     write_log([
       "line A 09:00:01", "line A 09:01:31", "line A 09:01:45", "line A 09:03:06", "line A 09:04:34",
       "line B 09:00:02", "line B 09:01:42", "line B 09:03:32",
@@ -812,8 +777,7 @@ test "--legs is in the help, and takes no value" with scenarios {
 
 // The line misses Ann's start, so the end of her first lap is taken for it.
 test "a finisher whose time may be a lap short is flagged" with scenarios {
-  with_example(() => {
-    write_race(5, [("line", 0), ("line", 2.5), ("line", 5), ("line", 7.5), ("finish", 10)])
+  with_race(5, [("line", 0), ("line", 2.5), ("line", 5), ("line", 7.5), ("finish", 10)], () => {
     write_log([
       "line A 09:15:00", "line A 09:30:00", "line A 09:45:00", "finish A 10:00:00",
       "line B 09:00:00", "line B 09:12:00", "line B 09:24:00", "line B 09:36:00",
@@ -835,15 +799,15 @@ test "a finisher whose time may be a lap short is flagged" with scenarios {
 }
 
 test "the flag for no time passes over single mats, and stretches with no read" with scenarios {
-  with_example(() => {
-    write_race(4, [
-      ("line", 0),
-      ("far", 2.5),
-      ("line", 5),
-      ("far", 7.5),
-      ("mid", 9),
-      ("finish", 10),
-    ])
+  course: [(Str, Km)] = [
+    ("line", 0),
+    ("far", 2.5),
+    ("line", 5),
+    ("far", 7.5),
+    ("mid", 9),
+    ("finish", 10),
+  ]
+  with_race(4, course, () => {
     write_log([
       "line A 09:00:00", "far A 09:20:00", "mid A 09:38:00", "finish A 09:42:00",
       "line B 09:00:00", "far B 09:11:00", "far B 09:33:00", "mid B 09:40:00", "finish B 09:44:00",
@@ -886,7 +850,7 @@ test "a well-formed row isn't taken for headings, whatever its extra columns hol
     finish,B2,2027-01-03 09:49:00,mat,chip,time
 
     """
-  with_example(() => {
+  with_no_files(() => {
     write_file("entries.csv", entries)
     write_file("course.csv", course)
     write_file("checks.csv", checks)
@@ -972,8 +936,7 @@ test "extra columns lose no entrant: all are listed, or the first row in doubt i
 }
 
 test "a row with a well-formed time is a read, even of a mat that's named mat" with scenarios {
-  with_example(() => {
-    write_race(1, [("start", 0), ("mat", 5)])
+  with_race(1, [("start", 0), ("mat", 5)], () => {
     write_file("course.csv", "mat,km,unit\nstart,0,km\nmat,5,km\n")
     log = "mat,chip,time,a,b,c\nstart,A,2027-01-03 09:00:00,,,\n"
     write_file("log.csv", "{log}mat,A,2027-01-03 09:25:00,chip,time,\n")
@@ -990,8 +953,7 @@ test "a joined log may have other columns, even one that's headed by a time" wit
     "mat,chip,time,x,y,z\nfinish,A,2027-01-03 09:25:00,,,\n",
     "x,y,mat,chip,time,2027-01-03 10:00:00\n,,finish,A,2027-01-03 09:25:00,\n",
   )
-  with_example(() => {
-    write_race(1, [("start", 0), ("finish", 5)])
+  with_race(1, [("start", 0), ("finish", 5)], () => {
     write_file("log.csv", start + finish)
     expect run_command("{options} --csv log.csv")
       == printed(["bib,name,net,status,review", "101,Ann,0:25:00,finished,"])
@@ -1016,8 +978,7 @@ test "a log that may be cut short gets a warning, and its last row still counts"
     101  Ann         -  no finish
 
     """
-  with_example(() => {
-    write_race(0, [("start", 0), ("finish", 10)])
+  with_race(0, [("start", 0), ("finish", 10)], () => {
     write_file("entries.csv", "bib,name,chip\n101,Ann,123\n102,Bo,12\n")
     write_file("log.csv", log)
     expect run_command("{options} {gun} log.csv")
@@ -1062,8 +1023,7 @@ test "each cut log is named once, however the logs are given, and no other file 
 
 // Bo's finish comes after his second start, and Di has no believable race, so neither goes back.
 test "a cool-down doesn't replace the race" with scenarios {
-  with_example(() => {
-    write_race(4, [("start", 0), ("finish", 10)])
+  with_race(4, [("start", 0), ("finish", 10)], () => {
     write_log([
       "start A 09:00:00", "finish A 09:40:00", "start A 09:55:00", "finish A 09:56:00",
       "start B 08:30:00", "start B 09:00:00", "finish B 09:10:00",
@@ -1081,8 +1041,7 @@ test "a cool-down doesn't replace the race" with scenarios {
 }
 
 test "a cool-down doesn't take away the finish of a race with laps" with scenarios {
-  with_example(() => {
-    write_race(3, [("start", 0), ("line", 2.5), ("line", 5), ("line", 7.5), ("line", 10)])
+  with_race(3, [("start", 0), ("line", 2.5), ("line", 5), ("line", 7.5), ("line", 10)], () => {
     write_log([
       "start A 09:00:00", "line A 09:10:00", "line A 09:20:00", "line A 09:30:00",
       "line A 09:40:00", "start A 09:55:00", "line A 09:56:00",
@@ -1102,8 +1061,7 @@ test "a cool-down doesn't take away the finish of a race with laps" with scenari
 
 // Cy and Di tie exactly, and Ed beats Bo by a microsecond.
 test "finishers whose times show the same are listed by their exact times" with scenarios {
-  with_example(() => {
-    write_race(5, [("start", 0), ("finish", 10)])
+  with_race(5, [("start", 0), ("finish", 10)], () => {
     write_log([
       "start A 09:00:00",
       "finish A 09:39:59.95",
@@ -1129,17 +1087,8 @@ test "finishers whose times show the same are listed by their exact times" with 
 
 // The finish clock gains 1 s and then 3 s. Ann comes between two checks, and Bo and Cy after them.
 test "a clock runs steadily between checks, and at its average rate after them" with scenarios {
-  checks = """
-    mat,mat_time,true_time
-    start,2027-01-03 08:00:00,2027-01-03 08:00:00
-    start,2027-01-03 11:00:00,2027-01-03 11:00:00
-    finish,2027-01-03 08:00:00,2027-01-03 08:00:00
-    finish,2027-01-03 09:23:21,2027-01-03 09:23:20
-    finish,2027-01-03 10:46:44,2027-01-03 10:46:40
-    """
-  with_example(() => {
-    write_race(3, [("start", 0), ("finish", 10)])
-    write_file("checks.csv", checks)
+  checks = "finish: 08:00:00 at 08:00:00, 09:23:21 at 09:23:20, 10:46:44 at 10:46:40"
+  with_race(3, [("start", 0), ("finish", 10)], wrong_clocks: checks, () => {
     write_log([
       "start A 09:00:00",
       "finish A 10:05:02.5",
@@ -1165,13 +1114,10 @@ test "a clock runs steadily between checks, and at its average rate after them" 
 
 test "one check corrects a clock's offset, even past midnight" with scenarios {
   checks = """
-    mat,mat_time,true_time
-    start,2027-01-03 23:00:07,2027-01-03 23:00:00
-    finish,2027-01-03 22:59:57,2027-01-03 23:00:00
+    start: 23:00:07 at 23:00:00
+    finish: 22:59:57 at 23:00:00
     """
-  with_example(() => {
-    write_race(1, [("start", 0), ("finish", 10)])
-    write_file("checks.csv", checks)
+  with_race(1, [("start", 0), ("finish", 10)], wrong_clocks: checks, () => {
     write_file(
       "log.csv",
       "mat,chip,time\nstart,A,2027-01-03 23:50:07\nfinish,A,2027-01-04 00:29:57\n",
@@ -1185,16 +1131,8 @@ test "one check corrects a clock's offset, even past midnight" with scenarios {
 }
 
 test "a clock that went backward is refused" with scenarios {
-  checks = """
-    mat,mat_time,true_time
-    start,2027-01-03 08:00:00,2027-01-03 08:00:00
-    start,2027-01-03 11:00:00,2027-01-03 11:00:00
-    finish,2027-01-03 08:00:00,2027-01-03 08:00:00
-    finish,2027-01-03 07:00:00,2027-01-03 11:00:00
-    """
-  with_example(() => {
-    write_race(1, [("start", 0), ("finish", 10)])
-    write_file("checks.csv", checks)
+  checks = "finish: 08:00:00 at 08:00:00, 07:00:00 at 11:00:00"
+  with_race(1, [("start", 0), ("finish", 10)], wrong_clocks: checks, () => {
     write_log(["start A 09:00:00", "finish A 09:40:00"])
     result = run_command("{options} log.csv")
     expect result.exit_code == 1 and result.stdout.is_empty()
@@ -1203,8 +1141,7 @@ test "a clock that went backward is refused" with scenarios {
 }
 
 test "a read of a chip in the wrong case gives its runner no finish" with scenarios {
-  with_example(() => {
-    write_race(2, [("start", 0), ("finish", 10)])
+  with_race(2, [("start", 0), ("finish", 10)], () => {
     write_log([
       "start A 09:00:00", "finish A 09:40:00", "start B 09:00:00", "finish b 09:45:00",
       "finish Z9 09:46:00",
@@ -1222,8 +1159,7 @@ test "a read of a chip in the wrong case gives its runner no finish" with scenar
 }
 
 test "a chip that's entered twice is refused, even with spaces around it" with scenarios {
-  with_example(() => {
-    write_race(2, [("start", 0), ("finish", 10)])
+  with_race(2, [("start", 0), ("finish", 10)], () => {
     write_file("entries.csv", "bib,name,chip\n101,Ann,A\n102,Bo, A \n")
     write_log(["start A 09:00:00", "finish A 09:40:00"])
     expect run_command("{options} log.csv") == refusal("entries.csv:3: chip A is listed twice")
@@ -1232,8 +1168,7 @@ test "a chip that's entered twice is refused, even with spaces around it" with s
 
 // Bo beats the pace by a microsecond. Di's last read at 5k is 10 s after her first, and Cy's isn't.
 test "the pace, and the 10 s for passing a mat, are judged to the microsecond" with scenarios {
-  with_example(() => {
-    write_race(4, [("start", 0), ("5k", 5), ("finish", 10)])
+  with_race(4, [("start", 0), ("5k", 5), ("finish", 10)], () => {
     write_log([
       "start A 09:00:00",
       "finish A 09:25:00",
@@ -1264,8 +1199,7 @@ test "a joined log's headings aren't a read, though a time falls in the time col
     with scenarios {
   start = "a,b,c,mat,chip,time\n,,,start,A,2027-01-03 09:00:00\n"
   finish = "x,y,mat,chip,time,2027-01-03 10:00:00\n,,finish,A,2027-01-03 09:40:00,\n"
-  with_example(() => {
-    write_race(1, [("start", 0), ("finish", 10)])
+  with_race(1, [("start", 0), ("finish", 10)], () => {
     write_file("log.csv", start + finish)
     expect run_command("{options} log.csv")
       == printed(["bib  name      net  status    review", "101  Ann   0:40:00  finished"])
@@ -1274,8 +1208,7 @@ test "a joined log's headings aren't a read, though a time falls in the time col
 
 // The start mat reads Ann just before she finishes, and Bo just after.
 test "a cool-down replaces a race that passed over the start mat unlisted" with scenarios {
-  with_example(() => {
-    write_race(2, [("start", 0), ("finish", 10)])
+  with_race(2, [("start", 0), ("finish", 10)], () => {
     write_log([
       "start A 09:00:00", "start A 09:39:50", "finish A 09:40:00", "start A 09:55:00",
       "finish A 09:56:00", "start B 09:00:00", "finish B 09:40:00", "start B 09:40:10",
