@@ -239,19 +239,26 @@ fn write_checks(mats: Str) {
   write_file("checks.csv", rows)
 }
 
-// Each read is a mat, a chip and a time of day, with spaces between them.
-fn write_log(reads: [Str]) {
-  rows = reads.map(item => {
-    [mat, chip, time] = item.words().list() else panic("a read has three words")
-    "{mat},{chip},2027-01-03 {time}\n"
-  })
+// Each line has a chip, and where and when it was read: "A: start 09:00:00, finish 09:25:00".
+fn write_log(runners: Str) {
+  var rows = "mat,chip,time\n"
+  for line in runners.lines() {
+    (chip, some(reads)) = line.cut(':') else panic("a line begins with its chip")
+    for item in reads.split(',') {
+      [mat, time] = item.words().list() else panic("a read is a mat and a time")
+      rows.add("{mat},{chip},2027-01-03 {time}\n")
+    }
+  }
 
-  write_file("log.csv", "mat,chip,time\n{rows.join("")}")
+  write_file("log.csv", rows)
 }
 
 // The start mat reads Ann's warm-up, and misses her real start.
 fn write_missed_start() {
-  write_log(["start A 08:45:00", "finish A 09:25:00", "start B 09:00:05", "finish B 09:27:05"])
+  write_log("""
+    A: start 08:45:00, finish 09:25:00
+    B: start 09:00:05, finish 09:27:05
+    """)
 }
 
 fn printed(lines: [Str], warns: [Str] = []) -> CommandResult {
@@ -280,12 +287,11 @@ test "with the gun, a warm-up isn't taken for a start that was missed" with scen
 
 test "a warm-up is set aside at every mat" with scenarios {
   with_race(3, [("start", 0), ("5k", 5), ("finish", 10)], () => {
-    write_log([
-      "start A 08:10:00", "5k A 08:35:00", "start A 09:00:00", "finish A 09:50:00",
-      "start B 08:40:00", "finish B 08:55:00",
-      "start B 09:00:20", "5k B 09:20:20", "finish B 09:40:20",
-      "start C 08:50:00",
-    ])
+    write_log("""
+      A: start 08:10:00, 5k 08:35:00, start 09:00:00, finish 09:50:00
+      B: start 08:40:00, finish 08:55:00, start 09:00:20, 5k 09:20:20, finish 09:40:20
+      C: start 08:50:00
+      """)
     expect run_command("{options} --csv {gun} log.csv") == printed([
       "bib,name,5k,net,status,review",
       "102,Bo,0:20:00,0:40:00,finished,",
@@ -298,21 +304,13 @@ test "a warm-up is set aside at every mat" with scenarios {
 test "a read counts from exactly 10 s before the gun, by the corrected clock" with scenarios {
   slow_start = "start: 07:59:30 at 08:00:00, 10:59:30 at 11:00:00"
   with_race(4, [("start", 0), ("finish", 5)], wrong_clocks: slow_start, () => {
-    write_log([
-      "start A 08:59:20",
-      "finish A 09:25:00",
-      "start B 08:59:19.999999",
-      "finish B 09:25:00",
-      "start C 08:59:02",
-      "start C 08:59:08",
-      "start C 08:59:14",
-      "start C 08:59:20",
-      "start C 08:59:26",
-      "start C 08:59:32.5",
-      "finish C 09:20:02.5",
-      "start D 09:09:30",
-      "finish D 09:40:00",
-    ])
+    write_log("""
+      A: start 08:59:20, finish 09:25:00
+      B: start 08:59:19.999999, finish 09:25:00
+      C: start 08:59:02, start 08:59:08, start 08:59:14, start 08:59:20, start 08:59:26
+      C: start 08:59:32.5, finish 09:20:02.5
+      D: start 09:09:30, finish 09:40:00
+      """)
     expect run_command("{options} --csv {gun} log.csv") == printed([
       "bib,name,net,status,review",
       "103,Cy,0:20:00,finished,",
@@ -347,11 +345,20 @@ test "a gun that sets aside every read at the start gets a warning" with scenari
 
 test "only entered runners' reads at the start decide whether the gun is doubted" with scenarios {
   with_race(2, [("start", 0), ("finish", 5)], () => {
-    write_log(["start A 08:45:00", "start Z 09:00:00", "finish A 09:25:00"])
+    write_log("""
+      A: start 08:45:00, finish 09:25:00
+      Z: start 09:00:00
+      """)
     expect run_command("{options} {gun} log.csv").stderr.contains("gun")
-    write_log(["start A 08:45:00", "start B 08:59:50"])
+    write_log("""
+      A: start 08:45:00
+      B: start 08:59:50
+      """)
     expect not run_command("{options} {gun} log.csv").stderr.contains("gun")
-    write_log(["start Z 08:45:00", "finish A 08:50:00"])
+    write_log("""
+      Z: start 08:45:00
+      A: finish 08:50:00
+      """)
     expect not run_command("{options} {gun} log.csv").stderr.contains("gun")
   })
 }
@@ -397,12 +404,12 @@ const out_and_back: [(Str, Km)] = [("start", 0), ("a", 2), ("turn", 5), ("a", 8)
 
 test "each point of a repeated mat has a column, and only its own later reads" with scenarios {
   with_race(4, out_and_back, () => {
-    write_log([
-      "start A 09:00:00", "a A 09:10:00", "turn A 09:25:00", "a A 09:40:00", "finish A 09:50:00",
-      "start B 09:00:00", "a B 09:10:00", "a B 09:17:29", "turn B 09:20:00",
-      "start C 09:00:00", "a C 09:10:00", "turn C 09:20:00", "a C 09:25:00",
-      "start D 09:00:00", "a D 09:10:00", "a D 09:30:00", "turn D 09:31:00",
-    ])
+    write_log("""
+      A: start 09:00:00, a 09:10:00, turn 09:25:00, a 09:40:00, finish 09:50:00
+      B: start 09:00:00, a 09:10:00, a 09:17:29, turn 09:20:00
+      C: start 09:00:00, a 09:10:00, turn 09:20:00, a 09:25:00
+      D: start 09:00:00, a 09:10:00, a 09:30:00, turn 09:31:00
+      """)
     expect run_command("{options} log.csv") == printed([
       "bib  name      a@2     turn      a@8      net  status     review",
       "101  Ann   0:10:00  0:25:00  0:40:00  0:50:00  finished",
@@ -420,7 +427,7 @@ test "a repeated mat gets each warning once, for all of its points" with scenari
     """
   course: [(Str, Km)] = [("start", 0), ("a", 1), ("b", 2), ("a", 3), ("b", 4), ("a", 5)]
   with_race(1, course, wrong_clocks: checks, () => {
-    write_log(["start A 09:00:00", "a A 09:10:00", "a A 09:20:00"])
+    write_log("A: start 09:00:00, a 09:10:00, a 09:20:00")
     expect run_command("{options} log.csv").stderr.replace("reconcile: warning: ", "").lines() == [
       "mat a drifts over 0.1% from 2027-01-03 08:00:00 to 2027-01-03 08:30:00; is a check mistyped?",
       "mat a has 2 crossings outside its clock checks, corrected at its average drift",
@@ -431,12 +438,12 @@ test "a repeated mat gets each warning once, for all of its points" with scenari
 
 test "out and back, a runner who may have turned early is flagged" with scenarios {
   with_race(4, out_and_back, () => {
-    write_log([
-      "start A 09:00:00", "a A 09:10:00", "turn A 09:25:00", "a A 09:40:00", "finish A 09:50:00",
-      "start B 09:00:00", "turn B 09:26:40", "a B 09:42:40", "finish B 09:53:20",
-      "start C 09:00:00", "a C 09:10:00", "a C 09:26:00", "finish C 09:36:00",
-      "start D 09:00:00", "a D 09:10:00", "a D 09:16:40", "finish D 09:31:40",
-    ])
+    write_log("""
+      A: start 09:00:00, a 09:10:00, turn 09:25:00, a 09:40:00, finish 09:50:00
+      B: start 09:00:00, turn 09:26:40, a 09:42:40, finish 09:53:20
+      C: start 09:00:00, a 09:10:00, a 09:26:00, finish 09:36:00
+      D: start 09:00:00, a 09:10:00, a 09:16:40, finish 09:31:40
+      """)
     expect run_command("{options} log.csv") == printed([
       "bib  name      a@2     turn      a@8      net  status    review",
       "104  Di    0:10:00        -        -  0:31:40  finished  too fast from a later read at a@2; no time at a@8",
@@ -449,14 +456,13 @@ test "out and back, a runner who may have turned early is flagged" with scenario
 
 test "laps from a separate start need no gun, and a missed lap is flagged" with scenarios {
   with_race(5, [("start", 0), ("line", 1), ("line", 3), ("line", 5)], () => {
-    write_log([
-      "line A 08:45:00", "start A 08:50:00", "start A 09:00:00", "line A 09:05:00",
-      "line A 09:15:00", "line A 09:25:00",
-      "start B 09:00:00", "line B 09:05:00", "line B 09:25:00",
-      "start C 09:00:00", "line C 09:05:00", "line C 09:08:20", "line C 09:18:20",
-      "line D 08:45:00", "start D 09:00:00",
-      "line E 09:05:00", "line E 09:15:00",
-    ])
+    write_log("""
+      A: line 08:45:00, start 08:50:00, start 09:00:00, line 09:05:00, line 09:15:00, line 09:25:00
+      B: start 09:00:00, line 09:05:00, line 09:25:00
+      C: start 09:00:00, line 09:05:00, line 09:08:20, line 09:18:20
+      D: line 08:45:00, start 09:00:00
+      E: line 09:05:00, line 09:15:00
+      """)
     expect run_command("{options} log.csv") == printed([
       "bib  name   line@1   line@3      net  status     review",
       "103  Cy    0:05:00  0:08:20  0:18:20  finished   too fast: line@1 to line@3, 2 km in 0:03:20",
@@ -484,10 +490,10 @@ test "the flags for laps follow the others, and each kind is in course order" wi
     ("end", 11),
   ]
   with_race(1, course, () => {
-    write_log([
-      "start A 09:00:00", "z A 09:01:00", "z A 09:10:00", "end A 09:20:00", "end A 09:30:00",
-      "y A 09:40:00", "z A 09:50:00", "z A 10:00:00", "w A 08:50:00",
-    ])
+    write_log("""
+      A: start 09:00:00, z 09:01:00, z 09:10:00, end 09:20:00, end 09:30:00, y 09:40:00, z 09:50:00
+      A: z 10:00:00, w 08:50:00
+      """)
     expect run_command("{options} log.csv").stdout.cut_text("no finish  ").1
       == [
         "crossed w only before starting",
@@ -504,19 +510,12 @@ test "the flags for laps follow the others, and each kind is in course order" wi
 test "with one line for start and finish, milling about at it earns no lap" with scenarios {
   five_ahead = "line: 08:00:05 at 08:00:00, 11:00:05 at 11:00:00"
   with_race(4, [("line", 0), ("line", 5)], wrong_clocks: five_ahead, () => {
-    write_log([
-      "line A 08:50:05",
-      "line A 09:00:06",
-      "line A 09:00:45.5",
-      "line A 09:25:45.6",
-      "line A 09:28:05",
-      "line B 09:00:07",
-      "line C 09:00:05",
-      "line C 09:06:20",
-      "line D 09:00:05",
-      "line D 09:06:19.999",
-      "line D 09:30:05",
-    ])
+    write_log("""
+      A: line 08:50:05, line 09:00:06, line 09:00:45.5, line 09:25:45.6, line 09:28:05
+      B: line 09:00:07
+      C: line 09:00:05, line 09:06:20
+      D: line 09:00:05, line 09:06:19.999, line 09:30:05
+      """)
     expect run_command("{options} {gun} log.csv") == printed([
       "bib  name      net  status     review",
       "103  Cy    0:06:15  finished   too fast: line@0 to line@5, 5 km in 0:06:15",
@@ -529,16 +528,13 @@ test "with one line for start and finish, milling about at it earns no lap" with
 
 test "a second mat on each lap shows a missed lap, and a missed start" with scenarios {
   with_race(5, [("line", 5), ("line", 0), ("line", 2.50), ("far", 1.25), ("far", 3.75)], () => {
-    write_log([
-      "line A 09:00:00", "far A 09:06:15", "line A 09:12:30", "line A 09:12:50", "far A 09:18:45",
-      "line A 09:25:00",
-      "line B 09:00:00", "far B 09:06:40", "far B 09:20:00", "line B 09:26:40",
-      "line C 09:00:00", "far C 09:06:15", "line C 09:12:30", "line C 09:14:10", "line C 09:16:40",
-      "line C 09:19:10",
-      "far D 09:06:15", "line D 09:12:30", "far D 09:18:45", "line D 09:25:00",
-      "line E 09:00:00", "far E 09:07:05", "line E 09:14:10", "far E 09:21:15", "line E 09:28:20",
-      "line E 09:40:00",
-    ])
+    write_log("""
+      A: line 09:00:00, far 09:06:15, line 09:12:30, line 09:12:50, far 09:18:45, line 09:25:00
+      B: line 09:00:00, far 09:06:40, far 09:20:00, line 09:26:40
+      C: line 09:00:00, far 09:06:15, line 09:12:30, line 09:14:10, line 09:16:40, line 09:19:10
+      D: far 09:06:15, line 09:12:30, far 09:18:45, line 09:25:00
+      E: line 09:00:00, far 09:07:05, line 09:14:10, far 09:21:15, line 09:28:20, line 09:40:00
+      """)
     expect run_command("{options} {gun} log.csv") == printed([
       "bib  name  far@1.25  line@2.5  far@3.75      net  status     review",
       "101  Ann    0:06:15   0:12:30   0:18:45  0:25:00  finished",
@@ -552,11 +548,10 @@ test "a second mat on each lap shows a missed lap, and a missed start" with scen
 
 test "passing over the finish mat on the way to the start earns no lap" with scenarios {
   with_race(2, [("start", 0), ("finish", 2.4), ("start", 2.5), ("finish", 4.9)], () => {
-    write_log([
-      "finish A 09:00:05", "start A 09:00:30", "finish A 09:12:30", "start A 09:13:00",
-      "finish A 09:25:00",
-      "start B 09:00:10", "finish B 09:15:10", "start B 09:15:50",
-    ])
+    write_log("""
+      A: finish 09:00:05, start 09:00:30, finish 09:12:30, start 09:13:00, finish 09:25:00
+      B: start 09:00:10, finish 09:15:10, start 09:15:50
+      """)
     expect run_command("{options} {gun} log.csv") == printed([
       "bib  name  finish@2.4  start@2.5      net  status     review",
       "101  Ann      0:12:00    0:12:30  0:24:30  finished",
@@ -568,7 +563,7 @@ test "passing over the finish mat on the way to the start earns no lap" with sce
 test "laps are corrected by one clock and rounded once, whatever logs they're in" with scenarios {
   gaining = "line: 09:00:00 at 09:00:00, 11:46:41 at 11:46:40"
   with_race(1, [("line", 0), ("line", 10), ("line", 20)], wrong_clocks: gaining, () => {
-    write_log(["line A 09:50:00.3", "line A 10:40:00.600001"])
+    write_log("A: line 09:50:00.3, line 10:40:00.600001")
     write_file("x", "mat,chip,time\nline,A,2027-01-03 09:00:00\nline,A,2027-01-03 09:50:00.3\n")
     expect run_command("{options} --csv {gun} log.csv x log.csv") == printed([
       `"bib","name","line@10","net","status","review"`,
@@ -579,7 +574,7 @@ test "laps are corrected by one clock and rounded once, whatever logs they're in
 
 test "a course that passes its start mat again needs the gun" with scenarios {
   with_race(1, [("line", 0), ("line", 5)], () => {
-    write_log(["line A 09:00:00", "line A 09:25:00"])
+    write_log("A: line 09:00:00, line 09:25:00")
     result = run_command("{options} --csv log.csv")
     expect result.exit_code == 2 and result.stdout.is_empty() and result.stderr.contains("--gun")
   })
@@ -587,7 +582,7 @@ test "a course that passes its start mat again needs the gun" with scenarios {
 
 test "a point that's listed twice is refused" with scenarios {
   with_race(1, [("line", 0), ("line", 2.5), ("line", 2.5), ("line", 5)], () => {
-    write_log(["line A 09:00:00", "line A 09:12:30", "line A 09:25:00"])
+    write_log("A: line 09:00:00, line 09:12:30, line 09:25:00")
     expect run_command("{options} --csv {gun} log.csv")
       == refusal("course.csv:4: mat line is listed twice at the same distance")
   })
@@ -595,7 +590,7 @@ test "a point that's listed twice is refused" with scenarios {
 
 test "the gun isn't doubted just because the line missed every start" with scenarios {
   with_race(1, [("line", 0), ("far", 1), ("line", 2), ("far", 3), ("line", 4)], () => {
-    write_log(["line A 08:45:00", "far A 09:05:00", "line A 09:10:00", "far A 09:15:00"])
+    write_log("A: line 08:45:00, far 09:05:00, line 09:10:00, far 09:15:00")
     result = run_command("{options} {gun} log.csv")
     expect result.stdout.ends_with("no start  not read at line@0\n") and result.stderr.is_empty()
   })
@@ -605,7 +600,7 @@ test "the gun isn't doubted just because the line missed every start" with scena
 test "a first crossing of the line is the start unless more points count without it"
     with scenarios {
   with_race(1, [("line", 0), ("far", 1), ("line", 2)], () => {
-    write_log(["far A 09:00:00", "line A 09:05:00", "far A 09:10:00"])
+    write_log("A: far 09:00:00, line 09:05:00, far 09:10:00")
     expect run_command("{options} {gun} log.csv") == printed([
       "bib  name      far  net  status     review",
       "101  Ann   0:05:00    -  no finish",
@@ -654,19 +649,11 @@ test "--legs shows legs in place of splits, each by its two mats' corrected cloc
     finish: 07:59:57.36 at 08:00:00, 10:59:56.28 at 11:00:00
     """
   with_race(2, ten_k, wrong_clocks: checks, () => {
-    write_log([
-      "start A 09:00:08",
-      "start A 09:00:10",
-      "5k A 09:25:17.151",
-      "5k A 09:25:19.1512",
-      "8k A 09:40:40",
-      "finish A 09:51:11.6925",
-      "start B 09:00:02",
-      "5k B 09:20:09.1202",
-      "8k B 09:32:02",
-      "finish B 09:39:46.761",
-      "finish B 09:39:49.7607",
-    ])
+    write_log("""
+      A: start 09:00:08, start 09:00:10, 5k 09:25:17.151, 5k 09:25:19.1512, 8k 09:40:40
+      A: finish 09:51:11.6925
+      B: start 09:00:02, 5k 09:20:09.1202, 8k 09:32:02, finish 09:39:46.761, finish 09:39:49.7607
+      """)
     expect run_command("{options} --legs log.csv") == printed([
       "bib  name  start to 5k  5k to 8k  8k to finish      net  status    review",
       "102  Bo        0:20:00   0:12:00       0:07:48  0:39:48  finished",
@@ -682,11 +669,11 @@ test "--legs shows legs in place of splits, each by its two mats' corrected cloc
 
 test "a missed mat blanks the leg on each side of it" with scenarios {
   with_race(3, ten_k, () => {
-    write_log([
-      "start A 09:00:00", "8k A 09:40:00", "finish A 09:50:30",
-      "start B 09:00:05", "5k B 09:24:05", "finish B 09:49:05",
-      "start C 09:00:10", "5k C 09:30:10", "8k C 09:49:10",
-    ])
+    write_log("""
+      A: start 09:00:00, 8k 09:40:00, finish 09:50:30
+      B: start 09:00:05, 5k 09:24:05, finish 09:49:05
+      C: start 09:00:10, 5k 09:30:10, 8k 09:49:10
+      """)
     expect run_command("{options} --csv --legs log.csv") == printed([
       "bib,name,start to 5k,5k to 8k,8k to finish,net,status,review",
       "102,Bo,0:24:00,,,0:49:00,finished,",
@@ -698,12 +685,12 @@ test "a missed mat blanks the leg on each side of it" with scenarios {
 
 test "a leg that's too fast has a time, but not one out of order or with no start" with scenarios {
   with_race(5, ten_k, () => {
-    write_log([
-      "5k A 09:25:00", "8k A 09:40:00", "finish A 09:50:00",
-      "start C 09:00:00", "5k C 09:30:00", "8k C 09:20:00", "finish C 09:55:00",
-      "start D 09:00:00", "5k D 09:29:00", "8k D 09:33:00", "finish D 09:45:00",
-      "start E 09:00:00", "5k E 09:30:00", "8k E 09:30:00", "finish E 09:56:00",
-    ])
+    write_log("""
+      A: 5k 09:25:00, 8k 09:40:00, finish 09:50:00
+      C: start 09:00:00, 5k 09:30:00, 8k 09:20:00, finish 09:55:00
+      D: start 09:00:00, 5k 09:29:00, 8k 09:33:00, finish 09:45:00
+      E: start 09:00:00, 5k 09:30:00, 8k 09:30:00, finish 09:56:00
+      """)
     expect run_command("{options} --legs log.csv") == printed([
       "bib  name  start to 5k  5k to 8k  8k to finish      net  status    review",
       "104  Di        0:29:00   0:04:00       0:12:00  0:45:00  finished  too fast: 5k to 8k, 3 km in 0:04:00",
@@ -718,7 +705,7 @@ test "a leg that's too fast has a time, but not one out of order or with no star
 // Ann's splits are 0:25:01 and 0:29:01, so taking one from the other would give 0:04:00.
 test "a leg is rounded once, so it shows the same time as its flag" with scenarios {
   with_race(1, ten_k, () => {
-    write_log(["start A 09:00:00", "5k A 09:25:00.1", "8k A 09:29:00.9", "finish A 09:40:00"])
+    write_log("A: start 09:00:00, 5k 09:25:00.1, 8k 09:29:00.9, finish 09:40:00")
     expect run_command("{options} --legs log.csv") == printed([
       "bib  name  start to 5k  5k to 8k  8k to finish      net  status    review",
       "101  Ann       0:25:01   0:04:01       0:11:00  0:40:00  finished  too fast: 5k to 8k, 3 km in 0:04:01",
@@ -728,7 +715,10 @@ test "a leg is rounded once, so it shows the same time as its flag" with scenari
 
 test "a course of two points has one leg" with scenarios {
   with_race(2, [("start", 0), ("finish", 21.0975)], () => {
-    write_log(["start A 09:00:20", "finish A 10:45:50", "start B 09:00:30"])
+    write_log("""
+      A: start 09:00:20, finish 10:45:50
+      B: start 09:00:30
+      """)
     expect run_command("{options} --legs log.csv") == printed([
       "bib  name  start to finish      net  status     review",
       "101  Ann           1:45:30  1:45:30  finished",
@@ -739,11 +729,11 @@ test "a course of two points has one leg" with scenarios {
 
 test "a leg's heading names a repeated mat's points as flags do" with scenarios {
   with_race(3, [("line", 0), ("far", 1.25), ("line", 2.5), ("far", 3.75), ("line", 5)], () => {
-    write_log([
-      "line A 09:00:03", "far A 09:05:03", "line A 09:10:13", "far A 09:15:33", "line A 09:21:03",
-      "line B 09:00:06", "far B 09:06:06", "far B 09:18:06", "line B 09:24:16",
-      "line C 09:00:10", "far C 09:07:30", "line C 09:15:10",
-    ])
+    write_log("""
+      A: line 09:00:03, far 09:05:03, line 09:10:13, far 09:15:33, line 09:21:03
+      B: line 09:00:06, far 09:06:06, far 09:18:06, line 09:24:16
+      C: line 09:00:10, far 09:07:30, line 09:15:10
+      """)
     expect run_command("{options} {gun} --legs log.csv") == printed([
       "bib  name  line@0 to far@1.25  far@1.25 to line@2.5  line@2.5 to far@3.75  far@3.75 to line@5      net  status     review",
       "101  Ann              0:05:00               0:05:10               0:05:20             0:05:30  0:21:00  finished",
@@ -755,10 +745,10 @@ test "a leg's heading names a repeated mat's points as flags do" with scenarios 
 
 test "with the line as the only mat, each leg is a lap" with scenarios {
   with_race(2, [("line", 0), ("line", 0.4), ("line", 0.8), ("line", 1.2)], () => {
-    write_log([
-      "line A 09:00:01", "line A 09:01:31", "line A 09:01:45", "line A 09:03:06", "line A 09:04:34",
-      "line B 09:00:02", "line B 09:01:42", "line B 09:03:32",
-    ])
+    write_log("""
+      A: line 09:00:01, line 09:01:31, line 09:01:45, line 09:03:06, line 09:04:34
+      B: line 09:00:02, line 09:01:42, line 09:03:32
+      """)
     expect run_command("{options} {gun} --legs log.csv") == printed([
       "bib  name  line@0 to line@0.4  line@0.4 to line@0.8  line@0.8 to line@1.2      net  status     review",
       "101  Ann              0:01:30               0:01:35               0:01:28  0:04:33  finished",
@@ -778,15 +768,13 @@ test "--legs is in the help, and takes no value" with scenarios {
 // The line misses Ann's start, so the end of her first lap is taken for it.
 test "a finisher whose time may be a lap short is flagged" with scenarios {
   with_race(5, [("line", 0), ("line", 2.5), ("line", 5), ("line", 7.5), ("finish", 10)], () => {
-    write_log([
-      "line A 09:15:00", "line A 09:30:00", "line A 09:45:00", "finish A 10:00:00",
-      "line B 09:00:00", "line B 09:12:00", "line B 09:24:00", "line B 09:36:00",
-      "finish B 09:48:00",
-      "line C 09:00:00", "line C 09:16:00", "finish C 09:50:00",
-      "line D 09:00:00", "line D 09:20:00",
-      "line E 09:00:00", "line E 09:13:00", "line E 09:15:00", "line E 09:39:00",
-      "finish E 09:52:00",
-    ])
+    write_log("""
+      A: line 09:15:00, line 09:30:00, line 09:45:00, finish 10:00:00
+      B: line 09:00:00, line 09:12:00, line 09:24:00, line 09:36:00, finish 09:48:00
+      C: line 09:00:00, line 09:16:00, finish 09:50:00
+      D: line 09:00:00, line 09:20:00
+      E: line 09:00:00, line 09:13:00, line 09:15:00, line 09:39:00, finish 09:52:00
+      """)
     expect run_command("{options} {gun} log.csv") == printed([
       "bib  name  line@2.5   line@5  line@7.5      net  status     review",
       "101  Ann    0:15:00  0:30:00         -  0:45:00  finished   no time at line@7.5",
@@ -808,12 +796,12 @@ test "the flag for no time passes over single mats, and stretches with no read" 
     ("finish", 10),
   ]
   with_race(4, course, () => {
-    write_log([
-      "line A 09:00:00", "far A 09:20:00", "mid A 09:38:00", "finish A 09:42:00",
-      "line B 09:00:00", "far B 09:11:00", "far B 09:33:00", "mid B 09:40:00", "finish B 09:44:00",
-      "line C 09:00:00", "far C 09:12:00", "line C 09:24:00", "far C 09:36:00", "finish C 09:48:00",
-      "line D 09:00:00", "line D 09:25:00", "mid D 09:45:00", "finish D 09:50:00",
-    ])
+    write_log("""
+      A: line 09:00:00, far 09:20:00, mid 09:38:00, finish 09:42:00
+      B: line 09:00:00, far 09:11:00, far 09:33:00, mid 09:40:00, finish 09:44:00
+      C: line 09:00:00, far 09:12:00, line 09:24:00, far 09:36:00, finish 09:48:00
+      D: line 09:00:00, line 09:25:00, mid 09:45:00, finish 09:50:00
+      """)
     expect run_command("{options} {gun} log.csv") == printed([
       "bib  name  far@2.5   line@5  far@7.5      mid      net  status    review",
       "101  Ann   0:20:00        -        -  0:38:00  0:42:00  finished  no time at line@5",
@@ -1024,12 +1012,12 @@ test "each cut log is named once, however the logs are given, and no other file 
 // Bo's finish comes after his second start, and Di has no believable race, so neither goes back.
 test "a cool-down doesn't replace the race" with scenarios {
   with_race(4, [("start", 0), ("finish", 10)], () => {
-    write_log([
-      "start A 09:00:00", "finish A 09:40:00", "start A 09:55:00", "finish A 09:56:00",
-      "start B 08:30:00", "start B 09:00:00", "finish B 09:10:00",
-      "start C 08:10:00", "finish C 08:45:00", "start C 09:00:00", "finish C 09:50:00",
-      "start D 09:00:00", "finish D 09:20:00", "start D 09:30:00", "finish D 09:32:00",
-    ])
+    write_log("""
+      A: start 09:00:00, finish 09:40:00, start 09:55:00, finish 09:56:00
+      B: start 08:30:00, start 09:00:00, finish 09:10:00
+      C: start 08:10:00, finish 08:45:00, start 09:00:00, finish 09:50:00
+      D: start 09:00:00, finish 09:20:00, start 09:30:00, finish 09:32:00
+      """)
     expect run_command("{options} log.csv") == printed([
       "bib  name      net  status    review",
       "104  Di    0:02:00  finished  set off more than once; too fast: start to finish, 10 km in 0:02:00",
@@ -1042,14 +1030,13 @@ test "a cool-down doesn't replace the race" with scenarios {
 
 test "a cool-down doesn't take away the finish of a race with laps" with scenarios {
   with_race(3, [("start", 0), ("line", 2.5), ("line", 5), ("line", 7.5), ("line", 10)], () => {
-    write_log([
-      "start A 09:00:00", "line A 09:10:00", "line A 09:20:00", "line A 09:30:00",
-      "line A 09:40:00", "start A 09:55:00", "line A 09:56:00",
-      "start B 09:00:00", "line B 09:12:00", "line B 09:24:00", "line B 09:36:00",
-      "line B 09:48:00", "start B 10:00:00", "line B 10:15:00",
-      "start C 09:00:00", "line C 09:13:00", "line C 09:26:00", "start C 09:40:00",
-      "line C 09:54:00",
-    ])
+    write_log("""
+      A: start 09:00:00, line 09:10:00, line 09:20:00, line 09:30:00, line 09:40:00, start 09:55:00
+      A: line 09:56:00
+      B: start 09:00:00, line 09:12:00, line 09:24:00, line 09:36:00, line 09:48:00, start 10:00:00
+      B: line 10:15:00
+      C: start 09:00:00, line 09:13:00, line 09:26:00, start 09:40:00, line 09:54:00
+      """)
     expect run_command("{options} {gun} log.csv") == printed([
       "bib  name  line@2.5   line@5  line@7.5      net  status     review",
       "101  Ann    0:10:00  0:20:00   0:30:00  0:40:00  finished   set off more than once; extra crossing of line",
@@ -1062,18 +1049,13 @@ test "a cool-down doesn't take away the finish of a race with laps" with scenari
 // Cy and Di tie exactly, and Ed beats Bo by a microsecond.
 test "finishers whose times show the same are listed by their exact times" with scenarios {
   with_race(5, [("start", 0), ("finish", 10)], () => {
-    write_log([
-      "start A 09:00:00",
-      "finish A 09:39:59.95",
-      "start B 09:00:00",
-      "finish B 09:39:59.05",
-      "start C 09:00:30.5",
-      "finish C 09:40:30",
-      "start D 09:00:00",
-      "finish D 09:39:59.5",
-      "start E 09:00:10",
-      "finish E 09:40:09.049999",
-    ])
+    write_log("""
+      A: start 09:00:00, finish 09:39:59.95
+      B: start 09:00:00, finish 09:39:59.05
+      C: start 09:00:30.5, finish 09:40:30
+      D: start 09:00:00, finish 09:39:59.5
+      E: start 09:00:10, finish 09:40:09.049999
+      """)
     expect run_command("{options} {gun} log.csv") == printed([
       "bib  name      net  status    review",
       "105  Ed    0:40:00  finished",
@@ -1089,14 +1071,11 @@ test "finishers whose times show the same are listed by their exact times" with 
 test "a clock runs steadily between checks, and at its average rate after them" with scenarios {
   checks = "finish: 08:00:00 at 08:00:00, 09:23:21 at 09:23:20, 10:46:44 at 10:46:40"
   with_race(3, [("start", 0), ("finish", 10)], wrong_clocks: checks, () => {
-    write_log([
-      "start A 09:00:00",
-      "finish A 10:05:02.5",
-      "start B 09:00:00",
-      "finish B 11:28:25",
-      "start C 09:00:00",
-      "finish C 11:28:25.000001",
-    ])
+    write_log("""
+      A: start 09:00:00, finish 10:05:02.5
+      B: start 09:00:00, finish 11:28:25
+      C: start 09:00:00, finish 11:28:25.000001
+      """)
     expect run_command("{options} log.csv")
       == printed(
         [
@@ -1133,7 +1112,7 @@ test "one check corrects a clock's offset, even past midnight" with scenarios {
 test "a clock that went backward is refused" with scenarios {
   checks = "finish: 08:00:00 at 08:00:00, 07:00:00 at 11:00:00"
   with_race(1, [("start", 0), ("finish", 10)], wrong_clocks: checks, () => {
-    write_log(["start A 09:00:00", "finish A 09:40:00"])
+    write_log("A: start 09:00:00, finish 09:40:00")
     result = run_command("{options} log.csv")
     expect result.exit_code == 1 and result.stdout.is_empty()
     expect result.stderr.starts_with("reconcile: checks.csv: mat finish has checks that no running")
@@ -1142,10 +1121,12 @@ test "a clock that went backward is refused" with scenarios {
 
 test "a read of a chip in the wrong case gives its runner no finish" with scenarios {
   with_race(2, [("start", 0), ("finish", 10)], () => {
-    write_log([
-      "start A 09:00:00", "finish A 09:40:00", "start B 09:00:00", "finish b 09:45:00",
-      "finish Z9 09:46:00",
-    ])
+    write_log("""
+      A: start 09:00:00, finish 09:40:00
+      B: start 09:00:00
+      b: finish 09:45:00
+      Z9: finish 09:46:00
+      """)
     expect run_command("{options} log.csv")
       == printed(
         [
@@ -1161,7 +1142,7 @@ test "a read of a chip in the wrong case gives its runner no finish" with scenar
 test "a chip that's entered twice is refused, even with spaces around it" with scenarios {
   with_race(2, [("start", 0), ("finish", 10)], () => {
     write_file("entries.csv", "bib,name,chip\n101,Ann,A\n102,Bo, A \n")
-    write_log(["start A 09:00:00", "finish A 09:40:00"])
+    write_log("A: start 09:00:00, finish 09:40:00")
     expect run_command("{options} log.csv") == refusal("entries.csv:3: chip A is listed twice")
   })
 }
@@ -1169,22 +1150,12 @@ test "a chip that's entered twice is refused, even with spaces around it" with s
 // Bo beats the pace by a microsecond. Di's last read at 5k is 10 s after her first, and Cy's isn't.
 test "the pace, and the 10 s for passing a mat, are judged to the microsecond" with scenarios {
   with_race(4, [("start", 0), ("5k", 5), ("finish", 10)], () => {
-    write_log([
-      "start A 09:00:00",
-      "finish A 09:25:00",
-      "start B 09:00:00",
-      "finish B 09:24:59.999999",
-      "start C 09:00:00",
-      "5k C 09:20:00",
-      "5k C 09:20:05",
-      "5k C 09:20:09.999999",
-      "finish C 09:32:30",
-      "start D 09:00:00",
-      "5k D 09:20:00",
-      "5k D 09:20:05",
-      "5k D 09:20:10",
-      "finish D 09:32:30",
-    ])
+    write_log("""
+      A: start 09:00:00, finish 09:25:00
+      B: start 09:00:00, finish 09:24:59.999999
+      C: start 09:00:00, 5k 09:20:00, 5k 09:20:05, 5k 09:20:09.999999, finish 09:32:30
+      D: start 09:00:00, 5k 09:20:00, 5k 09:20:05, 5k 09:20:10, finish 09:32:30
+      """)
     expect run_command("{options} log.csv") == printed([
       "bib  name       5k      net  status    review",
       "102  Bo          -  0:25:00  finished  too fast: start to finish, 10 km in 0:25:00",
@@ -1209,11 +1180,10 @@ test "a joined log's headings aren't a read, though a time falls in the time col
 // The start mat reads Ann just before she finishes, and Bo just after.
 test "a cool-down replaces a race that passed over the start mat unlisted" with scenarios {
   with_race(2, [("start", 0), ("finish", 10)], () => {
-    write_log([
-      "start A 09:00:00", "start A 09:39:50", "finish A 09:40:00", "start A 09:55:00",
-      "finish A 09:56:00", "start B 09:00:00", "finish B 09:40:00", "start B 09:40:10",
-      "start B 09:55:00", "finish B 09:56:00",
-    ])
+    write_log("""
+      A: start 09:00:00, start 09:39:50, finish 09:40:00, start 09:55:00, finish 09:56:00
+      B: start 09:00:00, finish 09:40:00, start 09:40:10, start 09:55:00, finish 09:56:00
+      """)
     expect run_command("{options} log.csv") == printed([
       "bib  name      net  status    review",
       "101  Ann   0:01:00  finished  set off more than once; too fast: start to finish, 10 km in 0:01:00",
