@@ -9,16 +9,20 @@ const all_logs = "start.csv road.csv finish.csv"
 const gun = `--gun "2027-01-03 09:00:00"`
 
 // Ann leaves the start at 9:00:00 and finishes at 9:40:00, exactly, by the corrected clocks.
-const results = """
-  bib  name               5k       8k      net  status     review
-  103  Cy Marsh      0:29:43        -  0:37:49  finished   too fast: 5k to finish, 5 km in 0:08:07
-  101  Ann Okafor    0:20:00  0:32:00  0:40:00  finished
-  102  Bo Lindqvist  0:24:20        -  0:48:51  finished
-  104  Di Tanaka     0:32:36        -        -  no finish
-  105  Ed Novak            -        -        -  no start   not read at start
-  106  Flo Reyes           -        -        -  not seen
+const example_results: [Str] = [
+  "bib  name               5k       8k      net  status     review",
+  "103  Cy Marsh      0:29:43        -  0:37:49  finished   too fast: 5k to finish, 5 km in 0:08:07",
+  "101  Ann Okafor    0:20:00  0:32:00  0:40:00  finished",
+  "102  Bo Lindqvist  0:24:20        -  0:48:51  finished",
+  "104  Di Tanaka     0:32:36        -        -  no finish",
+  "105  Ed Novak            -        -        -  no start   not read at start",
+  "106  Flo Reyes           -        -        -  not seen",
+]
 
-  """
+// The example's results, with one runner's line in place of the one that has their bib.
+fn example_results_with(line: Str) -> List<Str> {
+  example_results.map(usual => if usual.cut(' ').0 == line.cut(' ').0 { line } else { usual })
+}
 
 fn with_no_files(scene: fn()) { scenarios.run(main, autostart: false, () => scene()) }
 
@@ -37,23 +41,21 @@ fn refusal(message: Str) -> CommandResult {
 test "the example race, with its logs in any order or repeated" with scenarios {
   order = each(all_logs, "finish.csv road.csv start.csv", "road.csv {all_logs} start.csv")
   with_example(() => {
-    expect run_command("{options} {order}") == CommandResult { stdout: results }
+    expect run_command("{options} {order}") == printed(example_results)
   })
 }
 
 test "--csv prints the same rows, and no name can be a formula" with scenarios {
-  expected = """
-    bib,name,5k,8k,net,status,review
-    103,Cy Marsh,0:29:43,,0:37:49,finished,"too fast: 5k to finish, 5 km in 0:08:07"
-    101,Ann Okafor,0:20:00,0:32:00,0:40:00,finished,
-    102,Bo Lindqvist,0:24:20,,0:48:51,finished,
-    104,Di Tanaka,0:32:36,,,no finish,
-    105,Ed Novak,,,,no start,not read at start
-    106,Flo Reyes,,,,not seen,
-
-    """
   with_example(() => {
-    expect run_command("{options} --csv {all_logs}") == CommandResult { stdout: expected }
+    expect run_command("{options} --csv {all_logs}") == printed([
+      "bib,name,5k,8k,net,status,review",
+      `103,Cy Marsh,0:29:43,,0:37:49,finished,"too fast: 5k to finish, 5 km in 0:08:07"`,
+      "101,Ann Okafor,0:20:00,0:32:00,0:40:00,finished,",
+      "102,Bo Lindqvist,0:24:20,,0:48:51,finished,",
+      "104,Di Tanaka,0:32:36,,,no finish,",
+      "105,Ed Novak,,,,no start,not read at start",
+      "106,Flo Reyes,,,,not seen,",
+    ])
     write_file("entries.csv", "bib,name,chip\n101,=1+1,A1\n")
     expect run_command("{options} --csv {all_logs}").stdout.contains("'=1+1")
   })
@@ -62,8 +64,8 @@ test "--csv prints the same rows, and no name can be a formula" with scenarios {
 test "chips that aren't entered are ignored, with a warning" with scenarios {
   with_example(() => {
     write_file("x", "mat,chip,time\n5k,Z9,2027-01-03 09:20:00\n8k,Y8,2027-01-03 09:30:00\n")
-    stderr = "reconcile: warning: ignored 2 chips not on the entry list: Y8, Z9\n"
-    expect run_command("{options} x {all_logs} x") == CommandResult { stdout: results, stderr }
+    warning = "ignored 2 chips not on the entry list: Y8, Z9"
+    expect run_command("{options} x {all_logs} x") == printed(example_results, warns: [warning])
   })
 }
 
@@ -73,17 +75,17 @@ test "only the first ten unknown chips are named" with scenarios {
     rows = "{extra}jihgfedcba".char_list().map(chip => "5k,{chip},2027-01-03 09:20:00\n")
     write_file("x", "mat,chip,time\n{rows.join("")}")
     warning = "ignored {count} chips not on the entry list: a, b, c, d, e, f, g, h, i, j{more}"
-    expect run_command("{options} {all_logs} x")
-      == CommandResult { stdout: results, stderr: "reconcile: warning: {warning}\n" }
+    expect run_command("{options} {all_logs} x") == printed(example_results, warns: [warning])
   })
 }
+
+const bo_with_lift =
+  "102  Bo Lindqvist  0:24:20        -  0:48:51  finished   too fast from a later read at 5k"
 
 test "a lift from a mat is flagged, though every split is believable" with scenarios {
   with_example(() => {
     write_file("x", "mat,chip,time\n5k,B2,2027-01-03 09:47:00\n")
-    flagged =
-      results.replace("0:48:51  finished", "0:48:51  finished   too fast from a later read at 5k")
-    expect run_command("{options} {all_logs} x") == CommandResult { stdout: flagged }
+    expect run_command("{options} {all_logs} x") == printed(example_results_with(bo_with_lift))
   })
 }
 
@@ -96,19 +98,16 @@ test "a lift is flagged even if the runner waited for it on the mat" with scenar
 
   with_example(() => {
     write_file("x", waiting)
-    flagged =
-      results.replace("0:48:51  finished", "0:48:51  finished   too fast from a later read at 5k")
-    expect run_command("{options} {all_logs} x") == CommandResult { stdout: flagged }
+    expect run_command("{options} {all_logs} x") == printed(example_results_with(bo_with_lift))
   })
 }
 
 test "a chip must match exactly, apart from spaces around it" with scenarios {
   with_example(() => {
     write_file("x", "mat,chip,time\n 8k , F6 ,2027-01-03 09:40:00\n8k,d4,2027-01-03 09:55:00\n")
-    expect run_command("{options} {all_logs} x") == CommandResult {
-      stdout: results.replace("not seen", "no start   not read at start"),
-      stderr: "reconcile: warning: ignored 1 chip not on the entry list: d4\n",
-    }
+    flo = "106  Flo Reyes           -        -        -  no start   not read at start"
+    expect run_command("{options} {all_logs} x")
+      == printed(example_results_with(flo), warns: ["ignored 1 chip not on the entry list: d4"])
   })
 }
 
@@ -334,7 +333,8 @@ test "a gun that sets aside every read at the start gets a warning" with scenari
     write_missed_start()
     result = run_command("{options} --csv --gun \"2027-01-04 09:00:00\" log.csv")
     expect result.exit_code == 0
-    expect result.stdout == "bib,name,net,status,review\n101,Ann,,not seen,\n102,Bo,,not seen,\n"
+    expect result.stdout
+      == printed(["bib,name,net,status,review", "101,Ann,,not seen,", "102,Bo,,not seen,"]).stdout
     expect result.stderr.replace("reconcile: warning: ", "").lines() == [
       "mat start only read runners over 10 s before the gun at 2027-01-04 09:00:00; is --gun mistyped?",
       "mat start timed nobody; is its log missing?",
@@ -369,8 +369,8 @@ test "a row from before the gun is still refused, or warned of" with scenarios {
     expect run_command("{options} {gun} {all_logs} x")
       == refusal(`x:2: mat "5K" isn't on the course`)
     write_file("x", "mat,chip,time\n5k,Z9,2027-01-03 08:40:00\n")
-    stderr = "reconcile: warning: ignored 1 chip not on the entry list: Z9\n"
-    expect run_command("{options} {gun} {all_logs} x") == CommandResult { stdout: results, stderr }
+    warning = "ignored 1 chip not on the entry list: Z9"
+    expect run_command("{options} {gun} {all_logs} x") == printed(example_results, warns: [warning])
   })
 }
 
@@ -609,35 +609,30 @@ test "a first crossing of the line is the start unless more points count without
 }
 
 test "the example with laps" with scenarios {
-  expected = """
-    bib  name         far@1.25  line@2.5  far@3.75      net  status     review
-    201  Gus Adeyemi   0:05:00   0:10:00   0:15:20  0:20:30  finished
-    202  Hana Sato     0:06:00         -   0:18:00  0:24:00  finished   no read between far@1.25 and far@3.75
-    203  Ivo Petrov    0:06:30   0:13:00   0:19:35  0:26:10  finished   extra crossing of line
-    204  Jo Brandt     0:07:20   0:15:00         -        -  no finish  last timed at line@2.5
-    205  Kit Moreau          -         -         -        -  no start   not read at line@0
-
-    """
   with_no_files(() => {
     for (name, contents) in example_laps { write_file(name, contents) }
-    expect run_command("{options} --gun \"2027-01-10 09:00:00\" line.csv far.csv")
-      == CommandResult { stdout: expected }
+    expect run_command("{options} --gun \"2027-01-10 09:00:00\" line.csv far.csv") == printed([
+      "bib  name         far@1.25  line@2.5  far@3.75      net  status     review",
+      "201  Gus Adeyemi   0:05:00   0:10:00   0:15:20  0:20:30  finished",
+      "202  Hana Sato     0:06:00         -   0:18:00  0:24:00  finished   no read between far@1.25 and far@3.75",
+      "203  Ivo Petrov    0:06:30   0:13:00   0:19:35  0:26:10  finished   extra crossing of line",
+      "204  Jo Brandt     0:07:20   0:15:00         -        -  no finish  last timed at line@2.5",
+      "205  Kit Moreau          -         -         -        -  no start   not read at line@0",
+    ])
   })
 }
 
 test "the example with legs" with scenarios {
-  expected = """
-    bib  name          start to 5k  5k to 8k  8k to finish      net  status     review
-    103  Cy Marsh          0:29:43         -             -  0:37:49  finished   too fast: 5k to finish, 5 km in 0:08:07
-    101  Ann Okafor        0:20:00   0:12:00       0:08:00  0:40:00  finished
-    102  Bo Lindqvist      0:24:20         -             -  0:48:51  finished
-    104  Di Tanaka         0:32:36         -             -        -  no finish
-    105  Ed Novak                -         -             -        -  no start   not read at start
-    106  Flo Reyes               -         -             -        -  not seen
-
-    """
   with_example(() => {
-    expect run_command("{options} {gun} --legs {all_logs}") == CommandResult { stdout: expected }
+    expect run_command("{options} {gun} --legs {all_logs}") == printed([
+      "bib  name          start to 5k  5k to 8k  8k to finish      net  status     review",
+      "103  Cy Marsh          0:29:43         -             -  0:37:49  finished   too fast: 5k to finish, 5 km in 0:08:07",
+      "101  Ann Okafor        0:20:00   0:12:00       0:08:00  0:40:00  finished",
+      "102  Bo Lindqvist      0:24:20         -             -  0:48:51  finished",
+      "104  Di Tanaka         0:32:36         -             -        -  no finish",
+      "105  Ed Novak                -         -             -        -  no start   not read at start",
+      "106  Flo Reyes               -         -             -        -  not seen",
+    ])
   })
 }
 
@@ -903,7 +898,7 @@ test "nothing in the extra columns of a course, checks or a log changes a result
       write_file(name, extras.added_to(example_file(name)))
     }
 
-    expect run_command("{options} {all_logs}") == CommandResult { stdout: results }
+    expect run_command("{options} {all_logs}") == printed(example_results)
   })
 }
 
@@ -918,7 +913,7 @@ test "extra columns lose no entrant: all are listed, or the first row in doubt i
       == if in_doubt.find(true) is some(row) {
         refusal("entries.csv:{row + 2}: {runner_or_headings}")
       } else {
-        CommandResult { stdout: results }
+        printed(example_results)
       }
   })
 }
@@ -949,7 +944,7 @@ test "a joined log may have other columns, even one that's headed by a time" wit
 }
 
 fn cut_warning(log: Str) -> Text {
-  "reconcile: warning: log {log} may be cut short: its last row has no line break after it\n"
+  "log {log} may be cut short: its last row has no line break after it"
 }
 
 // The last row was Ann's, and her chip has lost its last digit.
@@ -960,17 +955,18 @@ test "a log that may be cut short gets a warning, and its last row still counts"
     2027-01-03 09:00:00,start,12
     2027-01-03 09:40:00,finish,12
     """
-  expected = """
-    bib  name      net  status     review
-    102  Bo    0:40:00  finished
-    101  Ann         -  no finish
-
-    """
   with_race(0, [("start", 0), ("finish", 10)], () => {
     write_file("entries.csv", "bib,name,chip\n101,Ann,123\n102,Bo,12\n")
     write_file("log.csv", log)
     expect run_command("{options} {gun} log.csv")
-      == CommandResult { stdout: expected, stderr: cut_warning("log.csv") }
+      == printed(
+        [
+          "bib  name      net  status     review",
+          "102  Bo    0:40:00  finished",
+          "101  Ann         -  no finish",
+        ],
+        warns: [cut_warning("log.csv")],
+      )
   })
 }
 
@@ -988,7 +984,7 @@ test "a log that's cut within a row is refused or warned of, and one cut between
     if cut.ends_with("\n") and cut.count(`"`) % 2 == 0 {
       expect result.exit_code == 0 and result.stderr.is_empty()
     } else if result.exit_code == 0 {
-      expect result.stderr.starts_with(cut_warning("x"))
+      expect result.stderr.starts_with(warned([cut_warning("x")]))
     } else {
       expect result.exit_code == 1 and result.stdout.is_empty()
     }
@@ -1005,7 +1001,7 @@ test "each cut log is named once, however the logs are given, and no other file 
     write_file("x", example_file("road.csv").trim_end())
     write_file("y", "mat,chip,time")
     expect run_command("{options} {order}")
-      == CommandResult { stdout: results, stderr: cut_warning("x") + cut_warning("y") }
+      == printed(example_results, warns: [cut_warning("x"), cut_warning("y")])
   })
 }
 
