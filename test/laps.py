@@ -1,9 +1,10 @@
 #!/usr/bin/env python3
-"""Compares the built program with the model in model.py, on courses that pass a mat more than once."""
+"""Compares the built program with the model, on courses that pass a mat more than once."""
 import math
 from fractions import Fraction
 
-from model import MILLIONTH, check_race, choose_gun, correct, gap_at
+from harness import check_race, choose_gun
+from model import MILLIONTH, correct, gap_at
 
 
 def lay_out(rng, kms):
