@@ -36,7 +36,7 @@ pub fn is_at_headings(reader: csv.Reader, above: Layout, columns: [Column]) -> B
   if not names_every_column(row, columns) { return false }
   if row.size != above.headings.size { return true }
   if columns.any(column => column.holds is not :text) {
-    return not is_well_formed(above.positions.map(at => trimmed(row[at])), columns)
+    return not is_well_formed(row, above, columns)
   }
 
   // Any text will do in these columns, as in an entry list, so their cells settle nothing.
@@ -50,23 +50,29 @@ pub fn is_at_headings(reader: csv.Reader, above: Layout, columns: [Column]) -> B
   true
 }
 
-// Whether each of a row's cells for `columns` looks as it should.
-fn is_well_formed(cells: [Str], columns: [Column]) -> Bool {
-  for at, cell in cells {
-    fits = match columns[at].holds {
+// Whether each wanted cell looks as it should, if the row is laid out as those above it are.
+fn is_well_formed(row: [Text], above: Layout, columns: [Column]) -> Bool {
+  for at, column in columns {
+    cell = trimmed(row[above.positions[at]])
+    fits = match column.holds {
       :text => true
       :distance => notation.parse_distance(cell) is not none
       :time => notation.parse_time(cell) is not none
 
       // A joined log may head an extra column with a time, and then its other headings give it
       // away. Without those, an unknown name is a misspelling, which the caller will report.
-      :one_of(names) => names.has(cell) or not names_any_column(cells, columns)
+      :one_of(names) => names.has(cell) or not has_wanted_heading(row, above, columns)
     }
 
     if not fits { return false }
   }
 
   true
+}
+
+// Whether any of the wanted cells holds one of the headings' words.
+fn has_wanted_heading(row: [Text], above: Layout, columns: [Column]) -> Bool {
+  above.positions.any(at => columns.any(column => is_heading(row[at], column)))
 }
 
 // Whether the extra columns alone hold the headings' words, and the row isn't just the headings
@@ -79,10 +85,6 @@ fn is_in_doubt(row: [Text], above: Layout, columns: [Column]) -> Bool {
 
 fn names_every_column(cells: [Text], columns: [Column]) -> Bool {
   columns.all(column => cells.any(cell => is_heading(cell, column)))
-}
-
-fn names_any_column(cells: [Str], columns: [Column]) -> Bool {
-  columns.any(column => cells.any(cell => is_heading(cell, column)))
 }
 
 fn is_heading(cell: Str, column: Column) -> Bool {

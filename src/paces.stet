@@ -11,8 +11,9 @@ pub type Pace = Int where it > 0
 pub data Stretch { from: Size, to: Size }
 
 // The stretch that ends at point `to`, from the nearest point before it that has a time. There's
-// none if `to` has no time itself, or is the first point with one.
-pub fn stretch_ending_at(to: Size, times: [Instant?]) -> Stretch? {
+// none if `to` has no time itself, or is the first point with one. It's inline because it's called
+// for every point, from every start that's tried.
+pub inline fn stretch_ending_at(to: Size, times: [Instant?]) -> Stretch? {
   if times[to] is none { return none }
   Stretch { from: try times[..to].find_last_where(earlier => earlier is not none), to }
 }
@@ -27,7 +28,7 @@ pub spec fn right_least_micros(from: Km, to: Km, pace: Pace) -> Int {
 pub fn least_micros(from: Km, to: Km, fastest: Pace) -> i128 {
   claim result == right_least_micros(from, to, fastest)
 
-  (i128(to.units) - from.units) * fastest
+  i128(to.units - from.units) * fastest
 }
 
 // Whether the runner crossed both points, in less time than the pace allows.
