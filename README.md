@@ -152,27 +152,13 @@ A repeated mat still has one clock, but the other rules change in these ways:
   on such a course, and the rule for cool-downs isn't needed.
 
 ### Legs
-A *leg* is the stretch from one point to the next. With `--legs`, the first example prints this:
+A *leg* is the stretch from one point to the next. `--legs` shows a column for each, with a heading
+like `5k to 8k`, in place of the splits. Nothing else changes.
 
-```
-bib  name          start to 5k  5k to 8k  8k to finish      net  status     review
-103  Cy Marsh          0:29:43         -             -  0:37:49  finished   too fast: 5k to finish, 5 km in 0:08:07
-101  Ann Okafor        0:20:00   0:12:00       0:08:00  0:40:00  finished
-102  Bo Lindqvist      0:24:20         -             -  0:48:51  finished
-104  Di Tanaka         0:32:36         -             -        -  no finish
-105  Ed Novak                -         -             -        -  no start   not read at start
-106  Flo Reyes               -         -             -        -  not seen
-```
-
-It works with `--csv` too. Net times, statuses, flags, warnings and the order stay the same.
-- A leg runs between the crossings that count for the splits at its two points. One that's too fast
-  still shows its time, and is flagged.
-- It has no time if either point has no crossing that counts, if the runner reached the far point no
-  later than the near one, or if they have no start. So a missed mat blanks the leg on each side.
-- Each leg is worked out from the exact crossings, and then rounded up. So it may be a second more
-  than you'd get by taking one split from the next, and the legs may add up to more than the net
-  time, by less than a second for each.
-- A lap with a second mat on it is two legs, with headings like `far@1.25 to line@2.5`.
+A leg runs between the exact crossings that count at its two points, and is then rounded up. So it
+may be a second more than the difference of two splits, and the legs may add up to more than the net
+time. One that's too fast still shows its time. It's blank if either crossing is missing, if the
+runner reached the far point no later than the near one, or if they have no start.
 
 ## Limits
 The program can only go by the reads that it's given. In these cases a result may be wrong.
@@ -260,104 +246,59 @@ can then be a lap short, or a runner can be wrongly called too fast.
   chip column, and the cell in the mat column names no mat. Otherwise it's taken for a read.
 
 ## What's proved, and what's only tested
-What's *proved* holds for every input on which the code returns an answer, since the compiler has
-checked a proof of it. What's *tested* has only been tried on examples. The proofs are about the
+What's *proved* holds for every input on which the code returns an answer. The proofs are about the
 reads that exist, and not about what a runner really did, so they remove none of the limits above.
-Overflow and indexes are checked as the program runs, wherever the compiler couldn't rule out a
-fault.
 
-### Proved of the times
-These hold for every race and every list of reads, once the files have been read. After the first
-two items, a read means one that isn't set aside.
-- The order and repeats of the reads change no time and no flag.
-- No read from more than 10 s before the gun changes a runner's times or flags. If they have no such
-  read, those are the same with the gun as without it.
-- A runner's crossings of a mat come from their own reads at that mat, corrected by that mat's
-  clock. Each burst gives one, and the start is the one described above.
-- Going along the course, each point takes its mat's next unused crossing after the start. A
-  repeated mat's point is skipped if the runner has an earlier unused crossing, of a mat with a
-  point farther on. It's only tested that this is the same as taking the crossings in order of time.
-- No crossing counts at two points, and at one mat earlier crossings count for nearer points.
-- A split or net time is the exact time from the start, rounded up to a second. An exact second
-  stays put, and there's no time without both crossings.
-- A leg's time is the exact time between the crossings that count at its two points, rounded up. It
-  equals the difference of the two splits, or is a second more. It's blank when a split is missing
-  or the far point wasn't reached later than the near one, and never otherwise.
+**The clocks** are proved to be corrected, and their checks refused, just as described above. Other
+checks are accepted, even with a wrong time in them. Correction never swaps two reads. It gives the
+true time at each check, and at every read of a steady clock with two or more exact checks.
+
+**The times and flags** are proved to keep these rules, once the files have been read:
+- The order and repeats of the reads change nothing, and nor do reads that the gun sets aside. The
+  gun has no other effect. The rest of this list is about the reads that are left.
+- A runner's crossings come from their own reads, one for each burst, and their start is the one
+  described above. Each point takes its mat's next unused crossing, unless the mat is repeated and
+  they were already past the point. So no crossing counts twice, and a mat's times are in order.
+- Each split, leg and net time is the exact time between the crossings that count, rounded up once.
 - A runner who's read just once at every point, in order, at a believable pace and at least 10 s
   apart, gets every one of those times and no flag.
-- A runner who leaves the start for good before any other mat reads them is timed from their last
-  read at the start to their first read at each mat. This is for mats that are listed once, the
-  start included.
-- A runner who crosses every point in order, at a believable pace and with no stray crossing on the
-  way, gets a believable finish, whatever is read afterward. At a repeated start mat, their start
-  has to be their first crossing.
-
-### Proved of the flags
+- One who crosses every point in order, at a believable pace and with no stray crossing on the way,
+  gets a believable finish, whatever is read afterward. At a repeated start mat, their start has to
+  be their first crossing.
 - If a runner's times at any two points beat the pace, a stretch between them is flagged, however
-  many points were missed. Nobody is called too fast unless two of their own reads, at the mats of
-  two points, beat the pace for that stretch.
-- Waiting on a mat past the start hides no shortcut. A runner is flagged if they beat the pace by
-  10 s or more from any read there to a later time of theirs at a point farther on. At a repeated
-  mat, this covers only the reads in the burst that counts.
-- Anyone who's timed from an earlier start than the usual one is flagged.
-- Each crossing of a repeated mat after the start counts, or else the runner is flagged. A finisher
-  with no flag has a time at every point of every repeated mat.
-- Each other flag is given when its reason holds, and never otherwise. On a course that lists each
-  mat once, nobody gets one of the four flags for laps.
+  many points were missed. Nobody is called too fast unless two of their own reads beat the pace.
+- Waiting on a mat past the start hides no shortcut that beats the pace by 10 s or more. At a
+  repeated mat, this covers only the reads in the burst that counts.
+- Each other flag is given just when its reason holds. Anyone who's timed from an earlier start than
+  the usual one is flagged, and so is a finisher with no time at a point of a repeated mat.
 
-### Proved of the clocks
-- Drift is corrected exactly as described above. At a check the corrected time is the true time, and
-  correction never swaps two reads.
-- If a clock runs at a steady rate and has two or more exact checks, every read gets its true time.
-- A mat's checks are refused if it has none, or for the reasons given above. Any others are
-  accepted, even if a time in one is wrong.
+**The input** is proved to have unique bibs, chips and distances, with the points in order and the
+right gap for each mat. Once a log's cells have been picked out, each row gives one read for the
+right runner and mat, unless its chip isn't entered or it's refused.
 
-### Proved of the input and the output
-- Bibs, chips and distances are unique, and the points are in order from the one at 0 km. The points
-  that share a name are one mat, and its gap comes from the two that are closest.
-- Once a row's mat, chip and time have been picked out of a log, they give one read, for the runner
-  with that chip and the mat with that name, unless the chip isn't entered or the row is refused.
-- The rows that go to the table or the CSV list each entrant once, finishers first, with their own
-  bib, name, splits or legs, net time and every flag. Those with a net time, and no others, are
-  "finished". The command prints that report and nothing else, with legs when `--legs` is given.
-- Nobody is listed ahead of a finisher who was a microsecond or more faster, or whose net time shows
-  as less.
-- Given the same race and reads, the rows with legs and those with splits have the same runners in
-  the same order, with the same net time, status and flags.
+**The report's rows** are proved to list each entrant once, with their own bib, name, times and
+flags, and the command prints no other results. Just those with a net time are "finished". Nobody is
+ahead of a finisher who was a microsecond or more faster, and asking for legs changes nobody's net
+time, status, flags or place in the list.
 
-### Only tested
-- The rest of reading the files is only tested. That covers splitting them into cells, telling rows
-  from headings, finding the columns, and joined files. It covers reading times and distances,
-  making a runner or a point of each row, giving each mat its own checks, and passing on every row
-  of every log.
-- So is the command line: reading the pace and the gun, that a repeated start mat needs `--gun`,
-  that `--legs` doesn't change how the files are read, and the exit codes.
-- So is the rest of what's printed: the choice among "no finish", "no start" and "not seen", the
-  words, figures and order of the flags, the points' names, the table's layout, the CSV's quoting,
-  and the warnings.
+**The rest is only tested:**
+- Reading the files is tested, from splitting cells and telling rows from headings to parsing times
+  and distances, and passing on every runner, point, check and read.
+- So are the options and the exit codes.
+- So is the fact that matching crossings point by point equals taking them in order of time.
+- So are the other three statuses, the words, figures and order of the flags, the points' names, the
+  table's layout, the CSV's quoting and the warnings.
+
+Overflow and indexes are checked as the program runs, where the compiler couldn't rule out a fault.
 
 ## For programmers
 Run `stet prove --thorough` and `stet test --thorough --scripts` to check a change. NOTES.md has the
 rules that must always hold, and the finer ones that this page leaves out.
 
-| Job | Where it is in src/ |
-|-|-|
-| The command | main.stet, with its tests by subject in command_tests/ |
-| Reading the files | sheets.stet, layouts.stet, inputs.stet, logs.stet and notation.stet |
-| Exact times, the course and the pace | instants.stet, courses.stet and paces.stet |
-| Turning reads into crossings | races.stet, where `reconcile` times a race, clocks.stet and bursts.stet |
-| One runner's result | runs.stet, starts.stet, tallies.stet and flagging.stet |
-| The output | report.stet and warnings.stet |
-| What the proofs say a result has to be | rules.stet |
-| What a runner can count on as a result | promises.stet, and by subject in promises/ |
+Start reading at `reconcile` in src/races.stet. src/rules.stet says exactly what a result has to be,
+and src/promises/ proves what a runner can count on. The command's tests are in src/command_tests/.
 
-The scripts in test/ run the built program:
-- plain_courses.py and laps.py compare its table, CSV and warnings about mats and the gun with a
-  slow model in exact fractions, model.py, both with and without `--legs`. The first tries 400
-  random races of up to 300 km, and 100 of them again with a gun. The second tries 360 with laps,
-  out and back, or mats in a random order, and 60 with cool-downs.
-- marathon.sh times 60,000 runners from 2.4 million reads, which takes about a second and 160 MB, or
-  320 MB from one joined log with byte-order marks and quoted cells.
-- all_day.sh times 500 runners over 500 laps from 2.5 million reads, which takes about a second and
-  140 MB. Both large races take about the same with `--legs`.
-- run.sh tries a race that passes midnight, a missing log and a full disk.
+In test/, plain_courses.py and laps.py compare the built program with a slow model, model.py, on 820
+random races. marathon.sh times 60,000 runners, and all_day.sh times 500 runners over 500 laps. Each
+has some 2.5 million reads, and takes a second or two and about 160 MB, or 320 MB from one joined
+log with byte-order marks and quoted cells.
