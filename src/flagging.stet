@@ -110,6 +110,7 @@ fn has_several_starts(crossings: Crossings) -> Bool {
       == rules.was_away_between(first_start, back, crossings)
   }
 
+  // Whoever was away after any start was away after the first, so only that one is tried.
   prove every left in crossings.starts, back in crossings.starts {
     if rules.was_away_between(left, back, crossings) {
       rules.was_away_between(first_start, back, crossings)

@@ -462,7 +462,6 @@ pub proof fn start_decides_times(
   if count > 1 {
     point = count - 1
     start_decides_times(a, b, arrivals, course, point)
-    prove a[point] == b[point]
   }
 }
 

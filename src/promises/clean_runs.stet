@@ -54,7 +54,6 @@ pub proof fn clean_run_is_timed(
       each_pass_is_a_burst(time, mat, edge, passes, course, race.fastest)
     }
 
-    prove has_only_passes(own, crossings, passes, course)
     passes_are_the_times(run.times, crossings, own, passes, course, race.fastest)
     passes_raise_no_flag(run, crossings, own, passes, course, race.fastest)
   }

@@ -109,7 +109,6 @@ pub proof fn no_cool_down_loses_the_finish(
       prove is_crossing(race, reads, runner, 0, crossings.starts[0], :departure)
       repeated_start_is_kept(run.times, whole, crossings, course)
     } else {
-      prove every time in crossings.starts { not is_during(time, passes) }
       whole_race_is_found(run.times, whole, crossings, course, race.fastest)
     }
   }

@@ -62,8 +62,6 @@ proof fn next_point_takes_its_pass(
 
   prove every mat in 0..arrivals.size, crossing in arrivals[mat] {
     if is_waiting(crossing, mat, so_far, course) { excess(passes[point], crossing, 0) >= 0 }
-  } by {
-    if is_during(crossing, passes) { prove is_pass(crossing, mat, passes, course) }
   }
 }
 

@@ -210,6 +210,5 @@ proof fn later_read_is_judged(
     }
 
     prove rules.is_later_read(left, counted, crossings.arrivals[mat], race.course.is_repeated(mat))
-    prove paces.is_too_fast_from(race.course.distances, run.times, race.fastest, from, left, to)
   }
 }
