@@ -157,8 +157,9 @@ like `5k to 8k`, in place of the splits. Nothing else changes.
 
 A leg runs between the exact crossings that count at its two points, and is then rounded up. So it
 may be a second more than the difference of two splits, and the legs may add up to more than the net
-time. One that's too fast still shows its time. It's blank if either crossing is missing, if the
-runner reached the far point no later than the near one, or if they have no start.
+time, by less than a second each. One that's too fast still shows its time. A leg is blank if either
+crossing is missing, if the runner reached the far point no later than the near one, or if they have
+no start.
 
 ## Limits
 The program can only go by the reads that it's given. In these cases a result may be wrong.
@@ -267,8 +268,9 @@ true time at each check, and at every read of a steady clock with two or more ex
   be their first crossing.
 - If a runner's times at any two points beat the pace, a stretch between them is flagged, however
   many points were missed. Nobody is called too fast unless two of their own reads beat the pace.
-- Waiting on a mat past the start hides no shortcut that beats the pace by 10 s or more. At a
-  repeated mat, this covers only the reads in the burst that counts.
+- Waiting on a mat past the start hides no shortcut. A runner is flagged if they beat the pace by
+  10 s or more, from any read there to a later time of theirs farther on. At a repeated mat, this
+  covers only the reads in the burst that counts.
 - Each other flag is given just when its reason holds. Anyone who's timed from an earlier start than
   the usual one is flagged, and so is a finisher with no time at a point of a repeated mat.
 
