@@ -300,7 +300,7 @@ rules that must always hold, and the finer ones that this page leaves out.
 Start reading at `reconcile` in src/races.stet. src/rules.stet says exactly what a result has to be,
 and src/promises/ proves what a runner can count on. The command's tests are in src/command_tests/.
 
-In test/, plain_courses.py and laps.py compare the built program with a slow model, model.py, on 820
-random races. marathon.sh times 60,000 runners, and all_day.sh times 500 runners over 500 laps. Each
-has some 2.5 million reads, and takes a second or two and about 160 MB, or 320 MB from one joined
-log with byte-order marks and quoted cells.
+In test/, road_races.py, crowded_races.py and laps.py compare the built program with a slow model,
+model.py, on 820 random races. marathon.sh times 60,000 runners, and all_day.sh times 500 runners
+over 500 laps. Each has some 2.5 million reads, and takes a second or two and about 160 MB, or 320
+MB from one joined log with byte-order marks and quoted cells.
